@@ -1,0 +1,11 @@
+// Time, as the recorder counts it.
+
+// A moment or a length of time. One tick is one frame of sound, on every channel.
+pub type Tick = Int where 0 <= it <= 1 << 62
+
+// The ticks from `start` up to, but not including, `end`. A span is never empty.
+pub data Span { start: Tick, end: Tick } where start < end
+
+pub fn Span.ticks(self) -> Tick { @end - @start }
+
+pub fn Span.overlaps(self, other: Span) -> Bool { @start < other.end and other.start < @end }

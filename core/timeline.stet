@@ -1,0 +1,97 @@
+// Which segments hold one channel's time, and which of them may be recycled. This is all kept in
+// memory, so neither question costs a read.
+
+import sorted { SortedMap }
+import ./time { Span, Tick }
+
+// A slot is a segment's place on the disk.
+pub data Segment { slot: Size, span: Span }
+
+// Each segment starts where the one before it ended, so it covers the silence that leads up to its
+// sound. Any time before `end` that no segment covers must therefore have been recycled, and
+// recycling needs no records of its own, however long it goes on.
+pub type Timeline {
+  // Where the channel's last sound ended, whether or not that's been recycled.
+  pub readonly end: Tick,
+  pub history: Tick,
+
+  // By the start of their spans.
+  segments: SortedMap<Tick, Segment> = SortedMap.new(),
+
+  // The spans of the channel's incidents, in order of their starts. They may overlap.
+  holds: List<Span> = [],
+
+  // Every segment that starts before this is held. It saves stepping over the same old incidents
+  // for each segment that's recycled.
+  held_before: Tick = 0,
+}
+
+pub type Place = kept(Segment) | recycled_until(Tick) | after_last_sound
+
+pub fn Timeline.new(end: Tick, history: Tick) -> Timeline { Timeline { end, history } }
+
+// Adds a segment after the others, or lengthens the newest one.
+pub fn Timeline.cover(edit self, segment: Segment) {
+  _ = @segments.put(segment.span.start, segment)
+  @end = max(@end, segment.span.end)
+}
+
+pub fn Timeline.locate(self, moment: Tick) -> Place {
+  if moment >= @end { return :after_last_sound }
+  if @last_starting_by(moment) is some(segment) and moment < segment.span.end {
+    return :kept(segment)
+  }
+
+  :recycled_until(@first_starting_from(moment)?.span.start else @end)
+}
+
+pub fn Timeline.hold(edit self, span: Span) {
+  @holds.insert(@holds.partition_point(other => other.start < span.start), span)
+  @skip_held()
+}
+
+pub fn Timeline.release(edit self, span: Span) {
+  @holds.remove(@holds.find(span) else panic("only a span that's held is released"))
+  @held_before = 0
+  @skip_held()
+}
+
+pub fn Timeline.may_recycle(self, span: Span, now: Tick) -> Bool {
+  span.end <= now - @history and not @holds.any(hold => hold.overlaps(span))
+}
+
+// Returns the oldest segment that may be recycled, of those that start at `earliest` or later.
+pub fn Timeline.oldest_recyclable(self, now: Tick, earliest: Tick) -> Segment? {
+  segment = try @first_unheld(earliest)
+  if segment.span.end <= now - @history { segment } else { none }
+}
+
+pub fn Timeline.recycle(edit self, segment: Segment, now: Tick) {
+  require @may_recycle(segment.span, now)
+
+  _ = @segments.remove(segment.span.start)
+  @skip_held()
+}
+
+// Jumps over each incident in one step, however many segments it holds.
+fn Timeline.first_unheld(self, earliest: Tick) -> Segment? {
+  var segment = try @first_starting_from(max(earliest, @held_before))
+  for hold in @holds {
+    if hold.start >= segment.span.end { break }
+    if hold.end > segment.span.start { segment = try @first_starting_from(hold.end) }
+  }
+
+  segment
+}
+
+fn Timeline.skip_held(edit self) { @held_before = @first_unheld(0)?.span.start else @end }
+
+fn Timeline.first_starting_from(self, moment: Tick) -> Segment? {
+  var later = @segments.iter().at_least(moment)
+  later.next()?.value
+}
+
+fn Timeline.last_starting_by(self, moment: Tick) -> Segment? {
+  var earlier = @segments.iter().at_most(moment).descending()
+  earlier.next()?.value
+}
