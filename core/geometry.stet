@@ -1,0 +1,67 @@
+// Where everything is on the disk:
+//
+//     superblock | a block for each channel | a block for each incident | segments
+//
+// A segment is one block of index, and then its sound. Nothing ever moves.
+
+import ../disk { BlockSize, Shape }
+import ./problem { Problem }
+
+pub const superblock = 0
+pub const min_block_size = 64
+
+// What's chosen when a disk is formatted. Each channel and each incident reserves one block.
+pub data Layout {
+  // This includes the index.
+  segment_blocks: u32 = 256,
+  max_channels: u32 = 256,
+  max_incidents: u32 = 1024,
+} where segment_blocks >= 2
+
+pub type Geometry {
+  pub readonly layout: Layout,
+  pub readonly block_size: BlockSize,
+  pub readonly segment_count: Size,
+}
+
+pub fn Geometry.new(shape: Shape, layout: Layout) -> Geometry {
+  if shape.block_size < min_block_size { fail Problem.blocks_too_small }
+  if i128(shape.block_size) * layout.segment_blocks >= 1 << 32 { fail Problem.segments_too_large }
+
+  segment_count = (shape.block_count - first_segment_block(layout)) / Int(layout.segment_blocks)
+  if segment_count < 1 { fail Problem.disk_too_small }
+
+  Geometry { layout, block_size: shape.block_size, segment_count }
+}
+
+// How many bytes of sound fit in a segment.
+pub fn Geometry.sound_size(self) -> Size { (Int(@layout.segment_blocks) - 1) * @block_size }
+
+pub fn Geometry.channel_block(self, number: Size) -> Size {
+  require number < @layout.max_channels
+
+  1 + number
+}
+
+pub fn Geometry.incident_block(self, number: Size) -> Size {
+  require number < @layout.max_incidents
+
+  1 + Int(@layout.max_channels) + number
+}
+
+pub fn Geometry.index_block(self, slot: Size) -> Size {
+  require slot < @segment_count
+
+  first_segment_block(@layout) + slot * Int(@layout.segment_blocks)
+}
+
+// The block that holds the byte at `offset` in a segment's sound.
+pub fn Geometry.sound_block(self, slot: Size, offset: Size) -> Size {
+  require offset < @sound_size()
+
+  @index_block(slot) + 1 + offset / @block_size
+}
+
+fn first_segment_block(layout: Layout) -> Size {
+  1 + Int(layout.max_channels) + Int(layout.max_incidents)
+}

@@ -1,0 +1,136 @@
+// The recorder's only way to the disk.
+//
+// Everything but sound is kept in records of one block each, so a power cut leaves a record either
+// as it was or as it was meant to be. A record is:
+//
+//     CRC-32C: u32 | size of the payload: u32 | the clock when it was written: u64 | payload
+//
+// Numbers are little-endian. An empty payload marks a channel, incident or segment as unused.
+
+import crc
+import cursor
+import ../disk { BlockDevice }
+import ./geometry { Geometry, Layout, min_block_size, superblock }
+import ./problem { Problem }
+import ./time { Tick }
+
+const header_size = 16
+
+// The last character is the version of the format.
+const magic = "RECORDR1"
+
+pub type Volume {
+  pub readonly geometry: Geometry,
+
+  // Every record carries this, so whatever survives a power cut brings along a clock that was
+  // late enough to allow it.
+  pub now: Tick,
+
+  // After a failed write, nobody knows what the disk holds.
+  pub readonly has_failed: Bool = false,
+  has_unsynced_writes: Bool = true,
+}
+
+pub data Record { now: Tick, payload: List<u8> }
+
+// Makes an empty volume. If it's interrupted, the disk is left as it was, or isn't formatted.
+pub fn Volume.format(layout: Layout, now: Tick) -> Volume {
+  geometry = Geometry.new(BlockDevice.shape(), layout)
+  var volume = Volume { geometry, now }
+  volume.write_record(superblock, [])
+  volume.sync()
+
+  for block in superblock + 1..geometry.index_block(0) { volume.write_record(block, []) }
+  for slot in 0..geometry.segment_count { volume.write_record(geometry.index_block(slot), []) }
+  volume.sync()
+
+  volume.write_superblock()
+  volume.sync()
+  volume
+}
+
+pub fn Volume.open() -> Volume {
+  shape = BlockDevice.shape()
+  if shape.block_size < min_block_size or shape.block_count == 0 { fail Problem.not_formatted }
+
+  var bytes = List.filled(shape.block_size, u8(0))
+  read_blocks(superblock, edit bytes)
+  if not bytes[header_size..].starts_with(magic) { fail Problem.not_formatted }
+
+  record = decode_record(superblock, bytes) else fail Problem.damaged(superblock)
+  layout = decode_layout(record.payload) catch _ { none } else fail Problem.damaged(superblock)
+  var volume = Volume { geometry: Geometry.new(shape, layout), now: record.now }
+
+  // The last program may have left writes in the disk's cache. They have to be safe before
+  // anything is built on them.
+  volume.sync()
+  volume
+}
+
+pub fn Volume.write_superblock(edit self) {
+  layout = @geometry.layout
+  var payload = copy magic.bytes
+  payload.put_le32(layout.segment_blocks)
+  payload.put_le32(layout.max_channels)
+  payload.put_le32(layout.max_incidents)
+  @write_record(superblock, payload)
+}
+
+fn decode_layout(payload: [u8]) -> Layout? {
+  var input = cursor.new(payload)
+  _ = input.bytes(magic.size)
+  (segment_blocks, max_channels, max_incidents) = (input.le32(), input.le32(), input.le32())
+  if segment_blocks < 2 { return none }
+  Layout { segment_blocks, max_channels, max_incidents }
+}
+
+pub fn Volume.payload_limit(self) -> Size { @geometry.block_size - header_size }
+
+pub fn Volume.write_record(edit self, block: Size, payload: [u8]) {
+  require payload.size <= @payload_limit()
+
+  var bytes = List.filled(@geometry.block_size, u8(0))
+  bytes.store_le32(4, u32(payload.size))
+  bytes.store_le64(8, u64(@now))
+  bytes[header_size..header_size + payload.size].copy_from(payload)
+  bytes.store_le32(0, checksum(block, bytes[4..header_size + payload.size]))
+  @write_blocks(block, bytes)
+}
+
+pub fn Volume.read_record(self, block: Size) -> Record {
+  var bytes = List.filled(@geometry.block_size, u8(0))
+  read_blocks(block, edit bytes)
+  decode_record(block, bytes) else fail Problem.damaged(block)
+}
+
+fn decode_record(block: Size, bytes: [u8]) -> Record? {
+  end = header_size + Int(try bytes.le32(4))
+  if try bytes.le32(0) != checksum(block, try bytes.slice(4, end)) { return none }
+  Record { now: try Tick.of(try bytes.le_i64(8)), payload: copy bytes[header_size..end] }
+}
+
+// Starting from the block's number catches a record that was written to the wrong place.
+fn checksum(block: Size, bytes: [u8]) -> u32 { crc.crc32c(u32.wrap(block), bytes) }
+
+pub fn read_blocks(first_block: Size, edit into: [u8]) {
+  if BlockDevice.read(first_block, edit into) is not :done { fail Problem.disk_failed }
+}
+
+pub fn Volume.write_blocks(edit self, first_block: Size, bytes: [u8]) {
+  @has_unsynced_writes = true
+  if BlockDevice.write(first_block, bytes) is not :done {
+    @has_failed = true
+    fail Problem.disk_failed
+  }
+}
+
+// Makes every earlier write safe, before any later one.
+pub fn Volume.sync(edit self) {
+  if not @has_unsynced_writes { return }
+  if BlockDevice.sync() is not :done {
+    @has_failed = true
+    fail Problem.disk_failed
+  }
+
+  @has_unsynced_writes = false
+}
