@@ -1,0 +1,117 @@
+// Writing sound into a segment, and reading it back.
+
+import ./index { Index, max_runs }
+import ./problem { Problem }
+import ./time { Span, Tick }
+import ./volume { Volume, read_blocks }
+import ./index as indexes
+
+// How many bytes of sound make one tick.
+pub type FrameSize = Int where 1 <= it < 1 << 32
+
+// The segment that a channel is filling.
+pub type OpenSegment {
+  pub readonly slot: Size,
+  pub readonly index: Index,
+  frame_size: FrameSize,
+
+  // The sound after the last whole block. Small writes gather here.
+  partial_block: List<u8> = [],
+
+  // Whether the disk has been given all of the sound and the index.
+  is_saved: Bool = true,
+}
+
+pub fn OpenSegment.new(
+  slot: Size,
+  channel: u32,
+  frame_size: FrameSize,
+  start: Tick,
+) -> OpenSegment {
+  OpenSegment { slot, index: Index.new(channel, start), frame_size }
+}
+
+// How many more frames it can take, if they start at this moment.
+pub fn OpenSegment.room_at(self, volume: Volume, moment: Tick) -> Size {
+  is_index_full = @index.runs.size >= max_runs(volume.payload_limit())
+  if is_index_full and not @index.is_continued_at(moment) { return 0 }
+  volume.geometry.sound_size() / @frame_size - @index.frames()
+}
+
+pub fn OpenSegment.append(edit self, edit volume: Volume, span: Span, sound: [u8]) {
+  require sound.size == span.ticks() * @frame_size
+
+  block_size = volume.geometry.block_size
+  var rest = sound, offset = @whole_blocks_size()
+  @index.add(span)
+  @is_saved = false
+
+  if not @partial_block.is_empty() {
+    head = rest.first_items(block_size - @partial_block.size)
+    @partial_block.extend(head)
+    if @partial_block.size < block_size { return }
+
+    volume.write_blocks(volume.geometry.sound_block(@slot, offset), @partial_block)
+    @partial_block.clear()
+    rest = rest[head.size..]
+    offset += block_size
+  }
+
+  // Whole blocks go straight from the caller's memory to the disk.
+  whole = rest.size - rest.size % block_size
+  if whole > 0 {
+    volume.write_blocks(volume.geometry.sound_block(@slot, offset), rest[..whole])
+  }
+
+  @partial_block.extend(rest[whole..])
+}
+
+// Saving takes two steps with a sync between them, so that an index never lists sound that the
+// disk may lose. This is the first.
+pub fn OpenSegment.write_partial_block(self, edit volume: Volume) {
+  if @is_saved or @partial_block.is_empty() { return }
+  var block = copy @partial_block
+  block.grow_to(volume.geometry.block_size, 0)
+  volume.write_blocks(volume.geometry.sound_block(@slot, @whole_blocks_size()), block)
+}
+
+pub fn OpenSegment.write_index(edit self, edit volume: Volume) {
+  if @is_saved { return }
+  volume.write_record(volume.geometry.index_block(@slot), @index.encode())
+  @is_saved = true
+}
+
+// Returns the bytes of its sound from `start` up to `end`, in at most one read.
+pub fn OpenSegment.read_sound(self, volume: Volume, start: Size, end: Size) -> List<u8> {
+  on_disk = @whole_blocks_size()
+  if start >= on_disk { return copy @partial_block[start - on_disk..end - on_disk] }
+
+  var sound = read_saved_sound(volume, @slot, start, min(end, on_disk))
+  if end > on_disk { sound.extend(@partial_block[..end - on_disk]) }
+  sound
+}
+
+fn OpenSegment.whole_blocks_size(self) -> Size {
+  @index.frames() * @frame_size - @partial_block.size
+}
+
+// Returns the bytes of a segment's sound from `start` up to `end`, in one read.
+pub fn read_saved_sound(volume: Volume, slot: Size, start: Size, end: Size) -> List<u8> {
+  require start < end <= volume.geometry.sound_size()
+
+  block_size = volume.geometry.block_size
+  skipped = start % block_size
+  var bytes = List.filled((skipped + end - start).round_up(block_size), u8(0))
+  read_blocks(volume.geometry.sound_block(slot, start), edit bytes)
+  bytes.truncate(skipped + end - start)
+  bytes.remove_range(0, skipped)
+  bytes
+}
+
+// Returns none if the segment is free.
+pub fn read_index(volume: Volume, slot: Size) -> Index? {
+  block = volume.geometry.index_block(slot)
+  payload = volume.read_record(block).payload
+  if payload.is_empty() { return none }
+  indexes.decode(payload) else fail Problem.damaged(block)
+}
