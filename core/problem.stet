@@ -8,6 +8,16 @@ pub type Problem =
   | blocks_too_small
   | segments_too_large
   | disk_too_small
+  | too_many_channels
+  | frame_too_large
+  | name_too_long(Size)
+  | name_taken
+  | no_such_channel
+  | clock_went_back
+  | partial_frame
+  | out_of_order
+  | in_the_future
+  | full
 
 pub Problem is Shown {
   fn text(self) -> Text {
@@ -19,6 +29,16 @@ pub Problem is Shown {
       :blocks_too_small => "a block must have 64 bytes, and 33 more than an eighth of max_channels"
       :segments_too_large => "a segment must be smaller than 4 GiB, so lower segment_blocks"
       :disk_too_small => "the layout leaves no room on the disk for a segment"
+      :too_many_channels => "the disk already has its max_channels"
+      :frame_too_large => "a frame has to fit in a segment"
+      :name_too_long(limit) => "this disk's blocks have room for a name of {limit} bytes"
+      :name_taken => "that name is in use"
+      :no_such_channel => "that channel isn't on this disk"
+      :clock_went_back => "the clock can't go back"
+      :partial_frame => "the sound isn't a whole number of frames"
+      :out_of_order => "the sound starts before the channel's recording ends"
+      :in_the_future => "the sound ends after the recorder's clock"
+      :full => "the disk is full of incidents and guaranteed history"
     }
   }
 }

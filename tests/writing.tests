@@ -1,0 +1,80 @@
+import recorder { ChannelInfo, Recorder }
+import ../disk { BlockDevice }
+import ./helpers { layout, tiny_disk, tone }
+
+with BlockDevice = tiny_disk(4)
+
+test "channels are found by name, and start when they're added" {
+  var recorder = Recorder.format(layout, now: 50)
+  tower = recorder.add_channel("tower", history: 900)
+  recorder.advance_to(60)
+  ground = recorder.add_channel("ground", history: 0, frame_size: 2)
+  recorder.advance_to(70)
+  recorder.write(ground, 62, tone(6))
+
+  expect recorder.channel_ids() == [tower, ground]
+  expect recorder.find_channel("ground") == ground and recorder.find_channel("apron") is none
+  expect recorder.channel_info(ground)
+    == ChannelInfo { name: "ground", frame_size: 2, history: 0, start: 60, end: 65 }
+}
+
+test "a channel needs a new name, a block to keep it in, and frames that fit a segment" {
+  var recorder = Recorder.format(layout)
+  _ = recorder.add_channel("tower", 0, frame_size: 128)
+  expect recorder.add_channel("tower", 0) fails :name_taken
+  expect recorder.add_channel("x".repeat(29), 0) fails :name_too_long(28)
+  expect recorder.add_channel("video", 0, frame_size: 129) fails :frame_too_large
+
+  _ = recorder.add_channel("x".repeat(28), 0)
+  third = recorder.add_channel("ground", 0)
+  expect recorder.add_channel("apron", 0) fails :too_many_channels
+  expect Recorder.format(layout).channel_info(third) fails :no_such_channel
+}
+
+test "sound has to be whole frames, in order, and not ahead of the clock" {
+  var recorder = Recorder.format(layout, now: 10)
+  tower = recorder.add_channel("tower", 0, frame_size: 2)
+  recorder.advance_to(20)
+  expect recorder.advance_to(19) fails :clock_went_back
+  expect recorder.write(tower, 9, tone(2)) fails :out_of_order
+  expect recorder.write(tower, 10, tone(3)) fails :partial_frame
+  expect recorder.write(tower, 16, tone(10)) fails :in_the_future
+  expect recorder.write(tower, 1 << 62, tone(2)) fails :in_the_future
+
+  recorder.write(tower, 18, [])
+  recorder.write(tower, 15, tone(10))
+  expect recorder.write(tower, 19, tone(2)) fails :out_of_order
+}
+
+test "silence takes no space, however long it is" {
+  var recorder = Recorder.format(layout)
+  tower = recorder.add_channel("tower", 0)
+  recorder.advance_to(1 << 62)
+  expect recorder.free_segments() == 4
+
+  recorder.write(tower, 1 << 40, tone(64))
+  recorder.write(tower, (1 << 62) - 64, tone(64))
+  expect recorder.free_segments() == 3
+}
+
+test "a write can use every byte of the disk, and no more" {
+  var recorder = Recorder.format(layout)
+  tower = recorder.add_channel("tower", history: 1000)
+  recorder.advance_to(1000)
+  recorder.write(tower, 0, tone(1))
+  expect recorder.write(tower, 1, tone(512)) fails :full
+  recorder.write(tower, 1, tone(511))
+  expect recorder.segment_count() == 4 and recorder.free_segments() == 0
+}
+
+test "after a failed write, the recorder touches the disk no more" {
+  var recorder = Recorder.format(layout)
+  tower = recorder.add_channel("tower", 0)
+  recorder.advance_to(1000)
+  BlockDevice.fail_after(0)
+  expect recorder.write(tower, 0, tone(64)) fails :disk_failed
+
+  BlockDevice.repair()
+  expect recorder.write(tower, 64, tone(64)) fails :needs_mount
+  expect recorder.add_channel("ground", 0) fails :needs_mount
+}
