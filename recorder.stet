@@ -7,14 +7,18 @@ pub module
 
 import ./core/channel { Channel }
 import ./core/geometry
+import ./core/playback
 import ./core/problem
 import ./core/segment
 import ./core/time
 import ./core/volume { Volume }
+import ./disk { BlockDevice }
 import ./disk
 
+pub type Content = playback.Content
 pub type FrameSize = segment.FrameSize
 pub type Layout = geometry.Layout
+pub type Piece = playback.Piece
 pub type Problem = problem.Problem
 pub type Span = time.Span
 pub type Tick = time.Tick
@@ -38,7 +42,7 @@ pub unique type Recorder { volume: Volume, channels: List<Channel> = [], free_sl
 
 // Erases the disk, and starts the clock at `now`.
 pub fn Recorder.format(layout: Layout = Layout {}, now: Tick = 0) -> Recorder fails Problem
-    uses disk.BlockDevice {
+    uses BlockDevice {
   volume = Volume.format(layout, now)
   count = volume.geometry.segment_count
   Recorder { volume, free_slots: List.filled_by(count, position => count - 1 - position) }
@@ -63,7 +67,7 @@ pub fn Recorder.add_channel(
   name: Str,
   history: Tick,
   frame_size: FrameSize = 1,
-) -> ChannelId fails Problem uses disk.BlockDevice {
+) -> ChannelId fails Problem uses BlockDevice {
   @check_health()
   if @find_channel(name) is not none { fail Problem.name_taken }
   if @channels.size >= @volume.geometry.layout.max_channels { fail Problem.too_many_channels }
@@ -96,7 +100,7 @@ pub fn Recorder.channel_info(self, id: ChannelId) -> ChannelInfo fails Problem {
 // Records sound that starts at `at`, one frame to a tick. The time since the channel's last sound
 // becomes silence. The sound has to have ended by the recorder's clock.
 pub fn Recorder.write(edit self, id: ChannelId, at: Tick, sound: [u8]) fails Problem
-    uses disk.BlockDevice {
+    uses BlockDevice {
   @check_health()
   position = @position_of(id)
   channel = @channels[position]
@@ -111,6 +115,35 @@ pub fn Recorder.write(edit self, id: ChannelId, at: Tick, sound: [u8]) fails Pro
 
   span = Span { start: at, end: at + frames }
   @channels[position].append(edit @volume, edit @free_slots, span, sound)
+}
+
+// Returns what was on a channel from `start` up to `end`, as pieces that cover that time in order.
+// Neighboring pieces are never of the same kind. It makes at most two reads for each segment.
+pub fn Recorder.play(self, id: ChannelId, start: Tick, end: Tick) -> List<Piece> fails Problem
+    uses BlockDevice {
+  require start <= end
+
+  @check_health()
+  channel = @channels[@position_of(id)]
+  if start < channel.start or end > @volume.now { fail Problem.not_recorded }
+
+  var pieces = List<Piece>(), at = start
+  while at < end {
+    at = playback.play_some(@volume, channel, Span { start: at, end }, edit pieces)
+  }
+
+  pieces
+}
+
+// Returns what was on a channel at one moment, in at most two reads.
+pub fn Recorder.seek(self, id: ChannelId, moment: Tick) -> Content fails Problem uses BlockDevice {
+  @check_health()
+  channel = @channels[@position_of(id)]
+  if not channel.start <= moment < @volume.now { fail Problem.not_recorded }
+
+  var pieces = List<Piece>()
+  _ = playback.play_some(@volume, channel, Span { start: moment, end: moment + 1 }, edit pieces)
+  pieces.remove(0).content
 }
 
 fn Recorder.position_of(self, id: ChannelId) -> Size {

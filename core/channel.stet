@@ -18,7 +18,7 @@ pub type Channel {
   // The clock when the channel was added.
   pub readonly start: Tick,
   pub timeline: Timeline,
-  open: OpenSegment? = none,
+  pub readonly open: OpenSegment? = none,
 }
 
 // Makes a channel that starts now, and saves it.

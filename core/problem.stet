@@ -18,6 +18,7 @@ pub type Problem =
   | out_of_order
   | in_the_future
   | full
+  | not_recorded
 
 pub Problem is Shown {
   fn text(self) -> Text {
@@ -39,6 +40,7 @@ pub Problem is Shown {
       :out_of_order => "the sound starts before the channel's recording ends"
       :in_the_future => "the sound ends after the recorder's clock"
       :full => "the disk is full of incidents and guaranteed history"
+      :not_recorded => "that time is before the channel was added, or after the recorder's clock"
     }
   }
 }
