@@ -9,11 +9,11 @@ import ./core/channel { Channel }
 import ./core/geometry
 import ./core/playback
 import ./core/problem
+import ./core/recycling
 import ./core/segment
 import ./core/time
 import ./core/volume { Volume }
 import ./disk { BlockDevice }
-import ./disk
 
 pub type Content = playback.Content
 pub type FrameSize = segment.FrameSize
@@ -99,6 +99,9 @@ pub fn Recorder.channel_info(self, id: ChannelId) -> ChannelInfo fails Problem {
 
 // Records sound that starts at `at`, one frame to a tick. The time since the channel's last sound
 // becomes silence. The sound has to have ended by the recorder's clock.
+//
+// On a full disk, this recycles the oldest segments that are neither held by an incident nor within
+// guaranteed history. If too few qualify, it fails with :full and changes nothing.
 pub fn Recorder.write(edit self, id: ChannelId, at: Tick, sound: [u8]) fails Problem
     uses BlockDevice {
   @check_health()
@@ -110,11 +113,19 @@ pub fn Recorder.write(edit self, id: ChannelId, at: Tick, sound: [u8]) fails Pro
   if at + frames > @volume.now { fail Problem.in_the_future }
   if frames == 0 { return }
 
-  room = channel.room_at(@volume, at) + @free_slots.size * channel.frames_per_segment(@volume)
-  if frames > room { fail Problem.full }
-
   span = Span { start: at, end: at + frames }
+  if frames > channel.room_at(@volume, at) { @make_room(position, span) }
   @channels[position].append(edit @volume, edit @free_slots, span, sound)
+}
+
+fn Recorder.make_room(edit self, writer: Size, span: Span) {
+  victims = recycling.choose_victims(@volume, @channels, @free_slots.size, writer, span)
+    else fail Problem.full
+
+  for victim in victims {
+    @channels[victim.channel].recycle(edit @volume, victim.segment)
+    @free_slots.push(victim.segment.slot)
+  }
 }
 
 // Returns what was on a channel from `start` up to `end`, as pieces that cover that time in order.

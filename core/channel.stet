@@ -58,6 +58,17 @@ pub fn Channel.room_at(self, volume: Volume, moment: Tick) -> Size {
   if @open is some(open) { open.room_at(volume, moment) } else { 0 }
 }
 
+pub fn Channel.is_open(self, segment: Segment) -> Bool { @open?.slot == segment.slot }
+
+// Frees a segment. Its index is safely erased before any new sound can land under it.
+pub fn Channel.recycle(edit self, edit volume: Volume, segment: Segment) {
+  @timeline.recycle(segment, volume.now)
+  if @is_open(segment) { @open = none }
+
+  volume.write_record(volume.geometry.index_block(segment.slot), [])
+  volume.sync()
+}
+
 // The caller has made sure that there are enough free slots.
 pub fn Channel.append(
   edit self,

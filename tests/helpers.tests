@@ -15,3 +15,7 @@ pub fn sound(start: Tick, bytes: [u8], frame_size: Size = 1) -> Piece {
 pub fn silence(start: Tick, end: Tick) -> Piece {
   Piece { span: Span { start, end }, content: :silence }
 }
+
+pub fn recycled(start: Tick, end: Tick) -> Piece {
+  Piece { span: Span { start, end }, content: :recycled }
+}

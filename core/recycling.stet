@@ -1,0 +1,51 @@
+// Chooses which segments make way for a write.
+
+import ./channel { Channel }
+import ./time { Span, Tick }
+import ./timeline { Segment }
+import ./volume { Volume }
+
+pub data Victim { channel: Size, segment: Segment }
+
+// Returns the segments to recycle so that `writer` can record `span`, oldest first, or none if too
+// few qualify. They're all chosen before any is touched, so that a refused write destroys nothing,
+// and a long write never recycles its own beginning.
+pub fn choose_victims(
+  volume: Volume,
+  channels: [Channel],
+  free_segments: Size,
+  writer: Size,
+  span: Span,
+) -> List<Victim>? {
+  channel = channels[writer]
+  open_room = channel.room_at(volume, span.start)
+  segment_room = channel.frames_per_segment(volume)
+
+  var room = open_room + free_segments * segment_room, victims = List<Victim>()
+  var chosen_until = List.filled(channels.size, Tick(0))
+  while room < span.ticks() {
+    victim = try oldest_recyclable(channels, volume.now, chosen_until)
+    victims.push(victim)
+    chosen_until[victim.channel] = victim.segment.span.end
+
+    // The spare room in the writer's own open segment has been counted already.
+    room += if channel.is_open(victim.segment) { segment_room - open_room } else { segment_room }
+  }
+
+  victims
+}
+
+// Returns the segment whose sound ended first, of those that may be recycled and that start at or
+// after their channel's entry in `earliest`. The first channel wins a tie.
+fn oldest_recyclable(channels: [Channel], now: Tick, earliest: [Tick]) -> Victim? {
+  require earliest.size == channels.size
+
+  var oldest: Victim? = none
+  for position, channel in channels {
+    segment = channel.timeline.oldest_recyclable(now, earliest[position]) else continue
+    if oldest is some(best) and best.segment.span.end <= segment.span.end { continue }
+    oldest = Victim { channel: position, segment }
+  }
+
+  oldest
+}
