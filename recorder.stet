@@ -5,8 +5,9 @@
 
 pub module
 
-import ./core/channel { Channel }
+import ./core/channel { Channel, sync_all }
 import ./core/geometry
+import ./core/mount
 import ./core/playback
 import ./core/problem
 import ./core/recycling
@@ -46,6 +47,21 @@ pub fn Recorder.format(layout: Layout = Layout {}, now: Tick = 0) -> Recorder fa
   volume = Volume.format(layout, now)
   count = volume.geometry.segment_count
   Recorder { volume, free_slots: List.filled_by(count, position => count - 1 - position) }
+}
+
+// Opens a formatted disk, however its last use ended. It reads one block for each segment.
+pub fn Recorder.mount() -> Recorder fails Problem uses BlockDevice {
+  var volume = Volume.open()
+  var channels = mount.load_channels(edit volume)
+  free_slots = mount.load_segments(edit volume, edit channels)
+  Recorder { volume, channels, free_slots }
+}
+
+// Makes all the sound so far, and the clock, safe from a power cut. Call it as often as you can't
+// afford to lose more, and before you drop the recorder. Other changes are safe once they return.
+pub fn Recorder.sync(edit self) fails Problem uses BlockDevice {
+  @check_health()
+  sync_all(edit @volume, edit @channels)
 }
 
 pub fn Recorder.now(self) -> Tick { @volume.now }

@@ -1,14 +1,15 @@
 // A channel, which is a file that's addressed by time. Its record is:
 //
-//     frame size: u32 | history: u64 | start: u64 | name
+//     frame size: u32 | history: u64 | start: u64 | recycled until: u64 | name
 
+import ./index { Index }
 import ./problem { Problem }
-import ./segment { FrameSize, OpenSegment }
+import ./segment { FrameSize, OpenSegment, read_index }
 import ./time { Span, Tick }
 import ./timeline { Segment, Timeline }
 import ./volume { Volume }
 
-const size_before_name = 20
+const size_before_name = 28
 
 pub type Channel {
   pub readonly number: u32,
@@ -18,6 +19,9 @@ pub type Channel {
   // The clock when the channel was added.
   pub readonly start: Tick,
   pub timeline: Timeline,
+
+  // The channel's recording reached at least this far, even if no segment is left to show it.
+  recycled_until: Tick,
   pub readonly open: OpenSegment? = none,
 }
 
@@ -34,7 +38,8 @@ pub fn Channel.create(
   if frame_size > volume.geometry.sound_size() { fail Problem.frame_too_large }
 
   start = volume.now
-  channel = Channel { number, name, frame_size, start, timeline: Timeline.new(start, history) }
+  timeline = Timeline.new(start, history)
+  channel = Channel { number, name, frame_size, start, timeline, recycled_until: start }
   channel.save(edit volume)
   channel
 }
@@ -44,8 +49,56 @@ pub fn Channel.save(self, edit volume: Volume) {
   payload.put_le32(u32(@frame_size))
   payload.put_le64(u64(@timeline.history))
   payload.put_le64(u64(@start))
+  payload.put_le64(u64(@recycled_until))
   payload.extend(@name)
   volume.write_record(volume.geometry.channel_block(@number), payload)
+  volume.sync()
+}
+
+// Returns the channel without its segments, or none if the record makes no sense.
+pub fn Channel.decode(volume: Volume, number: u32, payload: [u8]) -> Channel? {
+  frame_size = try FrameSize.of(try payload.le32(0))
+  history = try Tick.of(try payload.le_i64(4))
+  start = try Tick.of(try payload.le_i64(12))
+  recycled_until = try Tick.of(try payload.le_i64(20))
+  name = try payload[size_before_name..].utf8()
+  if frame_size > volume.geometry.sound_size() { return none }
+  if not start <= recycled_until <= volume.now { return none }
+
+  timeline = Timeline.new(recycled_until, history)
+  Channel { number, name, frame_size, start, timeline, recycled_until }
+}
+
+pub fn Channel.reopen(edit self, volume: Volume, segment: Segment) {
+  @open = OpenSegment.resume(volume, segment.slot, @saved_index(volume, segment), @frame_size)
+}
+
+// Reads a segment's index. One that isn't this segment's is damage, since it would play the wrong
+// sound or hide some as silence.
+pub fn Channel.saved_index(self, volume: Volume, segment: Segment) -> Index {
+  if read_index(volume, segment.slot) is some(index)
+      and index.channel == @number
+      and index.start == segment.span.start
+      and index.end() == segment.span.end
+      and index.frames() <= @frames_per_segment(volume) {
+    return index
+  }
+
+  fail Problem.damaged(volume.geometry.index_block(segment.slot))
+}
+
+// Saves what every channel has recorded, and the clock.
+pub fn sync_all(edit volume: Volume, edit channels: [Channel]) {
+  for channel in channels {
+    if channel.open is some(open) { open.write_partial_block(edit volume) }
+  }
+
+  volume.sync()
+  for edit channel in channels {
+    if edit channel.open is some(open) { open.write_index(edit volume) }
+  }
+
+  volume.write_clock()
   volume.sync()
 }
 
@@ -64,6 +117,15 @@ pub fn Channel.is_open(self, segment: Segment) -> Bool { @open?.slot == segment.
 pub fn Channel.recycle(edit self, edit volume: Volume, segment: Segment) {
   @timeline.recycle(segment, volume.now)
   if @is_open(segment) { @open = none }
+
+  // A mount has to find that the recording went on past this segment, or it would take the time for
+  // silence. A later index shows that, once it's synced. An open segment may not have one yet.
+  volume.sync()
+  next = @timeline.first_starting_from(segment.span.end)
+  if next is none or (next is some(later) and @is_open(later)) {
+    @recycled_until = max(@recycled_until, segment.span.end)
+    @save(edit volume)
+  }
 
   volume.write_record(volume.geometry.index_block(segment.slot), [])
   volume.sync()

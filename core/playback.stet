@@ -3,7 +3,7 @@
 import ./channel { Channel }
 import ./index { Index }
 import ./problem { Problem }
-import ./segment { FrameSize, read_index, read_saved_sound }
+import ./segment { FrameSize, read_saved_sound }
 import ./time { Span, Tick }
 import ./timeline { Segment }
 import ./volume { Volume }
@@ -45,22 +45,13 @@ fn play_segment(
     })
   }
 
-  // An index that isn't this segment's would play the wrong sound, or hide some as silence.
-  index = read_index(volume, segment.slot) else fail damaged_index(volume, segment)
-  if index.channel != channel.number
-      or index.start != segment.span.start
-      or index.end() != segment.span.end
-      or index.frames() > channel.frames_per_segment(volume) {
-    fail damaged_index(volume, segment)
-  }
-
-  play_runs(index, channel.frame_size, span, edit pieces, (start, end) => {
-    read_saved_sound(volume, segment.slot, start, end)
-  })
-}
-
-fn damaged_index(volume: Volume, segment: Segment) -> Problem {
-  :damaged(volume.geometry.index_block(segment.slot))
+  play_runs(
+    channel.saved_index(volume, segment),
+    channel.frame_size,
+    span,
+    edit pieces,
+    (start, end) => { read_saved_sound(volume, segment.slot, start, end) },
+  )
 }
 
 // The runs' sound is packed end to end, so one read fetches all of it.

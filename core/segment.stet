@@ -31,6 +31,19 @@ pub fn OpenSegment.new(
   OpenSegment { slot, index: Index.new(channel, start), frame_size }
 }
 
+// Carries on with a segment that's on the disk.
+pub fn OpenSegment.resume(
+  volume: Volume,
+  slot: Size,
+  take index: Index,
+  frame_size: FrameSize,
+) -> OpenSegment {
+  size = index.frames() * frame_size
+  whole = size - size % volume.geometry.block_size
+  partial_block = if whole < size { read_saved_sound(volume, slot, whole, size) } else { [] }
+  OpenSegment { slot, index, frame_size, partial_block }
+}
+
 // How many more frames it can take, if they start at this moment.
 pub fn OpenSegment.room_at(self, volume: Volume, moment: Tick) -> Size {
   is_index_full = @index.runs.size >= max_runs(volume.payload_limit())

@@ -86,7 +86,7 @@ fn Timeline.first_unheld(self, earliest: Tick) -> Segment? {
 
 fn Timeline.skip_held(edit self) { @held_before = @first_unheld(0)?.span.start else @end }
 
-fn Timeline.first_starting_from(self, moment: Tick) -> Segment? {
+pub fn Timeline.first_starting_from(self, moment: Tick) -> Segment? {
   var later = @segments.iter().at_least(moment)
   later.next()?.value
 }

@@ -25,6 +25,7 @@ pub type Volume {
   // Every record carries this, so whatever survives a power cut brings along a clock that was
   // late enough to allow it.
   pub now: Tick,
+  last_written_now: Tick? = none,
 
   // After a failed write, nobody knows what the disk holds.
   pub readonly has_failed: Bool = false,
@@ -67,7 +68,12 @@ pub fn Volume.open() -> Volume {
   volume
 }
 
-pub fn Volume.write_superblock(edit self) {
+// Writes the clock, unless some record already has it.
+pub fn Volume.write_clock(edit self) {
+  if @last_written_now != @now { @write_superblock() }
+}
+
+fn Volume.write_superblock(edit self) {
   layout = @geometry.layout
   var payload = copy magic.bytes
   payload.put_le32(layout.segment_blocks)
@@ -95,12 +101,20 @@ pub fn Volume.write_record(edit self, block: Size, payload: [u8]) {
   bytes[header_size..header_size + payload.size].copy_from(payload)
   bytes.store_le32(0, checksum(block, bytes[4..header_size + payload.size]))
   @write_blocks(block, bytes)
+  @last_written_now = @now
 }
 
 pub fn Volume.read_record(self, block: Size) -> Record {
   var bytes = List.filled(@geometry.block_size, u8(0))
   read_blocks(block, edit bytes)
   decode_record(block, bytes) else fail Problem.damaged(block)
+}
+
+// Returns a record's payload, and brings the clock up to the time when it was written.
+pub fn Volume.recover_record(edit self, block: Size) -> List<u8> {
+  Record { now, payload } = @read_record(block)
+  @now = max(@now, now)
+  payload
 }
 
 fn decode_record(block: Size, bytes: [u8]) -> Record? {

@@ -22,10 +22,10 @@ test "a channel needs a new name, a block to keep it in, and frames that fit a s
   var recorder = Recorder.format(layout)
   _ = recorder.add_channel("tower", 0, frame_size: 128)
   expect recorder.add_channel("tower", 0) fails :name_taken
-  expect recorder.add_channel("x".repeat(29), 0) fails :name_too_long(28)
+  expect recorder.add_channel("x".repeat(21), 0) fails :name_too_long(20)
   expect recorder.add_channel("video", 0, frame_size: 129) fails :frame_too_large
 
-  _ = recorder.add_channel("x".repeat(28), 0)
+  _ = recorder.add_channel("x".repeat(20), 0)
   third = recorder.add_channel("ground", 0)
   expect recorder.add_channel("apron", 0) fails :too_many_channels
   expect Recorder.format(layout).channel_info(third) fails :no_such_channel

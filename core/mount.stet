@@ -1,0 +1,69 @@
+// Rebuilds what's kept in memory from the disk's records. There's no journal to replay and no free
+// list to repair, since each segment's index says whose it is.
+
+import ./channel { Channel }
+import ./problem { Problem }
+import ./time { Span }
+import ./timeline { Segment }
+import ./volume { Volume }
+import ./index as indexes
+
+pub fn load_channels(edit volume: Volume) -> List<Channel> {
+  var channels = List<Channel>()
+  for number in 0..volume.geometry.layout.max_channels {
+    block = volume.geometry.channel_block(number)
+    payload = volume.recover_record(block)
+    if payload.is_empty() { continue }
+
+    // Channels are added in order, and never removed.
+    if number != channels.size { fail Problem.damaged(block) }
+    channels.push(Channel.decode(volume, number, payload) else fail Problem.damaged(block))
+  }
+
+  channels
+}
+
+// Gives each channel its segments, and returns the slots that are free.
+pub fn load_segments(edit volume: Volume, edit channels: [Channel]) -> List<Size> {
+  var free_slots = List<Size>(), found = List.filled(channels.size, List<Segment>())
+  for slot in reverse 0..volume.geometry.segment_count {
+    block = volume.geometry.index_block(slot)
+    payload = volume.recover_record(block)
+    if payload.is_empty() {
+      free_slots.push(slot)
+      continue
+    }
+
+    index = indexes.decode(payload) else fail Problem.damaged(block)
+    owner = channels.get(index.channel) else fail Problem.damaged(block)
+    if index.frames() > owner.frames_per_segment(volume) or index.end() > volume.now {
+      fail Problem.damaged(block)
+    }
+
+    found[index.channel].push(Segment { slot, span: Span { start: index.start, end: index.end() } })
+  }
+
+  for position, segments in found {
+    restore(volume, edit channels[position], segments.sorted_by(segment => segment.span.start))
+  }
+
+  free_slots
+}
+
+fn restore(volume: Volume, edit channel: Channel, segments: [Segment]) {
+  var end = channel.start
+  for segment in segments {
+    if segment.span.start < end {
+      fail Problem.damaged(volume.geometry.index_block(segment.slot))
+    }
+
+    channel.timeline.cover(segment)
+    end = segment.span.end
+  }
+
+  // If later time has been recycled, the last segment stays closed. Adding to it would turn that
+  // time into silence.
+  if segments.last() is some(last) and last.span.end == channel.timeline.end {
+    channel.reopen(volume, last)
+  }
+}

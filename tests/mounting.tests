@@ -1,0 +1,62 @@
+import recorder { Recorder }
+import ../disk { BlockDevice }
+import ./helpers { layout, recycled, silence, sound, tiny_disk, tone }
+
+with BlockDevice = tiny_disk(3)
+
+test "a mount finds the channels, the clock and the synced sound, and carries on in mid-block" {
+  expect Recorder.mount() fails :not_formatted
+  var recorder = Recorder.format(layout, now: 5)
+  tower = recorder.add_channel("tower", history: 77, frame_size: 2)
+  recorder.advance_to(100)
+  recorder.write(tower, 10, tone(140))
+  recorder.sync()
+  recorder.advance_to(200)
+  recorder.sync()
+  info = recorder.channel_info(tower)
+
+  BlockDevice.cut_power(each(0..4))
+  recorder = Recorder.mount()
+  expect recorder.now() == 200 and recorder.channel_info(tower) == info
+
+  recorder.write(tower, 80, tone(60))
+  expect recorder.play(tower, 5, 200)
+    == [silence(5, 10), sound(10, tone(200), 2), silence(110, 200)]
+  expect recorder.free_segments() == 1
+}
+
+test "a channel whose segments have all been recycled still knows it after a mount" {
+  var recorder = Recorder.format(layout)
+  tower = recorder.add_channel("tower", 0)
+  ground = recorder.add_channel("ground", 0)
+  recorder.advance_to(1000)
+  recorder.write(tower, 10, tone(5))
+  recorder.write(ground, 20, tone(384))
+
+  BlockDevice.cut_power(each(0..4))
+  recorder = Recorder.mount()
+  expect recorder.play(tower, 0, 1000) == [recycled(0, 15), silence(15, 1000)]
+}
+
+test "a sync with nothing new to save leaves the disk alone" {
+  var recorder = Recorder.format(layout)
+  tower = recorder.add_channel("tower", 0)
+  recorder.advance_to(10)
+  recorder.write(tower, 0, tone(5))
+  recorder.sync()
+  before = BlockDevice.counts
+  recorder.sync()
+  expect BlockDevice.counts == before
+}
+
+test "a mount names a damaged record, and doesn't guess what it held" {
+  var recorder = Recorder.format(layout)
+  tower = recorder.add_channel("tower", 0)
+  recorder.advance_to(10)
+  recorder.write(tower, 0, tone(5))
+  recorder.sync()
+
+  block = each(0, 1, 2, 7, 10)
+  BlockDevice.damage(block * 64 + 9, 4)
+  expect Recorder.mount() fails :damaged(block)
+}
