@@ -7,6 +7,7 @@ pub module
 
 import ./core/channel { Channel, sync_all }
 import ./core/geometry
+import ./core/incident { SavedIncident, check_name }
 import ./core/mount
 import ./core/playback
 import ./core/problem
@@ -38,15 +39,32 @@ pub data ChannelInfo {
   end: Tick,
 }
 
+pub data Incident { name: Text, span: Span, channels: List<ChannelId> }
+
+// Whether an incident was marked in time to keep all of it.
+pub type Marked = whole | partly_recycled
+
+// What one channel carried during an incident.
+pub data Track { channel: ChannelId, pieces: List<Piece> }
+
 // It's unique because a copy would hand out the same segments twice.
-pub unique type Recorder { volume: Volume, channels: List<Channel> = [], free_slots: List<Size> }
+pub unique type Recorder {
+  volume: Volume,
+  channels: List<Channel> = [],
+  incident_table: List<SavedIncident?>,
+  free_slots: List<Size>,
+}
 
 // Erases the disk, and starts the clock at `now`.
 pub fn Recorder.format(layout: Layout = Layout {}, now: Tick = 0) -> Recorder fails Problem
     uses BlockDevice {
   volume = Volume.format(layout, now)
   count = volume.geometry.segment_count
-  Recorder { volume, free_slots: List.filled_by(count, position => count - 1 - position) }
+  Recorder {
+    volume,
+    incident_table: List.filled(layout.max_incidents, none),
+    free_slots: List.filled_by(count, position => count - 1 - position),
+  }
 }
 
 // Opens a formatted disk, however its last use ended. It reads one block for each segment.
@@ -54,7 +72,8 @@ pub fn Recorder.mount() -> Recorder fails Problem uses BlockDevice {
   var volume = Volume.open()
   var channels = mount.load_channels(edit volume)
   free_slots = mount.load_segments(edit volume, edit channels)
-  Recorder { volume, channels, free_slots }
+  incident_table = mount.load_incidents(edit volume, edit channels)
+  Recorder { volume, channels, incident_table, free_slots }
 }
 
 // Makes all the sound so far, and the clock, safe from a power cut. Call it as often as you can't
@@ -171,6 +190,83 @@ pub fn Recorder.seek(self, id: ChannelId, moment: Tick) -> Content fails Problem
   var pieces = List<Piece>()
   _ = playback.play_some(@volume, channel, Span { start: moment, end: moment + 1 }, edit pieces)
   pieces.remove(0).content
+}
+
+// Keeps the time from `start` up to `end` on these channels, until the incident is released. It may
+// end in the future, and overlap others. If some of it's already gone, the rest is still kept.
+pub fn Recorder.mark_incident(
+  edit self,
+  name: Str,
+  start: Tick,
+  end: Tick,
+  channels: [ChannelId],
+) -> Marked fails Problem uses BlockDevice {
+  @check_health()
+  if start >= end or channels.is_empty() { fail Problem.empty_incident }
+  for id in channels { _ = @position_of(id) }
+  check_name(@volume, name)
+  if @find_incident(name) is not none { fail Problem.name_taken }
+  number = @incident_table.find_where(entry => entry is none) else fail Problem.too_many_incidents
+
+  var numbers = channels.map(id => id.number).sorted()
+  numbers.dedup()
+  incident = SavedIncident { number, name, span: Span { start, end }, channels: numbers }
+
+  // The sound goes first, so that a saved incident never lacks what had been recorded of it.
+  @sync()
+  incident.save(edit @volume)
+
+  var marked = Marked.whole
+  for position in incident.channels {
+    edit channel = @channels[position]
+    channel.timeline.hold(incident.span)
+    part = channel.recorded_part(incident.span, @volume.now) else continue
+    if channel.timeline.has_recycled_any(part) { marked = :partly_recycled }
+  }
+
+  @incident_table[number] = incident
+  marked
+}
+
+// Lets an incident's segments be recycled in their turn, unless something else keeps them.
+pub fn Recorder.release_incident(edit self, name: Str) fails Problem uses BlockDevice {
+  @check_health()
+  incident = copy (@find_incident(name) else fail Problem.no_such_incident)
+  incident.erase(edit @volume)
+  for position in incident.channels { @channels[position].timeline.release(incident.span) }
+  @incident_table[incident.number] = none
+}
+
+// Every incident, in order of their starts and then their names.
+pub fn Recorder.incidents(self) -> List<Incident> {
+  var incidents = @incident_table.filter_map(entry => {
+    saved = try entry
+    channels = saved.channels.map(number => ChannelId { number })
+    Incident { name: saved.name, span: saved.span, channels }
+  })
+
+  incidents.sort_by(incident => (incident.span.start, incident.name[..]))
+  incidents
+}
+
+// Plays each of an incident's channels, as far as the incident has been recorded so far.
+pub fn Recorder.play_incident(self, name: Str) -> List<Track> fails Problem uses BlockDevice {
+  @check_health()
+  incident = @find_incident(name) else fail Problem.no_such_incident
+  incident.channels.map(number => {
+    channel = ChannelId { number }
+    part = @channels[number].recorded_part(incident.span, @volume.now)
+    pieces = if part is some(span) { @play(channel, span.start, span.end) } else { [] }
+    Track { channel, pieces }
+  })
+}
+
+fn Recorder.find_incident(self, name: Str) -> read SavedIncident? {
+  for entry in @incident_table {
+    if entry is some(incident) and incident.name == name { return incident }
+  }
+
+  none
 }
 
 fn Recorder.position_of(self, id: ChannelId) -> Size {

@@ -111,6 +111,12 @@ pub fn Channel.room_at(self, volume: Volume, moment: Tick) -> Size {
   if @open is some(open) { open.room_at(volume, moment) } else { 0 }
 }
 
+// The part of a span that's between the channel's start and the clock.
+pub fn Channel.recorded_part(self, span: Span, now: Tick) -> Span? {
+  (start, end) = (max(span.start, @start), min(span.end, now))
+  if start < end { Span { start, end } } else { none }
+}
+
 pub fn Channel.is_open(self, segment: Segment) -> Bool { @open?.slot == segment.slot }
 
 // Frees a segment. Its index is safely erased before any new sound can land under it.

@@ -25,7 +25,9 @@ pub type Geometry {
 }
 
 pub fn Geometry.new(shape: Shape, layout: Layout) -> Geometry {
-  if shape.block_size < min_block_size { fail Problem.blocks_too_small }
+  // An incident's block has 32 bytes of other fields, a bit for each channel, and then a name.
+  needed = max(min_block_size, 33 + Int(layout.max_channels).ceil_div(8))
+  if shape.block_size < needed { fail Problem.blocks_too_small }
   if i128(shape.block_size) * layout.segment_blocks >= 1 << 32 { fail Problem.segments_too_large }
 
   segment_count = (shape.block_count - first_segment_block(layout)) / Int(layout.segment_blocks)

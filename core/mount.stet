@@ -2,6 +2,7 @@
 // list to repair, since each segment's index says whose it is.
 
 import ./channel { Channel }
+import ./incident { SavedIncident }
 import ./problem { Problem }
 import ./time { Span }
 import ./timeline { Segment }
@@ -66,4 +67,27 @@ fn restore(volume: Volume, edit channel: Channel, segments: [Segment]) {
   if segments.last() is some(last) and last.span.end == channel.timeline.end {
     channel.reopen(volume, last)
   }
+}
+
+// Returns the table of incidents, and makes their channels hold them.
+pub fn load_incidents(edit volume: Volume, edit channels: [Channel]) -> List<SavedIncident?> {
+  var incidents = List<SavedIncident?>()
+  for number in 0..volume.geometry.layout.max_incidents {
+    block = volume.geometry.incident_block(number)
+    payload = volume.recover_record(block)
+    if payload.is_empty() {
+      incidents.push(none)
+      continue
+    }
+
+    incident = SavedIncident.decode(volume, number, payload) else fail Problem.damaged(block)
+    for position in incident.channels {
+      edit channel = channels.get(position) else fail Problem.damaged(block)
+      channel.timeline.hold(incident.span)
+    }
+
+    incidents.push(incident)
+  }
+
+  incidents
 }

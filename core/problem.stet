@@ -13,6 +13,9 @@ pub type Problem =
   | name_too_long(Size)
   | name_taken
   | no_such_channel
+  | too_many_incidents
+  | empty_incident
+  | no_such_incident
   | clock_went_back
   | partial_frame
   | out_of_order
@@ -35,6 +38,9 @@ pub Problem is Shown {
       :name_too_long(limit) => "this disk's blocks have room for a name of {limit} bytes"
       :name_taken => "that name is in use"
       :no_such_channel => "that channel isn't on this disk"
+      :too_many_incidents => "the disk already has its max_incidents"
+      :empty_incident => "an incident needs at least one tick and one channel"
+      :no_such_incident => "no incident has that name"
       :clock_went_back => "the clock can't go back"
       :partial_frame => "the sound isn't a whole number of frames"
       :out_of_order => "the sound starts before the channel's recording ends"

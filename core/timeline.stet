@@ -13,7 +13,7 @@ pub data Segment { slot: Size, span: Span }
 pub type Timeline {
   // Where the channel's last sound ended, whether or not that's been recycled.
   pub readonly end: Tick,
-  pub history: Tick,
+  pub readonly history: Tick,
 
   // By the start of their spans.
   segments: SortedMap<Tick, Segment> = SortedMap.new(),
@@ -43,6 +43,19 @@ pub fn Timeline.locate(self, moment: Tick) -> Place {
   }
 
   :recycled_until(@first_starting_from(moment)?.span.start else @end)
+}
+
+pub fn Timeline.has_recycled_any(self, span: Span) -> Bool {
+  var at = span.start
+  while at < span.end {
+    match @locate(at) {
+      :kept(segment) => at = segment.span.end
+      :recycled_until(_) => return true
+      :after_last_sound => break
+    }
+  }
+
+  false
 }
 
 pub fn Timeline.hold(edit self, span: Span) {

@@ -15,6 +15,10 @@ test "a formatted disk opens with its layout and its clock" {
 
 test "a layout has to suit the disk" {
   expect Geometry.new(Shape { block_size: 63, block_count: 99 }, layout) fails :blocks_too_small
+  expect Geometry.new(
+    Shape { block_size: 64, block_count: 9999 },
+    Layout { max_channels: 249 },
+  ) fails :blocks_too_small
   expect Geometry.new(Shape { block_size: 64, block_count: 6 }, layout) fails :disk_too_small
   expect Geometry.new(Shape { block_size: 64, block_count: 7 }, layout).segment_count == 1
   expect Geometry.new(
