@@ -131,6 +131,8 @@ pub fn read_blocks(first_block: Size, edit into: [u8]) {
 }
 
 pub fn Volume.write_blocks(edit self, first_block: Size, bytes: [u8]) {
+  require bytes.size % @geometry.block_size == 0
+
   @has_unsynced_writes = true
   if BlockDevice.write(first_block, bytes) is not :done {
     @has_failed = true
