@@ -1,0 +1,80 @@
+// Records that have a good checksum and bad contents, as a faulty program might leave.
+
+import recorder { Recorder }
+import ../core/volume { Volume }
+import ../disk { BlockDevice, SimulatedDisk }
+import ./helpers { layout, tiny_disk, tone }
+
+// The superblock, two channels, an incident and three indexes are in these blocks.
+const records = [0, 1, 2, 4, 7, 10, 13]
+
+fn used_disk() -> SimulatedDisk {
+  var disk = tiny_disk(4)
+  with BlockDevice = edit disk {
+    var recorder = Recorder.format(layout)
+    tower = recorder.add_channel("tower", 10)
+    ground = recorder.add_channel("ground", 0, frame_size: 2)
+    recorder.advance_to(500)
+    for at in [10, 100, 200] { recorder.write(tower, at, tone(70)) }
+    recorder.write(ground, 5, tone(10))
+    _ = recorder.mark_incident("drill", 20, 30, [tower, ground])
+  }
+
+  disk
+}
+
+fn rewrite(block: Size, change: fn(edit List<u8>)) {
+  var volume = Volume.open()
+  var payload = volume.recover_record(block)
+  change(edit payload)
+  volume.write_record(block, payload)
+}
+
+fn use_everything(edit recorder: Recorder) {
+  for incident in recorder.incidents() { _ = recorder.play_incident(incident.name) }
+  for id in recorder.channel_ids() {
+    info = recorder.channel_info(id)
+    _ = recorder.play(id, info.start, recorder.now())
+    recorder.advance_to(recorder.now() + 100)
+    recorder.write(id, info.end, tone(100 * info.frame_size)) catch :full {}
+  }
+
+  recorder.sync()
+}
+
+test "a changed or shortened record is refused at the mount, or else the disk works" {
+  block = each(records)
+  for at in 0..48 {
+    for bits in [u8(0), 1, 2, 16, 128] {
+      with BlockDevice = used_disk() {
+        rewrite(block, (edit payload) => {
+          if bits == 0 { payload.truncate(at) } else if at < payload.size { payload[at] ^= bits }
+        })
+
+        var recorder = Recorder.mount() catch problem {
+          expect problem is :damaged(_)
+            | :not_formatted
+            | :disk_too_small
+            | :blocks_too_small
+            | :segments_too_large
+          continue
+        }
+
+        expect use_everything(edit recorder) succeeds
+      }
+    }
+  }
+}
+
+test "two segments can't hold the same time" with BlockDevice = used_disk() {
+  first = Volume.open().read_record(7).payload
+  rewrite(16, (edit payload) => payload.extend(first))
+  expect Recorder.mount() fails :damaged(7 | 16)
+}
+
+test "an index that changes under a mounted recorder isn't played" with BlockDevice = used_disk() {
+  recorder = Recorder.mount()
+  second = Volume.open().read_record(10).payload
+  rewrite(7, (edit payload) => { payload = second })
+  expect recorder.seek(recorder.channel_ids()[0], 10) fails :damaged(7)
+}
