@@ -65,12 +65,27 @@ pub fn Channel.decode(volume: Volume, number: u32, payload: [u8]) -> Channel? {
   if frame_size > volume.geometry.sound_size() { return none }
   if not start <= recycled_until <= volume.now { return none }
 
-  timeline = Timeline.new(recycled_until, history)
+  timeline = Timeline.new(start, history)
   Channel { number, name, frame_size, start, timeline, recycled_until }
 }
 
-pub fn Channel.reopen(edit self, volume: Volume, segment: Segment) {
-  @open = OpenSegment.resume(volume, segment.slot, @saved_index(volume, segment), @frame_size)
+// Gives a decoded channel the segments that a mount found for it, in order of their starts.
+pub fn Channel.restore(edit self, volume: Volume, segments: [Segment]) {
+  for segment in segments {
+    if segment.span.start < @timeline.end {
+      fail Problem.damaged(volume.geometry.index_block(segment.slot))
+    }
+
+    @timeline.add(segment)
+  }
+
+  // If later time has been recycled, the last segment stays closed. Adding to it would turn that
+  // time into silence.
+  if @recycled_until > @timeline.end {
+    @timeline.skip_to(@recycled_until)
+  } else if segments.last() is some(last) {
+    @open = OpenSegment.resume(volume, last.slot, @saved_index(volume, last), @frame_size)
+  }
 }
 
 // Reads a segment's index. One that isn't this segment's is damage, since it would play the wrong
@@ -154,8 +169,13 @@ pub fn Channel.append(
     edit open = @open else panic("a channel with room has an open segment")
     end = min(span.end, at + open.room_at(volume, at))
     part = sound[(at - span.start) * @frame_size..(end - span.start) * @frame_size]
+    if open.index.runs.is_empty() {
+      @timeline.add(Segment { slot: open.slot, span: Span { start: open.index.start, end } })
+    } else {
+      @timeline.grow_to(end)
+    }
+
     open.append(edit volume, Span { start: at, end }, part)
-    @timeline.cover(Segment { slot: open.slot, span: Span { start: open.index.start, end } })
     at = end
   }
 }

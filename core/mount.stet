@@ -45,28 +45,10 @@ pub fn load_segments(edit volume: Volume, edit channels: [Channel]) -> List<Size
   }
 
   for position, segments in found {
-    restore(volume, edit channels[position], segments.sorted_by(segment => segment.span.start))
+    channels[position].restore(volume, segments.sorted_by(segment => segment.span.start))
   }
 
   free_slots
-}
-
-fn restore(volume: Volume, edit channel: Channel, segments: [Segment]) {
-  var end = channel.start
-  for segment in segments {
-    if segment.span.start < end {
-      fail Problem.damaged(volume.geometry.index_block(segment.slot))
-    }
-
-    channel.timeline.cover(segment)
-    end = segment.span.end
-  }
-
-  // If later time has been recycled, the last segment stays closed. Adding to it would turn that
-  // time into silence.
-  if segments.last() is some(last) and last.span.end == channel.timeline.end {
-    channel.reopen(volume, last)
-  }
 }
 
 // Returns the table of incidents, and makes their channels hold them.

@@ -15,8 +15,10 @@ pub type Timeline {
   pub readonly end: Tick,
   pub readonly history: Tick,
 
-  // By the start of their spans.
-  segments: SortedMap<Tick, Segment> = SortedMap.new(),
+  // The segment that has the last sound grows with every write, so it's kept out of the tree. The
+  // others are found by the start of their spans.
+  newest: Segment? = none,
+  older: SortedMap<Tick, Segment> = SortedMap.new(),
 
   // The spans of the channel's incidents, in order of their starts. They may overlap.
   holds: List<Span> = [],
@@ -30,10 +32,29 @@ pub type Place = kept(Segment) | recycled_until(Tick) | after_last_sound
 
 pub fn Timeline.new(end: Tick, history: Tick) -> Timeline { Timeline { end, history } }
 
-// Adds a segment after the others, or lengthens the newest one.
-pub fn Timeline.cover(edit self, segment: Segment) {
-  _ = @segments.put(segment.span.start, segment)
-  @end = max(@end, segment.span.end)
+// Adds a segment after the others. Any time between them has been recycled.
+pub fn Timeline.add(edit self, segment: Segment) {
+  require segment.span.start >= @end
+
+  @skip_to(segment.span.end)
+  @newest = segment
+}
+
+// Lengthens the newest segment.
+pub fn Timeline.grow_to(edit self, end: Tick) {
+  require end >= @end
+
+  edit newest = @newest else panic("only a segment that's there can grow")
+  newest.span.end = end
+  @end = end
+}
+
+// Moves the end over time that has been recycled.
+pub fn Timeline.skip_to(edit self, end: Tick) {
+  require end > @end
+
+  if @newest.take() is some(segment) { _ = @older.put(segment.span.start, segment) }
+  @end = end
 }
 
 pub fn Timeline.locate(self, moment: Tick) -> Place {
@@ -82,7 +103,7 @@ pub fn Timeline.oldest_recyclable(self, now: Tick, earliest: Tick) -> Segment? {
 pub fn Timeline.recycle(edit self, segment: Segment, now: Tick) {
   require @may_recycle(segment.span, now)
 
-  _ = @segments.remove(segment.span.start)
+  if @newest == segment { @newest = none } else { _ = @older.remove(segment.span.start) }
   @skip_held()
 }
 
@@ -100,11 +121,13 @@ fn Timeline.first_unheld(self, earliest: Tick) -> Segment? {
 fn Timeline.skip_held(edit self) { @held_before = @first_unheld(0)?.span.start else @end }
 
 pub fn Timeline.first_starting_from(self, moment: Tick) -> Segment? {
-  var later = @segments.iter().at_least(moment)
-  later.next()?.value
+  var later = @older.iter().at_least(moment)
+  if later.next() is some(entry) { return entry.value }
+  if @newest is some(segment) and segment.span.start >= moment { segment } else { none }
 }
 
 fn Timeline.last_starting_by(self, moment: Tick) -> Segment? {
-  var earlier = @segments.iter().at_most(moment).descending()
+  if @newest is some(segment) and segment.span.start <= moment { return segment }
+  var earlier = @older.iter().at_most(moment).descending()
   earlier.next()?.value
 }

@@ -5,7 +5,7 @@ fn segment(number: Size) -> Segment {
 // Four segments, of ten ticks each.
 fn four_segments(history: Tick) -> Timeline {
   var timeline = Timeline.new(0, history)
-  for number in 0..4 { timeline.cover(segment(number)) }
+  for number in 0..4 { timeline.add(segment(number)) }
   timeline
 }
 
@@ -33,7 +33,7 @@ test "a segment becomes held when it grows into an incident" {
   var timeline = four_segments(0)
   timeline.hold(Span { start: 45, end: 50 })
   expect timeline.oldest_recyclable(99, 30) == segment(3)
-  timeline.cover(Segment { slot: 3, span: Span { start: 30, end: 46 } })
+  timeline.grow_to(46)
   expect timeline.oldest_recyclable(99, 30) is none
 }
 
