@@ -27,6 +27,25 @@ pub type Timeline {
   // for each segment that's recycled.
   held_before: Tick = 0,
 }
+  claim @older.is_valid()
+  claim every entry in @older.entries() { entry.key == entry.value.span.start }
+  claim every entry in @older.entries() { entry.value.span.end <= (@newest?.span.start else @end) }
+  claim if @newest is some(segment) { segment.span.end == @end }
+
+  // No two segments share a tick.
+  claim every a in @older.entries() {
+    every b in @older.entries() {
+      if a.key < b.key { a.value.span.end <= b.key }
+    }
+  }
+
+  claim every i, later in @holds {
+    every j in 0..i { @holds[j].start <= later.start }
+  }
+  claim @held_before <= @end
+  claim every segment: Segment {
+    if @has(segment) and segment.span.start < @held_before { @is_held(segment.span) }
+  }
 
 pub type Place = kept(Segment) | recycled_until(Tick) | after_last_sound
 
@@ -58,6 +77,18 @@ pub fn Timeline.skip_to(edit self, end: Tick) {
 }
 
 pub fn Timeline.locate(self, moment: Tick) -> Place {
+  claim (result is :after_last_sound) == (moment >= @end)
+  claim if result is :kept(segment) {
+    @has(segment) and segment.span.start <= moment < segment.span.end
+  }
+
+  // Time is only called recycled if no segment has any of it.
+  claim if result is :recycled_until(end) {
+    moment < end <= @end and every segment: Segment {
+      if @has(segment) { segment.span.end <= moment or end <= segment.span.start }
+    }
+  }
+
   if moment >= @end { return :after_last_sound }
   if @last_starting_by(moment) is some(segment) and moment < segment.span.end {
     return :kept(segment)
@@ -91,11 +122,29 @@ pub fn Timeline.release(edit self, span: Span) {
 }
 
 pub fn Timeline.may_recycle(self, span: Span, now: Tick) -> Bool {
+  claim result == every tick in span.start..span.end { not @is_protected(tick, now) }
+
+  // A span that's refused has a protected tick: its last, or the first that it shares with a hold.
+  prove if span.end > now - @history { @is_protected(span.end - 1, now) }
+  prove every hold in @holds {
+    if hold.overlaps(span) { @is_protected(max(hold.start, span.start), now) }
+  }
+
   span.end <= now - @history and not @holds.any(hold => hold.overlaps(span))
 }
 
 // Returns the oldest segment that may be recycled, of those that start at `earliest` or later.
 pub fn Timeline.oldest_recyclable(self, now: Tick, earliest: Tick) -> Segment? {
+  claim if result is some(found) {
+    @has(found) and found.span.start >= earliest and @may_recycle(found.span, now)
+  }
+
+  claim every other: Segment {
+    if @has(other) and other.span.start >= earliest and @may_recycle(other.span, now) {
+      result is some(found) and found.span.end <= other.span.end
+    }
+  }
+
   segment = try @first_unheld(earliest)
   if segment.span.end <= now - @history { segment } else { none }
 }
@@ -109,8 +158,24 @@ pub fn Timeline.recycle(edit self, segment: Segment, now: Tick) {
 
 // Jumps over each incident in one step, however many segments it holds.
 fn Timeline.first_unheld(self, earliest: Tick) -> Segment? {
+  claim if result is some(found) {
+    @has(found) and found.span.start >= earliest and not @is_held(found.span)
+  }
+
+  claim every other: Segment {
+    if @has(other) and other.span.start >= earliest and not @is_held(other.span) {
+      result is some(found) and found.span.start <= other.span.start
+    }
+  }
+
   var segment = try @first_starting_from(max(earliest, @held_before))
-  for hold in @holds {
+  for at, hold in @holds {
+    invariant @has(segment) and segment.span.start >= earliest
+    invariant every i in 0..at { @holds[i].end <= segment.span.start }
+    invariant every other: Segment {
+      if @has(other) and earliest <= other.span.start < segment.span.start { @is_held(other.span) }
+    }
+
     if hold.start >= segment.span.end { break }
     if hold.end > segment.span.start { segment = try @first_starting_from(hold.end) }
   }
@@ -121,13 +186,42 @@ fn Timeline.first_unheld(self, earliest: Tick) -> Segment? {
 fn Timeline.skip_held(edit self) { @held_before = @first_unheld(0)?.span.start else @end }
 
 pub fn Timeline.first_starting_from(self, moment: Tick) -> Segment? {
+  claim if result is some(found) { @has(found) and found.span.start >= moment }
+  claim every other: Segment {
+    if @has(other) and other.span.start >= moment {
+      result is some(found) and found.span.start <= other.span.start
+    }
+  }
+
   var later = @older.iter().at_least(moment)
   if later.next() is some(entry) { return entry.value }
   if @newest is some(segment) and segment.span.start >= moment { segment } else { none }
 }
 
 fn Timeline.last_starting_by(self, moment: Tick) -> Segment? {
+  claim if result is some(found) { @has(found) and found.span.start <= moment }
+  claim every other: Segment {
+    if @has(other) and other.span.start <= moment {
+      result is some(found) and found.span.start >= other.span.start
+    }
+  }
+
   if @newest is some(segment) and segment.span.start <= moment { return segment }
   var earlier = @older.iter().at_most(moment).descending()
   earlier.next()?.value
+}
+
+// The claims are written in these terms.
+
+pub spec fn Timeline.has(self, segment: Segment) -> Bool {
+  @newest == segment or @older.get(segment.span.start) == segment
+}
+
+spec fn Timeline.is_held(self, span: Span) -> Bool {
+  any hold in @holds { hold.start < span.end and span.start < hold.end }
+}
+
+// Whether a tick is within guaranteed history or inside an incident.
+pub spec fn Timeline.is_protected(self, tick: Int, now: Tick) -> Bool {
+  tick >= now - @history or any hold in @holds { hold.start <= tick < hold.end }
 }
