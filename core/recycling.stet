@@ -17,6 +17,23 @@ pub fn choose_victims(
   writer: Size,
   span: Span,
 ) -> List<Victim>? {
+  claim if result is some(victims) {
+    every victim in victims { qualifies(channels, volume.now, victim) }
+  }
+
+  claim if result is some(victims) {
+    every i, victim in victims { not victims[..i].has(victim) }
+  }
+
+  // No segment is passed over for a newer one.
+  claim if result is some(victims) {
+    every other: Victim {
+      if qualifies(channels, volume.now, other) and not victims.has(other) {
+        every victim in victims { victim.segment.span.end <= other.segment.span.end }
+      }
+    }
+  }
+
   channel = channels[writer]
   open_room = channel.room_at(volume, span.start)
   segment_room = channel.frames_per_segment(volume)
@@ -24,6 +41,17 @@ pub fn choose_victims(
   var room = open_room + free_segments * segment_room, victims = List<Victim>()
   var chosen_until = List.filled(channels.size, Tick(0))
   while room < span.ticks() {
+    invariant chosen_until.size == channels.size
+    invariant every victim in victims { qualifies(channels, volume.now, victim) }
+    invariant every victim in victims { victim.segment.span.end <= chosen_until[victim.channel] }
+    invariant every i, victim in victims { not victims[..i].has(victim) }
+    invariant every other: Victim {
+      if qualifies(channels, volume.now, other) and not victims.has(other) {
+        other.segment.span.start >= chosen_until[other.channel]
+          and every victim in victims { victim.segment.span.end <= other.segment.span.end }
+      }
+    }
+
     victim = try oldest_recyclable(channels, volume.now, chosen_until)
     victims.push(victim)
     chosen_until[victim.channel] = victim.segment.span.end
@@ -39,13 +67,41 @@ pub fn choose_victims(
 // after their channel's entry in `earliest`. The first channel wins a tie.
 fn oldest_recyclable(channels: [Channel], now: Tick, earliest: [Tick]) -> Victim? {
   require earliest.size == channels.size
+  claim if result is some(victim) {
+    qualifies(channels, now, victim) and victim.segment.span.start >= earliest[victim.channel]
+  }
+
+  claim every other: Victim {
+    if qualifies(channels, now, other) and other.segment.span.start >= earliest[other.channel] {
+      result is some(victim) and victim.segment.span.end <= other.segment.span.end
+    }
+  }
 
   var oldest: Victim? = none
   for position, channel in channels {
+    invariant if oldest is some(victim) {
+      qualifies(channels, now, victim) and victim.segment.span.start >= earliest[victim.channel]
+    }
+
+    invariant every other: Victim {
+      if other.channel < position
+          and qualifies(channels, now, other)
+          and other.segment.span.start >= earliest[other.channel] {
+        oldest is some(victim) and victim.segment.span.end <= other.segment.span.end
+      }
+    }
+
     segment = channel.timeline.oldest_recyclable(now, earliest[position]) else continue
     if oldest is some(best) and best.segment.span.end <= segment.span.end { continue }
     oldest = Victim { channel: position, segment }
   }
 
   oldest
+}
+
+// Whether the channel has this segment, and no tick of it is in an incident or guaranteed history.
+pub spec fn qualifies(channels: [Channel], now: Tick, victim: Victim) -> Bool {
+  channels.get(victim.channel) is some(channel)
+    and channel.timeline.has(victim.segment)
+    and channel.timeline.may_recycle(victim.segment.span, now)
 }
