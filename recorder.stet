@@ -139,6 +139,12 @@ pub fn Recorder.channel_info(self, id: ChannelId) -> ChannelInfo fails Problem {
 // guaranteed history. If too few qualify, it fails with :full and changes nothing.
 pub fn Recorder.write(edit self, id: ChannelId, at: Tick, sound: [u8]) fails Problem
     uses BlockDevice {
+  claim keeps_protected(@channels, old @channels, old @volume.now)
+  claim if fails :full { identical(self, old self) and BlockDevice.write never called }
+
+  // Sound that's never read can't be moved, so there's no defragmenting.
+  claim BlockDevice.read never called
+
   @check_health()
   position = @position_of(id)
   channel = @channels[position]
@@ -154,10 +160,15 @@ pub fn Recorder.write(edit self, id: ChannelId, at: Tick, sound: [u8]) fails Pro
 }
 
 fn Recorder.make_room(edit self, writer: Size, span: Span) {
+  claim keeps_protected(@channels, old @channels, old @volume.now)
+
   victims = recycling.choose_victims(@volume, @channels, @free_slots.size, writer, span)
     else fail Problem.full
 
   for victim in victims {
+    invariant @volume.now == old @volume.now
+    invariant keeps_protected(@channels, old @channels, @volume.now)
+
     @channels[victim.channel].recycle(edit @volume, victim.segment)
     @free_slots.push(victim.segment.slot)
   }
@@ -183,6 +194,8 @@ pub fn Recorder.play(self, id: ChannelId, start: Tick, end: Tick) -> List<Piece>
 
 // Returns what was on a channel at one moment, in at most two reads.
 pub fn Recorder.seek(self, id: ChannelId, moment: Tick) -> Content fails Problem uses BlockDevice {
+  claim BlockDevice.read.calls.size <= 2
+
   @check_health()
   channel = @channels[@position_of(id)]
   if not channel.start <= moment < @volume.now { fail Problem.not_recorded }
@@ -276,4 +289,10 @@ fn Recorder.position_of(self, id: ChannelId) -> Size {
 
 fn Recorder.check_health(self) {
   if @volume.has_failed { fail Problem.needs_mount }
+}
+
+// Whether each channel still has every segment that was in an incident or in guaranteed history.
+spec fn keeps_protected(after: [Channel], before: [Channel], now: Tick) -> Bool {
+  after.size == before.size
+    and every i, channel in before { after[i].timeline.keeps_protected(channel.timeline, now) }
 }

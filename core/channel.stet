@@ -136,6 +136,13 @@ pub fn Channel.is_open(self, segment: Segment) -> Bool { @open?.slot == segment.
 
 // Frees a segment. Its index is safely erased before any new sound can land under it.
 pub fn Channel.recycle(edit self, edit volume: Volume, segment: Segment) {
+  proved require @timeline.may_recycle(segment.span, volume.now)
+  claim @timeline.has_rules_of(old @timeline)
+  claim every start: Tick {
+    start == segment.span.start
+      or @timeline.starting_at(start) == (old @timeline).starting_at(start)
+  }
+
   @timeline.recycle(segment, volume.now)
   if @is_open(segment) { @open = none }
 
@@ -160,8 +167,12 @@ pub fn Channel.append(
   span: Span,
   sound: [u8],
 ) {
+  claim @timeline.keeps_all_of(old @timeline)
+
   var at = span.start
   while at < span.end {
+    invariant @timeline.keeps_all_of(old @timeline)
+
     if @room_at(volume, at) == 0 {
       @start_segment(edit volume, free_slots.pop() else panic("room is made before a write"))
     }

@@ -54,6 +54,7 @@ pub fn Timeline.new(end: Tick, history: Tick) -> Timeline { Timeline { end, hist
 // Adds a segment after the others. Any time between them has been recycled.
 pub fn Timeline.add(edit self, segment: Segment) {
   require segment.span.start >= @end
+  claim @keeps_all_of(old self)
 
   @skip_to(segment.span.end)
   @newest = segment
@@ -62,6 +63,7 @@ pub fn Timeline.add(edit self, segment: Segment) {
 // Lengthens the newest segment.
 pub fn Timeline.grow_to(edit self, end: Tick) {
   require end >= @end
+  claim @keeps_all_of(old self)
 
   edit newest = @newest else panic("only a segment that's there can grow")
   newest.span.end = end
@@ -71,6 +73,7 @@ pub fn Timeline.grow_to(edit self, end: Tick) {
 // Moves the end over time that has been recycled.
 pub fn Timeline.skip_to(edit self, end: Tick) {
   require end > @end
+  claim @keeps_all_of(old self)
 
   if @newest.take() is some(segment) { _ = @older.put(segment.span.start, segment) }
   @end = end
@@ -150,7 +153,11 @@ pub fn Timeline.oldest_recyclable(self, now: Tick, earliest: Tick) -> Segment? {
 }
 
 pub fn Timeline.recycle(edit self, segment: Segment, now: Tick) {
-  require @may_recycle(segment.span, now)
+  proved require @may_recycle(segment.span, now)
+  claim @has_rules_of(old self)
+  claim every start: Tick {
+    start == segment.span.start or @starting_at(start) == (old self).starting_at(start)
+  }
 
   if @newest == segment { @newest = none } else { _ = @older.remove(segment.span.start) }
   @skip_held()
@@ -213,8 +220,36 @@ fn Timeline.last_starting_by(self, moment: Tick) -> Segment? {
 
 // The claims are written in these terms.
 
+pub spec fn Timeline.starting_at(self, start: Tick) -> Segment? {
+  if @newest?.span.start == start { @newest } else { @older.get(start) }
+}
+
 pub spec fn Timeline.has(self, segment: Segment) -> Bool {
-  @newest == segment or @older.get(segment.span.start) == segment
+  @starting_at(segment.span.start) == segment
+}
+
+// Whether the segment is still in its slot, though it may have grown.
+pub spec fn Timeline.keeps(self, segment: Segment) -> Bool {
+  @starting_at(segment.span.start) is some(found)
+    and found.slot == segment.slot
+    and found.span.end >= segment.span.end
+}
+
+pub spec fn Timeline.has_rules_of(self, before: Timeline) -> Bool {
+  @history == before.history and @holds == before.holds
+}
+
+pub spec fn Timeline.keeps_all_of(self, before: Timeline) -> Bool {
+  @has_rules_of(before) and every segment: Segment {
+    if before.has(segment) { @keeps(segment) }
+  }
+}
+
+// Whether it still has every segment that had a protected tick.
+pub spec fn Timeline.keeps_protected(self, before: Timeline, now: Tick) -> Bool {
+  @has_rules_of(before) and every segment: Segment {
+    if before.has(segment) and not before.may_recycle(segment.span, now) { @keeps(segment) }
+  }
 }
 
 spec fn Timeline.is_held(self, span: Span) -> Bool {
