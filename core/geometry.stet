@@ -21,6 +21,7 @@ pub data Layout {
 pub type Geometry {
   pub readonly layout: Layout,
   pub readonly block_size: BlockSize,
+  pub readonly block_count: Size,
   pub readonly segment_count: Size,
 }
 
@@ -33,7 +34,7 @@ pub fn Geometry.new(shape: Shape, layout: Layout) -> Geometry {
   segment_count = (shape.block_count - first_segment_block(layout)) / Int(layout.segment_blocks)
   if segment_count < 1 { fail Problem.disk_too_small }
 
-  Geometry { layout, block_size: shape.block_size, segment_count }
+  Geometry { layout, block_size: shape.block_size, block_count: shape.block_count, segment_count }
 }
 
 // How many bytes of sound fit in a segment.

@@ -4,6 +4,7 @@ pub type Problem =
   | disk_failed
   | needs_mount
   | not_formatted
+  | wrong_size
   | damaged(Size)
   | blocks_too_small
   | segments_too_large
@@ -29,6 +30,7 @@ pub Problem is Shown {
       :disk_failed => "the disk failed"
       :needs_mount => "an earlier write failed, so the disk has to be mounted again"
       :not_formatted => "the disk hasn't been formatted for a recorder"
+      :wrong_size => "the disk isn't the size that it was when it was formatted"
       :damaged(block) => "block {block} is damaged"
       :blocks_too_small => "a block must have 64 bytes, and 33 more than an eighth of max_channels"
       :segments_too_large => "a segment must be smaller than 4 GiB, so lower segment_blocks"

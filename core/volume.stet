@@ -8,8 +8,7 @@
 // Numbers are little-endian. An empty payload marks a channel, incident or segment as unused.
 
 import crc
-import cursor
-import ../disk { BlockDevice }
+import ../disk { BlockDevice, BlockSize, Shape }
 import ./geometry { Geometry, Layout, min_block_size, superblock }
 import ./problem { Problem }
 import ./time { Tick }
@@ -59,7 +58,11 @@ pub fn Volume.open() -> Volume {
   if not bytes[header_size..].starts_with(magic) { fail Problem.not_formatted }
 
   record = decode_record(superblock, bytes) else fail Problem.damaged(superblock)
-  layout = decode_layout(record.payload) catch _ { none } else fail Problem.damaged(superblock)
+  (formatted_shape, layout) =
+    decode_superblock(record.payload) else fail Problem.damaged(superblock)
+
+  // On a disk that had been cut short, the missing segments would pass for recycled time.
+  if shape != formatted_shape { fail Problem.wrong_size }
   var volume = Volume { geometry: Geometry.new(shape, layout), now: record.now }
 
   // The last program may have left writes in the disk's cache. They have to be safe before
@@ -76,18 +79,28 @@ pub fn Volume.write_clock(edit self) {
 fn Volume.write_superblock(edit self) {
   layout = @geometry.layout
   var payload = copy magic.bytes
+  payload.put_le32(u32(@geometry.block_size))
+  payload.put_le64(u64(@geometry.block_count))
   payload.put_le32(layout.segment_blocks)
   payload.put_le32(layout.max_channels)
   payload.put_le32(layout.max_incidents)
   @write_record(superblock, payload)
 }
 
-fn decode_layout(payload: [u8]) -> Layout? {
-  var input = cursor.new(payload)
-  _ = input.bytes(magic.size)
-  (segment_blocks, max_channels, max_incidents) = (input.le32(), input.le32(), input.le32())
+fn decode_superblock(payload: [u8]) -> (Shape, Layout)? {
+  fields = try payload.strip_prefix(magic)
+  block_size = try BlockSize.of(try fields.le32(0))
+  block_count = try Size.of(try fields.le_i64(4))
+  segment_blocks = try fields.le32(12)
   if segment_blocks < 2 { return none }
-  Layout { segment_blocks, max_channels, max_incidents }
+
+  layout = Layout {
+    segment_blocks,
+    max_channels: try fields.le32(16),
+    max_incidents: try fields.le32(20),
+  }
+
+  (Shape { block_size, block_count }, layout)
 }
 
 pub fn Volume.payload_limit(self) -> Size { @geometry.block_size - header_size }

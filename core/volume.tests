@@ -13,6 +13,14 @@ test "a formatted disk opens with its layout and its clock" {
   for block in [1, 2, 3, 4, 7] { expect volume.read_record(block).payload.is_empty() }
 }
 
+test "a disk that has changed size isn't opened" {
+  _ = Volume.format(layout, 0)
+  BlockDevice.shape.answer_next(
+    each(Shape { block_size: 64, block_count: 8 }, Shape { block_size: 128, block_count: 11 })
+  )
+  expect Volume.open() fails :wrong_size
+}
+
 test "a layout has to suit the disk" {
   expect Geometry.new(Shape { block_size: 63, block_count: 99 }, layout) fails :blocks_too_small
   expect Geometry.new(

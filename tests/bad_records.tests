@@ -54,6 +54,7 @@ test "a changed or shortened record is refused at the mount, or else the disk wo
         var recorder = Recorder.mount() catch problem {
           expect problem is :damaged(_)
             | :not_formatted
+            | :wrong_size
             | :disk_too_small
             | :blocks_too_small
             | :segments_too_large
