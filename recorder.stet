@@ -179,6 +179,7 @@ fn Recorder.make_room(edit self, writer: Size, span: Span) {
 pub fn Recorder.play(self, id: ChannelId, start: Tick, end: Tick) -> List<Piece> fails Problem
     uses BlockDevice {
   require start <= end
+  claim if succeeds { playback.covers(result, start, end) }
 
   @check_health()
   channel = @channels[@position_of(id)]
@@ -186,6 +187,8 @@ pub fn Recorder.play(self, id: ChannelId, start: Tick, end: Tick) -> List<Piece>
 
   var pieces = List<Piece>(), at = start
   while at < end {
+    invariant at <= end and playback.covers(pieces, start, at)
+
     at = playback.play_some(@volume, channel, Span { start: at, end }, edit pieces)
   }
 

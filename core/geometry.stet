@@ -68,3 +68,16 @@ pub fn Geometry.sound_block(self, slot: Size, offset: Size) -> Size {
 fn first_segment_block(layout: Layout) -> Size {
   1 + Int(layout.max_channels) + Int(layout.max_incidents)
 }
+
+// A segment's sound can't land on any record, or in another segment.
+pub proof fn sound_stays_in_its_segment(geometry: Geometry, slot: Size, offset: Size, other: Size) {
+  require slot < geometry.segment_count and other < geometry.segment_count
+  require offset < geometry.sound_size()
+  claim geometry.sound_block(slot, offset) > geometry.index_block(slot)
+  claim if slot < other {
+    geometry.sound_block(slot, offset) < geometry.index_block(other)
+  }
+
+  claim geometry.index_block(slot)
+    > Int(geometry.layout.max_channels) + geometry.layout.max_incidents
+}

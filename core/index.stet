@@ -17,6 +17,9 @@ pub type Index {
   pub readonly start: Tick,
   pub readonly runs: List<Run> = [],
 }
+  claim every i, later in @runs {
+    every j in 0..i { @runs[j].span.end < later.span.start }
+  }
 
 pub fn Index.new(channel: u32, start: Tick) -> Index { Index { channel, start } }
 
@@ -47,6 +50,11 @@ pub fn Index.add(edit self, span: Span) {
 
 // The runs that share a tick with the span.
 pub fn Index.runs_during(self, span: Span) -> [Run] {
+  claim every run in result { @runs.has(run) and run.span.overlaps(span) }
+  claim every run in @runs {
+    if run.span.overlaps(span) { result.has(run) }
+  }
+
   later = @runs[@runs.partition_point(run => run.span.end <= span.start)..]
   later[..later.partition_point(run => run.span.start < span.end)]
 }

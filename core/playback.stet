@@ -14,6 +14,10 @@ pub data Piece { span: Span, content: Content }
 // Plays the start of `wanted`, as far as one segment or one gap between segments goes, and returns
 // where it stopped.
 pub fn play_some(volume: Volume, channel: Channel, wanted: Span, edit pieces: List<Piece>) -> Tick {
+  claim if succeeds {
+    wanted.start < result <= wanted.end and extends(pieces, old pieces, wanted.start, result)
+  }
+
   match channel.timeline.locate(wanted.start) {
     :kept(segment) => {
       span = Span { start: wanted.start, end: min(wanted.end, segment.span.end) }
@@ -62,6 +66,8 @@ fn play_runs(
   edit pieces: List<Piece>,
   read_sound: fn(Size, Size) -> List<u8> fails Problem,
 ) {
+  claim if succeeds { extends(pieces, old pieces, span.start, span.end) }
+
   runs = index.runs_during(span)
   first = runs.first() else return add_piece(edit pieces, span, :silence)
   last = runs[runs.size - 1]
@@ -71,6 +77,8 @@ fn play_runs(
 
   var at = span.start, rest = sound[..]
   for run in runs {
+    invariant at <= span.end and extends(pieces, old pieces, span.start, at)
+
     heard = Span { start: max(at, run.span.start), end: min(span.end, run.span.end) }
     if at < heard.start {
       add_piece(edit pieces, Span { start: at, end: heard.start }, :silence)
@@ -89,6 +97,8 @@ fn play_runs(
 
 // Only sound needs joining. A segment ends with sound, and a gap ends at a segment or at silence.
 fn add_piece(edit pieces: List<Piece>, span: Span, take content: Content) {
+  claim extends(pieces, old pieces, span.start, span.end)
+
   if content is :sound(more) and edit pieces.last() is some(last) {
     if edit last.content is :sound(sound) {
       sound.extend(more)
@@ -98,4 +108,18 @@ fn add_piece(edit pieces: List<Piece>, span: Span, take content: Content) {
   }
 
   pieces.push(Piece { span, content })
+}
+
+// Whether the pieces run from `start` to `end`, with no gap and no overlap.
+pub spec fn covers(pieces: [Piece], start: Tick, end: Tick) -> Bool {
+  (pieces.first()?.span.start else end) == start
+    and (pieces.last()?.span.end else start) == end
+    and every i in 1..pieces.size { pieces[i - 1].span.end == pieces[i].span.start }
+}
+
+// Whether pieces that had reached `reached` now go on to `end`.
+pub spec fn extends(after: [Piece], before: [Piece], reached: Tick, end: Tick) -> Bool {
+  every start: Tick {
+    if covers(before, start, reached) { covers(after, start, end) }
+  }
 }
