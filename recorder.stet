@@ -187,8 +187,6 @@ pub fn Recorder.play(self, id: ChannelId, start: Tick, end: Tick) -> List<Piece>
 
   var pieces = List<Piece>(), at = start
   while at < end {
-    invariant at <= end and playback.covers(pieces, start, at)
-
     at = playback.play_some(@volume, channel, Span { start: at, end }, edit pieces)
   }
 

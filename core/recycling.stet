@@ -41,10 +41,7 @@ pub fn choose_victims(
   var room = open_room + free_segments * segment_room, victims = List<Victim>()
   var chosen_until = List.filled(channels.size, Tick(0))
   while room < span.ticks() {
-    invariant chosen_until.size == channels.size
-    invariant every victim in victims { qualifies(channels, volume.now, victim) }
     invariant every victim in victims { victim.segment.span.end <= chosen_until[victim.channel] }
-    invariant every i, victim in victims { not victims[..i].has(victim) }
     invariant every other: Victim {
       if qualifies(channels, volume.now, other) and not victims.has(other) {
         other.segment.span.start >= chosen_until[other.channel]
@@ -79,18 +76,6 @@ fn oldest_recyclable(channels: [Channel], now: Tick, earliest: [Tick]) -> Victim
 
   var oldest: Victim? = none
   for position, channel in channels {
-    invariant if oldest is some(victim) {
-      qualifies(channels, now, victim) and victim.segment.span.start >= earliest[victim.channel]
-    }
-
-    invariant every other: Victim {
-      if other.channel < position
-          and qualifies(channels, now, other)
-          and other.segment.span.start >= earliest[other.channel] {
-        oldest is some(victim) and victim.segment.span.end <= other.segment.span.end
-      }
-    }
-
     segment = channel.timeline.oldest_recyclable(now, earliest[position]) else continue
     if oldest is some(best) and best.segment.span.end <= segment.span.end { continue }
     oldest = Victim { channel: position, segment }

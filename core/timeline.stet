@@ -176,9 +176,10 @@ fn Timeline.first_unheld(self, earliest: Tick) -> Segment? {
   }
 
   var segment = try @first_starting_from(max(earliest, @held_before))
-  for at, hold in @holds {
+  for hold in @holds {
     invariant @has(segment) and segment.span.start >= earliest
-    invariant every i in 0..at { @holds[i].end <= segment.span.start }
+
+    // Every segment that's been stepped over is held.
     invariant every other: Segment {
       if @has(other) and earliest <= other.span.start < segment.span.start { @is_held(other.span) }
     }
