@@ -12,8 +12,9 @@ pub const min_block_size = 64
 
 // What's chosen when a disk is formatted. Each channel and each incident reserves one block.
 pub data Layout {
-  // This includes the index.
-  segment_blocks: u32 = 256,
+  // This includes the index. A segment is closed early if its index fills, so smaller ones suit
+  // sound that comes in very short bursts.
+  segment_blocks: u32 = 64,
   max_channels: u32 = 256,
   max_incidents: u32 = 1024,
 } where segment_blocks >= 2

@@ -1,11 +1,11 @@
 // Records 64 radios in 20 ms packets until the disk has wrapped around many times, then cuts the
-// power, mounts and seeks. It checks the answers and prints how long each part took.
+// power, mounts, seeks and plays. It checks the answers and prints how long each part took.
 //
 // The arguments are the hours to record and the disk's size in MiB, which are 2 and 256 if they're
 // left out.
 
 import random
-import recorder { ChannelId, Layout, Recorder }
+import recorder { ChannelId, Recorder }
 import ../disk { BlockDevice, SimulatedDisk }
 
 // Sound is 8,000 one-byte frames a second.
@@ -30,7 +30,7 @@ fn is_in_incident(moment: Int) -> Bool { moment % hour < second }
 
 // Returns how many packets were written.
 fn record(hours: Int) -> Int {
-  var recorder = Recorder.format(Layout { segment_blocks: 16 })
+  var recorder = Recorder.format()
   ids = List.filled_by(channel_count, number => recorder.add_channel("radio {number}", history))
 
   var sound = [u8(0); packet], packets = 0
@@ -83,6 +83,19 @@ fn seek_around(recorder: Recorder) {
   }
 }
 
+// Plays every channel's guaranteed history, and returns how many bytes of sound it had.
+fn play_history(recorder: Recorder) -> Int {
+  var total = 0
+  for id in recorder.channel_ids() {
+    for piece in recorder.play(id, recorder.now() - history, recorder.now()) {
+      if piece.content is :sound(bytes) { total += bytes.size }
+    }
+  }
+
+  if total != channel_count * history / 4 { fail Mismatch { what: "the history isn't all there" } }
+  total
+}
+
 fn argument(position: Size, default: Size) -> Size {
   args = Env.args()
   text = args.get(position) else return default
@@ -110,4 +123,8 @@ fn main() {
   with BlockDevice = edit disk { seek_around(recorder) }
   reads = disk.counts.reads - before
   Console.print("made {seek_count} seeks in {reads} reads: {Clock.monotonic() - start}")
+
+  start = Clock.monotonic()
+  played = with BlockDevice = edit disk { play_history(recorder) }
+  Console.print("played {played >> 20} MiB: {Clock.monotonic() - start}")
 }
