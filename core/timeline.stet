@@ -23,9 +23,10 @@ pub type Timeline {
   // The spans of the channel's incidents, in order of their starts. They may overlap.
   holds: List<Span> = [],
 
-  // Every segment that starts before this is held. It saves stepping over the same old incidents
-  // for each segment that's recycled.
+  // Every segment that starts before `held_before` is held, and the first `holds_passed` holds have
+  // ended by then. They save stepping over the same old incidents for each segment that's recycled.
   held_before: Tick = 0,
+  holds_passed: Size = 0,
 }
   claim @older.is_valid()
   claim every entry in @older.entries() { entry.key == entry.value.span.start }
@@ -42,7 +43,8 @@ pub type Timeline {
   claim every i, later in @holds {
     every j in 0..i { @holds[j].start <= later.start }
   }
-  claim @held_before <= @end
+  claim @held_before <= @end and @holds_passed <= @holds.size
+  claim every i in 0..@holds_passed { @holds[i].end <= @held_before }
   claim every segment: Segment {
     if @has(segment) and segment.span.start < @held_before { @is_held(segment.span) }
   }
@@ -114,13 +116,14 @@ pub fn Timeline.has_recycled_any(self, span: Span) -> Bool {
 }
 
 pub fn Timeline.hold(edit self, span: Span) {
+  @holds_passed = 0
   @holds.insert(@holds.partition_point(other => other.start < span.start), span)
   @skip_held()
 }
 
 pub fn Timeline.release(edit self, span: Span) {
   @holds.remove(@holds.find(span) else panic("only a span that's held is released"))
-  @held_before = 0
+  (@held_before, @holds_passed) = (0, 0)
   @skip_held()
 }
 
@@ -176,7 +179,7 @@ fn Timeline.first_unheld(self, earliest: Tick) -> Segment? {
   }
 
   var segment = try @first_starting_from(max(earliest, @held_before))
-  for hold in @holds {
+  for hold in @holds[@holds_passed..] {
     invariant @has(segment) and segment.span.start >= earliest
 
     // Every segment that's been stepped over is held.
@@ -191,7 +194,10 @@ fn Timeline.first_unheld(self, earliest: Tick) -> Segment? {
   segment
 }
 
-fn Timeline.skip_held(edit self) { @held_before = @first_unheld(0)?.span.start else @end }
+fn Timeline.skip_held(edit self) {
+  @held_before = @first_unheld(@held_before)?.span.start else @end
+  while @holds.get(@holds_passed) is some(hold) and hold.end <= @held_before { @holds_passed += 1 }
+}
 
 pub fn Timeline.first_starting_from(self, moment: Tick) -> Segment? {
   claim if result is some(found) { @has(found) and found.span.start >= moment }
