@@ -25,3 +25,24 @@ SPEC.md doesn't settle these. Each says what the package does today.
 5. Silence takes no space, and recording never stops to move old sound around.
 6. Seeking to any moment takes at most two reads, however large the disk is.
 7. A power cut loses nothing that I had synced, and breaks none of the rules above.
+
+## Other rules
+- A write is all or nothing as far as space goes, and never recycles its own beginning. One that's
+  larger than the space that can be freed is refused, even on a channel with no guaranteed history.
+- A channel's writes go forward in time. Sound may arrive late, and its time plays as silence until
+  it does.
+- Playing time before a channel was added, or after the clock, fails with `:not_recorded`.
+  `play_incident` leaves such time out.
+- Guaranteed histories may add up to more than the disk, since silence is free. Writes are then
+  refused until some history expires.
+- A channel can't be removed, and its history can't be changed.
+- An incident covers the channels that it named, and not any that are added later. If it's marked
+  after part of it was recycled, the rest is kept, and the caller is told.
+- Marking an incident syncs the recorder.
+- Two channels can't share a name, and nor can two incidents. A name has to fit in its block.
+- After the disk fails a write or a sync, recording, playback and every change to the disk fail with
+  `:needs_mount`. A mount is the way back.
+- A power cut only loses the end of a channel's sound, and may set the clock back, though not to
+  before the last sync. `channel_info` says where each channel's sound now ends.
+- One damaged record makes the whole mount fail, naming its block, because guessing could pass lost
+  sound off as recycled. There's no repair tool. A disk that has changed size isn't mounted either.
