@@ -4,12 +4,12 @@
 import random
 import recorder { Recorder }
 import ../disk { BlockDevice }
-import ./helpers { tiny_disk }
-import ./scenario {
-  Hold, Step, busy_day, frame, frames, is_protected, new_recorder, play_ticks, segment_count,
-}
+import ./scenario { Hold, Setup, Step, any_setup, tiny }
 
 data Tape {
+  // When the channel was added.
+  start: Size = 0,
+
   // Whether each tick had sound, up to the end of the last that was offered to the recorder.
   was_heard: List<Bool> = [],
   synced_ticks: Size = 0,
@@ -18,12 +18,15 @@ data Tape {
 
 // What the user knows.
 data Witness {
-  tapes: List<Tape> = [Tape {}, Tape {}, Tape {}],
-  holds: Map<Int, Hold> = Map(),
+  tapes: List<Tape>,
+  holds: Map<Text, Hold> = Map(),
   synced_now: Int = 0,
 
   // An incident that was being marked or released when the disk stopped may or may not be there.
-  undecided: (Int, Hold)? = none,
+  undecided: (Text, Hold)? = none,
+
+  // So may a channel that was being added.
+  undecided_tape: Tape? = none,
 }
 
 fn Witness.note_sync(edit self, now: Int) {
@@ -31,80 +34,92 @@ fn Witness.note_sync(edit self, now: Int) {
   for edit tape in @tapes { tape.synced_ticks = tape.was_heard.size }
 }
 
-fn take_step(edit recorder: Recorder, edit witness: Witness, step: Step) {
+fn take_step(setup: Setup, edit recorder: Recorder, edit witness: Witness, step: Step) {
+  now = recorder.now() - setup.epoch
   match step {
+    :speak(speech) if setup.channel_of(speech) >= witness.tapes.size => {
+      tape = Tape { start: now, was_heard: List.filled(now, false), synced_ticks: now }
+      witness.undecided_tape = tape
+      setup.add_channel(edit recorder, witness.tapes.size)
+      witness.tapes.push(tape)
+    }
     :speak(speech) => {
-      edit was_heard = witness.tapes[speech.channel].was_heard
+      channel = setup.channel_of(speech)
+      edit was_heard = witness.tapes[channel].was_heard
       before = was_heard.size
-      start = max(before, recorder.now() - 12) + speech.pause
+      start = max(before, now - 12) + speech.pause
       end = start + speech.ticks + 1
       was_heard.grow_to(start, false)
       was_heard.grow_to(end, true)
 
-      recorder.advance_to(max(recorder.now(), end))
-      id = recorder.channel_ids()[speech.channel]
-      recorder.write(id, start, frames(speech.channel, start, end)) catch :full {
-        was_heard.truncate(before)
-      }
+      recorder.advance_to(setup.epoch + max(now, end))
+      setup.write(edit recorder, channel, start, end) catch :full { was_heard.truncate(before) }
     }
     :wait(ticks) | :restart(ticks) => recorder.advance_to(recorder.now() + ticks)
-    :mark(mark) => if not witness.holds.has(mark.name) {
-      hold = mark.hold(recorder.now())
-      witness.undecided = (mark.name, hold)
-      _ = recorder.mark_incident("{mark.name}", hold.start, hold.end, hold.ids(recorder))
-      witness.holds[mark.name] = hold
-      witness.note_sync(recorder.now())
-    }
-    :release(name) => if witness.holds.swap_remove(name) is some(hold) {
+    :mark(mark) => if not witness.holds.has(setup.name_of(mark.name)) {
+      (name, hold) = (setup.name_of(mark.name), mark.hold(now, witness.tapes.size))
       witness.undecided = (name, hold)
-      recorder.release_incident("{name}")
+      _ = setup.mark(edit recorder, name, hold)
+      witness.holds[name] = hold
+      witness.note_sync(now)
+    }
+    :release(name) => if witness.holds.swap_remove(setup.name_of(name)) is some(hold) {
+      witness.undecided = (setup.name_of(name), hold)
+      recorder.release_incident(setup.name_of(name))
     }
     :sync => {
       recorder.sync()
-      witness.note_sync(recorder.now())
+      witness.note_sync(now)
     }
   }
 
+  witness.undecided_tape = none
   witness.undecided = none
 }
 
 // A channel may lose its latest sound, but only since the last sync, and with no holes.
-fn Witness.accept_losses(edit self, recorder: Recorder) {
-  expect recorder.now() >= @synced_now
-  for channel, id in recorder.channel_ids() {
+fn Witness.accept_losses(edit self, setup: Setup, recorder: Recorder) {
+  (now, ids) = (recorder.now() - setup.epoch, recorder.channel_ids())
+  if @undecided_tape.take() is some(tape) and ids.size > @tapes.size { @tapes.push(tape) }
+  expect now >= @synced_now and ids.size == @tapes.size
+
+  for channel, id in ids {
     edit tape = @tapes[channel]
-    end = recorder.channel_info(id).end
-    expect tape.synced_ticks <= end <= min(tape.was_heard.size, recorder.now())
+    info = recorder.channel_info(id)
+    expect info.start == setup.epoch + tape.start and info.history == setup.radios[channel].history
+    end = info.end - setup.epoch
+    expect tape.synced_ticks <= end <= min(tape.was_heard.size, now)
     tape.was_heard.truncate(end)
   }
 
   if @undecided.take() is some((name, hold)) {
-    if recorder.incidents().any(incident => incident.name == "{name}") { @holds[name] = hold }
+    if recorder.incidents().any(incident => incident.name == name) { @holds[name] = hold }
   }
 
-  @note_sync(recorder.now())
+  @note_sync(now)
 }
 
-fn Witness.expect_no_harm(edit self, recorder: Recorder) {
+fn Witness.expect_no_harm(edit self, setup: Setup, recorder: Recorder) {
   incidents = recorder.incidents()
   expect incidents.size == @holds.size
   for name, hold in @holds {
-    expect incidents.first_where(incident => incident.name == "{name}") is some(found)
-      and (found.span.start, found.span.end) == (hold.start, hold.end)
+    expect incidents.first_where(incident => incident.name == name) is some(found)
+      and (found.span.start - setup.epoch, found.span.end - setup.epoch) == (hold.start, hold.end)
       and found.channels == hold.ids(recorder)
   }
 
-  now = recorder.now()
-  for channel in 0..3 {
+  now = recorder.now() - setup.epoch
+  for channel in 0..@tapes.size {
     edit tape = @tapes[channel]
-    ticks = play_ticks(recorder, channel, 0, now)
-    expect tape.recycled.all(tick => ticks.get(tick) == :recycled)
+    ticks = setup.play_ticks(recorder, channel, tape.start, now)
+    expect tape.recycled.all(tick => ticks.get(tick - tape.start) == :recycled)
 
-    for tick, content in ticks {
+    for position, content in ticks {
+      tick = tape.start + position
       if content is :recycled {
-        if tape.recycled.add(tick) { expect not is_protected(@holds, now, channel, tick) }
+        if tape.recycled.add(tick) { expect not setup.is_protected(@holds, now, channel, tick) }
       } else if tape.was_heard.get(tick) == true {
-        expect content == :sound(frame(channel, tick))
+        expect content == :sound(setup.frame(channel, tick))
       } else {
         expect content == :silence
       }
@@ -114,15 +129,16 @@ fn Witness.expect_no_harm(edit self, recorder: Recorder) {
 
 // Runs the steps. Each of `failures` is how many requests the disk answers before it next stops.
 // Returns whether it ever did.
-fn survive(steps: [Step], failures: [Size], seed: Int) -> Bool {
-  var disk = tiny_disk(segment_count), witness = Witness {}, stops = 0
-  var recorder = with BlockDevice = edit disk { new_recorder() }
+fn survive(setup: Setup, steps: [Step], failures: [Size], seed: Int) -> Bool {
+  var disk = setup.new_disk(), stops = 0
+  var witness = Witness { tapes: List.filled(setup.first_radios, Tape {}) }
+  var recorder = with BlockDevice = edit disk { setup.new_recorder() }
   disk.fail_after(failures[0])
 
   for step in steps {
     has_stopped = with BlockDevice = edit disk {
       {
-        take_step(edit recorder, edit witness, step)
+        take_step(setup, edit recorder, edit witness, step)
         false
       } catch :disk_failed {
         true
@@ -134,27 +150,47 @@ fn survive(steps: [Step], failures: [Size], seed: Int) -> Bool {
       stops += 1
       if (seed +% stops) % 4 == 0 { disk.repair() } else { disk.cut_power(seed +% stops) }
       recorder = with BlockDevice = edit disk { Recorder.mount() }
-      witness.accept_losses(recorder)
+      witness.accept_losses(setup, recorder)
       if failures.get(stops) is some(requests) { disk.fail_after(requests) }
     }
 
     // A copy of the disk answers these reads, so that they don't count toward the next failure.
     var spare = copy disk
     spare.repair()
-    with BlockDevice = edit spare { witness.expect_no_harm(recorder) }
+    with BlockDevice = edit spare { witness.expect_no_harm(setup, recorder) }
   }
 
   stops > 0
 }
 
 test "the power can fail at any request" {
-  steps = busy_day(each(0..6), 40)
+  steps = tiny.busy_day(each(0..6), 40)
   var requests = 0
-  while survive(steps, [requests], requests) { requests += 1 }
+  while survive(tiny, steps, [requests], requests) { requests += 1 }
   expect requests > 50
 }
 
 test "the power can fail again and again" (seed: Int) {
   var rng = random.new(seed)
-  expect survive(busy_day(seed, 120), List.filled_by(120, _ => rng.below(30)), seed)
+  expect survive(tiny, tiny.busy_day(seed, 120), List.filled_by(120, _ => rng.below(30)), seed)
+}
+
+test "the power can fail at any request, on other disks" {
+  var total = 0
+  for seed in 0..10 {
+    setup = any_setup(seed)
+    steps = setup.busy_day(seed, 30)
+    var requests = 0
+    while survive(setup, steps, [requests], requests) { requests += 1 }
+    total += requests
+  }
+
+  expect total > 500
+}
+
+test "the power can fail again and again, on any disk" (setup_seed: Int, seed: Int) {
+  var rng = random.new(seed)
+  setup = any_setup(setup_seed)
+  failures: List<Size> = List.filled_by(100, stop => rng.below(if stop == 0 { 10 } else { 30 }))
+  expect survive(setup, setup.busy_day(seed, 100), failures, seed)
 }
