@@ -2,6 +2,8 @@
 
 pub module
 
+must only panic explicitly
+
 import random
 
 // A disk of equal blocks. Each read and write covers a whole number of blocks.
@@ -34,8 +36,12 @@ pub type SimulatedDisk {
 
   requests_until_failure: Size? = none,
 }
+  claim @overwritten.size == @unsynced_blocks.size * @block_size
+  claim every block in @unsynced_blocks { (block + 1) * @block_size <= @bytes.size }
 
 pub fn SimulatedDisk.new(block_size: BlockSize, block_count: Size) -> SimulatedDisk {
+  require i128(block_size) * block_count <= 1 << 48
+
   SimulatedDisk { block_size, bytes: List.filled(block_size * block_count, u8(0)) }
 }
 
@@ -86,7 +92,8 @@ pub SimulatedDisk is BlockDevice {
     @overwritten.extend(@bytes[at..at + bytes.size])
     @bytes[at..at + bytes.size].copy_from(bytes)
     @counts.writes += 1
-    @counts.blocks_written += block_count
+    @counts.blocks_written = @counts.blocks_written.checked_add(block_count)
+      else panic("fewer than 2^63 blocks are ever written")
     :done
   }
 
@@ -107,12 +114,12 @@ fn SimulatedDisk.accept_request(edit self) -> Bool {
 
 // Panics if a request breaks the disk's rules, so that a test notices.
 fn SimulatedDisk.position_of(self, first_block: Size, size: Size) -> Size {
-  at = first_block * @block_size
+  at = i128(first_block) * @block_size
   if size % @block_size != 0 or at + size > @bytes.size {
     panic("a request must cover whole blocks that are on the disk")
   }
 
-  at
+  Size(at)
 }
 
 fn SimulatedDisk.forget_overwritten(edit self) {

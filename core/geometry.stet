@@ -4,6 +4,8 @@
 //
 // A segment is one block of index, and then its sound. Nothing ever moves.
 
+must only panic explicitly
+
 import ../disk { BlockSize, Shape }
 import ./problem { Problem }
 
@@ -25,8 +27,18 @@ pub type Geometry {
   pub readonly block_count: Size,
   pub readonly segment_count: Size,
 }
+  claim @block_size >= min_block_size and 8 * (@block_size - 33) >= @layout.max_channels
+  claim @block_size * @layout.segment_blocks < 1 << 32
+
+  // Every segment is on the disk.
+  claim @segment_count >= 1
+  claim first_segment_block(@layout) + @segment_count * @layout.segment_blocks <= @block_count
 
 pub fn Geometry.new(shape: Shape, layout: Layout) -> Geometry {
+  claim if succeeds {
+    result.layout == layout and result.block_size == shape.block_size
+  }
+
   // An incident's block has 32 bytes of other fields, a bit for each channel, and then a name.
   needed = max(min_block_size, 33 + Int(layout.max_channels).ceil_div(8))
   if shape.block_size < needed { fail Problem.blocks_too_small }
@@ -39,7 +51,11 @@ pub fn Geometry.new(shape: Shape, layout: Layout) -> Geometry {
 }
 
 // How many bytes of sound fit in a segment.
-pub fn Geometry.sound_size(self) -> Size { (Int(@layout.segment_blocks) - 1) * @block_size }
+pub fn Geometry.sound_size(self) -> Size {
+  claim @block_size <= result < 1 << 32
+
+  (Int(@layout.segment_blocks) - 1) * @block_size
+}
 
 pub fn Geometry.channel_block(self, number: Size) -> Size {
   require number < @layout.max_channels
@@ -61,7 +77,7 @@ pub fn Geometry.index_block(self, slot: Size) -> Size {
 
 // The block that holds the byte at `offset` in a segment's sound.
 pub fn Geometry.sound_block(self, slot: Size, offset: Size) -> Size {
-  require offset < @sound_size()
+  require slot < @segment_count and offset < @sound_size()
 
   @index_block(slot) + 1 + offset / @block_size
 }

@@ -7,6 +7,8 @@
 //
 // Numbers are little-endian. An empty payload marks a channel, incident or segment as unused.
 
+must only panic explicitly
+
 import crc
 import ../disk { BlockDevice, BlockSize, Shape }
 import ./geometry { Geometry, Layout, min_block_size, superblock }
@@ -77,14 +79,20 @@ pub fn Volume.write_clock(edit self) {
 }
 
 fn Volume.write_superblock(edit self) {
-  layout = @geometry.layout
+  shape = Shape { block_size: @geometry.block_size, block_count: @geometry.block_count }
+  @write_record(superblock, encode_superblock(shape, @geometry.layout))
+}
+
+fn encode_superblock(shape: Shape, layout: Layout) -> List<u8> {
+  claim decode_superblock(result) == (shape, layout)
+
   var payload = copy magic.bytes
-  payload.put_le32(u32(@geometry.block_size))
-  payload.put_le64(u64(@geometry.block_count))
+  payload.put_le32(u32(shape.block_size))
+  payload.put_le64(u64(shape.block_count))
   payload.put_le32(layout.segment_blocks)
   payload.put_le32(layout.max_channels)
   payload.put_le32(layout.max_incidents)
-  @write_record(superblock, payload)
+  payload
 }
 
 fn decode_superblock(payload: [u8]) -> (Shape, Layout)? {
@@ -108,12 +116,7 @@ pub fn Volume.payload_limit(self) -> Size { @geometry.block_size - header_size }
 pub fn Volume.write_record(edit self, block: Size, payload: [u8]) {
   require payload.size <= @payload_limit()
 
-  var bytes = List.filled(@geometry.block_size, u8(0))
-  bytes.store_le32(4, u32(payload.size))
-  bytes.store_le64(8, u64(@now))
-  bytes[header_size..header_size + payload.size].copy_from(payload)
-  bytes.store_le32(0, checksum(block, bytes[4..header_size + payload.size]))
-  @write_blocks(block, bytes)
+  @write_blocks(block, encode_record(block, @geometry.block_size, @now, payload))
   @last_written_now = @now
 }
 
@@ -128,6 +131,21 @@ pub fn Volume.recover_record(edit self, block: Size) -> List<u8> {
   Record { now, payload } = @read_record(block)
   @now = max(@now, now)
   payload
+}
+
+fn encode_record(block: Size, block_size: BlockSize, now: Tick, payload: [u8]) -> List<u8> {
+  require header_size + payload.size <= block_size
+  claim result.size == block_size
+  claim decode_record(block, result) is some(record)
+    and record.now == now
+    and record.payload == payload
+
+  var bytes = List.filled(block_size, u8(0))
+  bytes.store_le32(4, u32(payload.size))
+  bytes.store_le64(8, u64(now))
+  bytes[header_size..header_size + payload.size].copy_from(payload)
+  bytes.store_le32(0, checksum(block, bytes[4..header_size + payload.size]))
+  bytes
 }
 
 fn decode_record(block: Size, bytes: [u8]) -> Record? {
