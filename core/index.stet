@@ -3,6 +3,8 @@
 //
 //     channel: u32 | start of the segment: u64 | for each run, start: u64 | ticks: u32
 
+must only panic explicitly
+
 import cursor
 import ./time { Span, Tick }
 
@@ -12,6 +14,8 @@ const run_size = 12
 // Unbroken sound. `offset` counts the frames that come before it in the segment.
 pub data Run { span: Span, offset: u32 }
 
+pub fn Run.end_offset(self) -> Int { @offset + @span.ticks() }
+
 pub type Index {
   pub readonly channel: u32,
   pub readonly start: Tick,
@@ -19,6 +23,15 @@ pub type Index {
 }
   claim every i, later in @runs {
     every j in 0..i { @runs[j].span.end < later.span.start }
+  }
+  claim every run in @runs { run.span.start >= @start and run.end_offset() < 1 << 32 }
+
+  // The runs' sound is packed end to end.
+  claim every i, run in @runs {
+    run.offset == if i == 0 { 0 } else { @runs[i - 1].end_offset() }
+  }
+  claim every i, later in @runs {
+    every j in 0..i { @runs[j].end_offset() <= later.offset }
   }
 
 pub fn Index.new(channel: u32, start: Tick) -> Index { Index { channel, start } }
@@ -30,7 +43,7 @@ pub fn Index.end(self) -> Tick { @runs.last()?.span.end else @start }
 
 pub fn Index.frames(self) -> Size {
   last = @runs.last() else return 0
-  last.offset + last.span.ticks()
+  last.end_offset()
 }
 
 // Whether sound that starts at this moment needs no new entry.
@@ -39,7 +52,17 @@ pub fn Index.is_continued_at(self, moment: Tick) -> Bool {
 }
 
 pub fn Index.add(edit self, span: Span) {
-  require span.start >= @end()
+  require span.start >= @end() and @frames() + span.ticks() < 1 << 32
+  claim @channel == old @channel and @start == old @start
+  claim @end() == span.end and @frames() == old @frames() + span.ticks()
+  claim @runs
+    == if (old self).is_continued_at(span.start) {
+      last = (old @runs)[old @runs.size - 1]
+      (old @runs)[..old @runs.size - 1]
+        + [Run { ..last, span: Span { start: last.span.start, end: span.end } }]
+    } else {
+      old @runs + [Run { span, offset: u32(old @frames()) }]
+    }
 
   if @is_continued_at(span.start) {
     @runs[@runs.size - 1].span.end = span.end
@@ -60,10 +83,17 @@ pub fn Index.runs_during(self, span: Span) -> [Run] {
 }
 
 pub fn Index.encode(self) -> List<u8> {
+  claim result.size == heading_size + run_size * @runs.size
+  claim is_encoding(result, self)
+
   var out = List<u8>()
   out.put_le32(@channel)
   out.put_le64(u64(@start))
-  for run in @runs {
+  for position, run in @runs {
+    invariant out.size == heading_size + run_size * position
+    invariant has_heading(out, self)
+    invariant every i in 0..position { has_run(out, i, @runs[i]) }
+
     out.put_le64(u64(run.span.start))
     out.put_le32(u32(run.span.ticks()))
   }
@@ -73,11 +103,27 @@ pub fn Index.encode(self) -> List<u8> {
 
 // Returns none unless the bytes are an index with some sound, and its runs are in order.
 pub fn decode(bytes: [u8]) -> Index? {
+  claim if result is some(index) { 1 <= index.runs.size <= max_runs(bytes.size) }
+  claim every saved: Index {
+    if is_encoding(bytes, saved) and not saved.runs.is_empty() { result == saved }
+  }
+
   {
     var input = cursor.new(bytes)
     channel = input.le32()
     var index = Index.new(channel, try Tick.of(input.le64()))
     while not input.is_at_end() {
+      invariant input.rest.size + heading_size + run_size * index.runs.size <= bytes.size
+      invariant input.rest == bytes[bytes.size - input.rest.size..]
+      invariant every saved: Index {
+        if is_encoding(bytes, saved) {
+          index.channel == saved.channel
+            and index.start == saved.start
+            and index.runs.is_prefix_of(saved.runs)
+            and input.rest.size == run_size * (saved.runs.size - index.runs.size)
+        }
+      }
+
       start = try Tick.of(input.le64())
       end = try Tick.of(start + Int(input.le32()))
       if not index.end() <= start < end or index.frames() + (end - start) >= 1 << 32 { return none }
@@ -88,4 +134,27 @@ pub fn decode(bytes: [u8]) -> Index? {
   } catch cursor.Error(_) {
     none
   }
+}
+
+pub proof fn an_index_reads_back(index: Index) {
+  claim if not index.runs.is_empty() { decode(index.encode()) == index }
+}
+
+spec fn is_encoding(bytes: [u8], index: Index) -> Bool {
+  bytes.size == heading_size + run_size * index.runs.size
+    and has_heading(bytes, index)
+    and every i, run in index.runs { has_run(bytes, i, run) }
+}
+
+spec fn has_heading(bytes: [u8], index: Index) -> Bool {
+  bytes.size >= heading_size
+    and bytes.load_le32(0) == index.channel
+    and bytes.load_le64(4) == index.start
+}
+
+spec fn has_run(bytes: [u8], position: Int, run: Run) -> Bool {
+  at = heading_size + run_size * position
+  0 <= at <= bytes.size - run_size
+    and bytes.load_le64(at) == run.span.start
+    and bytes.load_le32(at + 8) == run.span.ticks()
 }
