@@ -7,7 +7,7 @@ pub module
 
 import ./core/channel { Channel, sync_all }
 import ./core/geometry
-import ./core/incident { SavedIncident, check_name }
+import ./core/incident { SavedIncident, check_name, is_valid_table }
 import ./core/mount
 import ./core/playback
 import ./core/problem
@@ -54,6 +54,9 @@ pub unique type Recorder {
   incident_table: List<SavedIncident?>,
   free_slots: List<Size>,
 }
+  claim @channels.size <= @volume.geometry.layout.max_channels
+  claim @incident_table.size == @volume.geometry.layout.max_incidents
+  claim is_valid_table(@incident_table, @volume, @channels.size)
 
 // Erases the disk, and starts the clock at `now`.
 pub fn Recorder.format(layout: Layout = Layout {}, now: Tick = 0) -> Recorder fails Problem
@@ -276,6 +279,16 @@ pub fn Recorder.play_incident(self, name: Str) -> List<Track> fails Problem uses
 }
 
 fn Recorder.find_incident(self, name: Str) -> read SavedIncident? {
+  claim if result is some(found) {
+    found.name == name
+      and found.number < @incident_table.size
+      and @incident_table[found.number] == found
+  }
+
+  claim (result is none) == every entry in @incident_table {
+    if entry is some(other) { other.name != name }
+  }
+
   for entry in @incident_table {
     if entry is some(incident) and incident.name == name { return incident }
   }

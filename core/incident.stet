@@ -2,6 +2,8 @@
 //
 //     start: u64 | end: u64 | a bit for each of max_channels | name
 
+must only panic explicitly
+
 import ./problem { Problem }
 import ./time { Span, Tick }
 import ./volume { Volume }
@@ -18,6 +20,31 @@ pub data SavedIncident {
   channels: List<u32>,
 }
 
+// Whether it has a block on this disk, and all of it fits there.
+pub spec fn SavedIncident.fits(self, volume: Volume) -> Bool {
+  @number < volume.geometry.layout.max_incidents
+    and size_before_name(volume) + @name.size <= volume.payload_limit()
+    and every channel in @channels { channel < volume.geometry.layout.max_channels }
+}
+
+// Whether each incident is in its own place, can be saved, and names only channels that exist.
+pub spec fn is_valid_table(table: [SavedIncident?], volume: Volume, channel_count: Int) -> Bool {
+  every number, entry in table {
+    if entry is some(incident) {
+      incident.number == number
+        and incident.fits(volume)
+        and is_rising(incident.channels)
+        and every channel in incident.channels { channel < channel_count }
+    }
+  }
+}
+
+pub spec fn is_rising(channels: [u32]) -> Bool {
+  every i, later in channels {
+    every j in 0..i { channels[j] < later }
+  }
+}
+
 fn size_before_name(volume: Volume) -> Size {
   span_size + Int(volume.geometry.layout.max_channels).ceil_div(8)
 }
@@ -28,32 +55,113 @@ pub fn check_name(volume: Volume, name: Str) {
 }
 
 pub fn SavedIncident.save(self, edit volume: Volume) {
-  var payload = List.filled(size_before_name(volume), u8(0))
-  payload.store_le64(0, u64(@span.start))
-  payload.store_le64(8, u64(@span.end))
-  for channel in @channels { payload[span_size + channel / 8] |= u8(1 << (channel % 8)) }
-  payload.extend(@name)
-  volume.write_record(volume.geometry.incident_block(@number), payload)
+  proved require @fits(volume)
+
+  volume.write_record(volume.geometry.incident_block(@number), @encode(volume))
   volume.sync()
 }
 
+fn SavedIncident.encode(self, volume: Volume) -> List<u8> {
+  proved require @fits(volume)
+  claim result.size == size_before_name(volume) + @name.size
+  claim if is_rising(@channels) { SavedIncident.decode(volume, @number, result) == self }
+
+  var payload = List<u8>()
+  payload.put_le64(u64(@span.start))
+  payload.put_le64(u64(@span.end))
+  bits = encode_channels(@channels, size_before_name(volume) - span_size)
+  payload.extend(bits)
+  payload.extend(@name)
+  prove payload.slice(span_size, size_before_name(volume)) == bits
+  prove payload[size_before_name(volume)..] == @name.bytes
+  proof if is_rising(@channels) {
+    same_members_sorted(decode_channels(bits), @channels, (a, b) => a < b)
+  }
+
+  payload
+}
+
+fn encode_channels(channels: [u32], size: Size) -> List<u8> {
+  proved require every channel in channels { channel < size * 8 }
+  claim result.size == size
+  claim every channel in 0..size * 8 {
+    has_channel(result, channel) == any each in channels { each == channel }
+  }
+
+  var bits = List.filled(size, u8(0))
+  for position, channel in channels {
+    invariant bits.size == size
+    invariant every other in 0..size * 8 {
+      has_channel(bits, other) == any each in channels[..position] { each == other }
+    }
+
+    bits[channel / 8] = with_bit(bits[channel / 8], channel % 8)
+  }
+
+  bits
+}
+
+fn with_bit(byte: u8, bit: Int) -> u8 {
+  require 0 <= bit < 8
+  claim every other in 0..8 {
+    is_set(result, other) == (is_set(byte, other) or other == bit)
+  }
+
+  byte | u8(1 << bit)
+}
+
+fn is_set(byte: u8, bit: Int) -> Bool {
+  require 0 <= bit < 8
+
+  (byte >> bit) & 1 == 1
+}
+
+fn has_channel(bits: [u8], channel: Size) -> Bool {
+  require channel / 8 < bits.size
+
+  is_set(bits[channel / 8], channel % 8)
+}
+
+fn decode_channels(bits: [u8]) -> List<u32> {
+  require bits.size <= 1 << 29
+  claim is_rising(result)
+  claim every channel: u32 {
+    result.has(channel) == (channel < bits.size * 8 and has_channel(bits, channel))
+  }
+
+  var channels = List<u32>()
+  for channel in 0..bits.size * 8 {
+    invariant channels.size <= channel and is_rising(channels)
+    invariant every other: u32 {
+      channels.has(other) == (other < channel and has_channel(bits, other))
+    }
+
+    if has_channel(bits, channel) { channels.push(u32(channel)) }
+  }
+
+  channels
+}
+
 pub fn SavedIncident.erase(self, edit volume: Volume) {
+  proved require @fits(volume)
+
   volume.write_record(volume.geometry.incident_block(@number), [])
   volume.sync()
 }
 
 // Returns none if the record makes no sense.
 pub fn SavedIncident.decode(volume: Volume, number: Size, payload: [u8]) -> SavedIncident? {
+  claim if result is some(incident) {
+    incident.number == number
+      and is_rising(incident.channels)
+      and size_before_name(volume) + incident.name.size == payload.size
+  }
+
   start = try Tick.of(try payload.le_i64(0))
   end = try Tick.of(try payload.le_i64(8))
   bits = try payload.slice(span_size, size_before_name(volume))
   name = try payload[size_before_name(volume)..].utf8()
   if start >= end { return none }
 
-  var channels = List<u32>()
-  for channel in 0..bits.size * 8 {
-    if (bits[channel / 8] >> (channel % 8)) & 1 == 1 { channels.push(u32(channel)) }
-  }
-
-  SavedIncident { number, name, span: Span { start, end }, channels }
+  SavedIncident { number, name, span: Span { start, end }, channels: decode_channels(bits) }
 }

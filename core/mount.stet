@@ -2,7 +2,7 @@
 // list to repair, since each segment's index says whose it is.
 
 import ./channel { Channel }
-import ./incident { SavedIncident }
+import ./incident { SavedIncident, is_valid_table }
 import ./problem { Problem }
 import ./time { Span }
 import ./timeline { Segment }
@@ -10,6 +10,8 @@ import ./volume { Volume }
 import ./index as indexes
 
 pub fn load_channels(edit volume: Volume) -> List<Channel> {
+  claim if succeeds { result.size <= volume.geometry.layout.max_channels }
+
   var channels = List<Channel>()
   for number in 0..volume.geometry.layout.max_channels {
     block = volume.geometry.channel_block(number)
@@ -53,8 +55,16 @@ pub fn load_segments(edit volume: Volume, edit channels: [Channel]) -> List<Size
 
 // Returns the table of incidents, and makes their channels hold them.
 pub fn load_incidents(edit volume: Volume, edit channels: [Channel]) -> List<SavedIncident?> {
+  proved require channels.size <= volume.geometry.layout.max_channels
+  claim if succeeds {
+    result.size == volume.geometry.layout.max_incidents
+      and is_valid_table(result, volume, channels.size)
+  }
+
   var incidents = List<SavedIncident?>()
   for number in 0..volume.geometry.layout.max_incidents {
+    invariant incidents.size == number and is_valid_table(incidents, volume, channels.size)
+
     block = volume.geometry.incident_block(number)
     payload = volume.recover_record(block)
     if payload.is_empty() {

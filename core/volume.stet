@@ -128,6 +128,8 @@ pub fn Volume.read_record(self, block: Size) -> Record {
 
 // Returns a record's payload, and brings the clock up to the time when it was written.
 pub fn Volume.recover_record(edit self, block: Size) -> List<u8> {
+  claim if succeeds { result.size <= @payload_limit() }
+
   Record { now, payload } = @read_record(block)
   @now = max(@now, now)
   payload
