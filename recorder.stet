@@ -7,13 +7,14 @@ pub module
 
 import ./core/channel { Channel, sync_all }
 import ./core/geometry
-import ./core/incident { SavedIncident, check_name, is_valid_table }
+import ./core/incident { SavedIncident, check_name, holds_match, is_valid_table }
 import ./core/mount
 import ./core/playback
 import ./core/problem
 import ./core/recycling
 import ./core/segment
 import ./core/time
+import ./core/timeline { Segment }
 import ./core/volume { Volume }
 import ./disk { BlockDevice }
 
@@ -57,6 +58,10 @@ pub unique type Recorder {
   claim @channels.size <= @volume.geometry.layout.max_channels
   claim @incident_table.size == @volume.geometry.layout.max_incidents
   claim is_valid_table(@incident_table, @volume, @channels.size)
+  claim holds_match(@channels, @incident_table)
+  claim every pub method except [mark_incident, release_incident] {
+    @incident_table == old @incident_table
+  }
 
 // Erases the disk, and starts the clock at `now`.
 pub fn Recorder.format(layout: Layout = Layout {}, now: Tick = 0) -> Recorder fails Problem
@@ -143,10 +148,28 @@ pub fn Recorder.channel_info(self, id: ChannelId) -> ChannelInfo fails Problem {
 pub fn Recorder.write(edit self, id: ChannelId, at: Tick, sound: [u8]) fails Problem
     uses BlockDevice {
   claim keeps_protected(@channels, old @channels, old @volume.now)
+
+  // No segment is lost if it has a tick of a marked incident, or of guaranteed history.
+  claim every position, channel in old @channels {
+    every segment: Segment {
+      if channel.timeline.has(segment) and (old self).must_keep(position, segment.span) {
+        @channels[position].timeline.keeps(segment)
+      }
+    }
+  }
+
   claim if fails :full { identical(self, old self) and BlockDevice.write never called }
 
   // Sound that's never read can't be moved, so there's no defragmenting.
   claim BlockDevice.read never called
+
+  prove every position, channel in @channels {
+    every span: Span {
+      channel.timeline.may_recycle(span, @volume.now) == not @must_keep(position, span)
+    }
+  } by {
+    holds_are_the_incidents(self, position, span)
+  }
 
   @check_health()
   position = @position_of(id)
@@ -218,6 +241,21 @@ pub fn Recorder.mark_incident(
   end: Tick,
   channels: [ChannelId],
 ) -> Marked fails Problem uses BlockDevice {
+  claim if fails { @incident_table == old @incident_table }
+
+  // It takes an empty place in the table, and has the name, time and channels that were asked for.
+  claim if succeeds {
+    any number, entry in @incident_table {
+      entry is some(saved)
+        and (old @incident_table)[number] is none
+        and @incident_table == (old @incident_table).with_item_at(number, entry)
+        and saved.name == name
+        and saved.span.start == start
+        and saved.span.end == end
+        and every id: ChannelId { saved.channels.has(id.number) == channels.has(id) }
+    }
+  }
+
   @check_health()
   if start >= end or channels.is_empty() { fail Problem.empty_incident }
   for id in channels { _ = @position_of(id) }
@@ -232,25 +270,35 @@ pub fn Recorder.mark_incident(
   // The sound goes first, so that a saved incident never lacks what had been recorded of it.
   @sync()
   incident.save(edit @volume)
-
-  var marked = Marked.whole
-  for position in incident.channels {
-    edit channel = @channels[position]
-    channel.timeline.hold(incident.span)
-    part = channel.recorded_part(incident.span, @volume.now) else continue
-    if channel.timeline.has_recycled_any(part) { marked = :partly_recycled }
-  }
-
+  incident.hold(edit @channels)
   @incident_table[number] = incident
-  marked
+
+  is_late = incident.channels.any(position => {
+    channel = @channels[position]
+    channel.recorded_part(incident.span, @volume.now) is some(part)
+      and channel.timeline.has_recycled_any(part)
+  })
+
+  if is_late { :partly_recycled } else { :whole }
 }
 
 // Lets an incident's segments be recycled in their turn, unless something else keeps them.
 pub fn Recorder.release_incident(edit self, name: Str) fails Problem uses BlockDevice {
+  claim if fails { @incident_table == old @incident_table }
+
+  // One incident with that name goes, and no other.
+  claim if succeeds {
+    any number, entry in old @incident_table {
+      entry is some(saved)
+        and saved.name == name
+        and @incident_table == (old @incident_table).with_item_at(number, none)
+    }
+  }
+
   @check_health()
   incident = copy (@find_incident(name) else fail Problem.no_such_incident)
   incident.erase(edit @volume)
-  for position in incident.channels { @channels[position].timeline.release(incident.span) }
+  incident.release(edit @channels)
   @incident_table[incident.number] = none
 }
 
@@ -309,4 +357,28 @@ fn Recorder.check_health(self) {
 spec fn keeps_protected(after: [Channel], before: [Channel], now: Tick) -> Bool {
   after.size == before.size
     and every i, channel in before { after[i].timeline.keeps_protected(channel.timeline, now) }
+}
+
+// Whether this time on a channel reaches into its guaranteed history, or into a marked incident.
+spec fn Recorder.must_keep(self, position: Int, span: Span) -> Bool {
+  @channels.get(position) is some(channel)
+    and (span.end > @volume.now - channel.timeline.history or any entry in @incident_table {
+      entry is some(saved)
+        and saved.names(position)
+        and saved.span.start < span.end
+        and span.start < saved.span.end
+    })
+}
+
+// The timelines protect just the time that has to be kept.
+proof fn holds_are_the_incidents(recorder: Recorder, position: Size, span: Span) {
+  require position < recorder.channels.size
+  claim recorder.channels[position].timeline.may_recycle(span, recorder.volume.now)
+    == not recorder.must_keep(position, span)
+
+  timeline = recorder.channels[position].timeline
+  prove every hold in timeline.holds { timeline.times_held(hold) > 0 }
+  prove every entry in recorder.incident_table {
+    if entry is some(saved) and saved.names(position) { timeline.times_held(saved.span) > 0 }
+  }
 }

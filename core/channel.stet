@@ -71,6 +71,8 @@ pub fn Channel.decode(volume: Volume, number: u32, payload: [u8]) -> Channel? {
 
 // Gives a decoded channel the segments that a mount found for it, in order of their starts.
 pub fn Channel.restore(edit self, volume: Volume, segments: [Segment]) {
+  claim @timeline.has_rules_of(old @timeline)
+
   for segment in segments {
     if segment.span.start < @timeline.end {
       fail Problem.damaged(volume.geometry.index_block(segment.slot))
@@ -201,4 +203,14 @@ fn Channel.start_segment(edit self, edit volume: Volume, slot: Size) {
   }
 
   @open = OpenSegment.new(slot, @number, @frame_size, @timeline.end)
+}
+
+pub spec fn Channel.differs_only_in_holds(self, before: Channel) -> Bool {
+  identical(self, Channel { ..before, timeline: @timeline })
+    and @timeline.has_segments_of(before.timeline)
+    and @timeline.history == before.timeline.history
+}
+
+pub spec fn holds_nothing(channels: [Channel]) -> Bool {
+  every channel in channels { channel.timeline.holds.is_empty() }
 }

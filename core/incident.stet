@@ -4,6 +4,7 @@
 
 must only panic explicitly
 
+import ./channel { Channel }
 import ./problem { Problem }
 import ./time { Span, Tick }
 import ./volume { Volume }
@@ -37,6 +38,26 @@ pub spec fn is_valid_table(table: [SavedIncident?], volume: Volume, channel_coun
         and every channel in incident.channels { channel < channel_count }
     }
   }
+}
+
+// Whether each channel holds the span of every incident that names it, and nothing else.
+pub spec fn holds_match(channels: [Channel], table: [SavedIncident?]) -> Bool {
+  every position, channel in channels {
+    every span: Span {
+      channel.timeline.times_held(span) == times_marked(table, position, span)
+    }
+  }
+}
+
+// How many incidents name this channel, and have exactly this span.
+pub spec fn times_marked(table: [SavedIncident?], channel: Int, span: Span) -> Int {
+  table.count(
+    entry => entry is some(incident) and incident.span == span and incident.names(channel)
+  )
+}
+
+pub spec fn SavedIncident.names(self, channel: Int) -> Bool {
+  any each in @channels { each == channel }
 }
 
 pub spec fn is_rising(channels: [u32]) -> Bool {
@@ -147,6 +168,50 @@ pub fn SavedIncident.erase(self, edit volume: Volume) {
 
   volume.write_record(volume.geometry.incident_block(@number), [])
   volume.sync()
+}
+
+// Makes each of its channels hold its span.
+pub fn SavedIncident.hold(self, edit channels: [Channel]) {
+  proved require is_rising(@channels) and every number in @channels { number < channels.size }
+  claim @changes_holds(channels, old channels, @channels, 1)
+
+  for done, number in @channels {
+    invariant @changes_holds(channels, old channels, @channels[..done], 1)
+
+    channels[number].timeline.hold(@span)
+  }
+}
+
+pub fn SavedIncident.release(self, edit channels: [Channel]) {
+  proved require is_rising(@channels)
+  proved require every number in @channels {
+    number < channels.size and channels[number].timeline.times_held(@span) > 0
+  }
+
+  claim @changes_holds(channels, old channels, @channels, -1)
+
+  for done, number in @channels {
+    invariant @changes_holds(channels, old channels, @channels[..done], -1)
+
+    channels[number].timeline.release(@span)
+  }
+}
+
+// Whether the only change is to how many times the channels with these numbers hold its span.
+pub spec fn SavedIncident.changes_holds(
+  self,
+  after: [Channel],
+  before: [Channel],
+  numbers: [u32],
+  change: Int,
+) -> Bool {
+  after.size == before.size and every position, channel in after {
+    channel.differs_only_in_holds(before[position]) and every span: Span {
+      is_changed = span == @span and any number in numbers { number == position }
+      channel.timeline.times_held(span)
+        == before[position].timeline.times_held(span) + if is_changed { change } else { 0 }
+    }
+  }
 }
 
 // Returns none if the record makes no sense.

@@ -1,8 +1,8 @@
 // Rebuilds what's kept in memory from the disk's records. There's no journal to replay and no free
 // list to repair, since each segment's index says whose it is.
 
-import ./channel { Channel }
-import ./incident { SavedIncident, is_valid_table }
+import ./channel { Channel, holds_nothing }
+import ./incident { SavedIncident, holds_match, is_valid_table }
 import ./problem { Problem }
 import ./time { Span }
 import ./timeline { Segment }
@@ -10,7 +10,9 @@ import ./volume { Volume }
 import ./index as indexes
 
 pub fn load_channels(edit volume: Volume) -> List<Channel> {
-  claim if succeeds { result.size <= volume.geometry.layout.max_channels }
+  claim if succeeds {
+    result.size <= volume.geometry.layout.max_channels and holds_nothing(result)
+  }
 
   var channels = List<Channel>()
   for number in 0..volume.geometry.layout.max_channels {
@@ -28,6 +30,8 @@ pub fn load_channels(edit volume: Volume) -> List<Channel> {
 
 // Gives each channel its segments, and returns the slots that are free.
 pub fn load_segments(edit volume: Volume, edit channels: [Channel]) -> List<Size> {
+  claim if holds_nothing(old channels) { holds_nothing(channels) }
+
   var free_slots = List<Size>(), found = List.filled(channels.size, List<Segment>())
   for slot in reverse 0..volume.geometry.segment_count {
     block = volume.geometry.index_block(slot)
@@ -55,7 +59,8 @@ pub fn load_segments(edit volume: Volume, edit channels: [Channel]) -> List<Size
 
 // Returns the table of incidents, and makes their channels hold them.
 pub fn load_incidents(edit volume: Volume, edit channels: [Channel]) -> List<SavedIncident?> {
-  proved require channels.size <= volume.geometry.layout.max_channels
+  proved require channels.size <= volume.geometry.layout.max_channels and holds_nothing(channels)
+  claim if succeeds { holds_match(channels, result) }
   claim if succeeds {
     result.size == volume.geometry.layout.max_incidents
       and is_valid_table(result, volume, channels.size)
@@ -64,6 +69,7 @@ pub fn load_incidents(edit volume: Volume, edit channels: [Channel]) -> List<Sav
   var incidents = List<SavedIncident?>()
   for number in 0..volume.geometry.layout.max_incidents {
     invariant incidents.size == number and is_valid_table(incidents, volume, channels.size)
+    invariant holds_match(channels, incidents)
 
     block = volume.geometry.incident_block(number)
     payload = volume.recover_record(block)
@@ -73,11 +79,8 @@ pub fn load_incidents(edit volume: Volume, edit channels: [Channel]) -> List<Sav
     }
 
     incident = SavedIncident.decode(volume, number, payload) else fail Problem.damaged(block)
-    for position in incident.channels {
-      edit channel = channels.get(position) else fail Problem.damaged(block)
-      channel.timeline.hold(incident.span)
-    }
-
+    if incident.channels.any(position => position >= channels.size) { fail Problem.damaged(block) }
+    incident.hold(edit channels)
     incidents.push(incident)
   }
 

@@ -21,7 +21,7 @@ pub type Timeline {
   older: SortedMap<Tick, Segment> = SortedMap.new(),
 
   // The spans of the channel's incidents, in order of their starts. They may overlap.
-  holds: List<Span> = [],
+  pub readonly holds: List<Span> = [],
 
   // Every segment that starts before `held_before` is held, and the first `holds_passed` holds have
   // ended by then. They save stepping over the same old incidents for each segment that's recycled.
@@ -116,13 +116,24 @@ pub fn Timeline.has_recycled_any(self, span: Span) -> Bool {
 }
 
 pub fn Timeline.hold(edit self, span: Span) {
+  claim @has_segments_of(old self) and @history == old @history
+  claim every other: Span {
+    @times_held(other) == (old self).times_held(other) + if other == span { 1 } else { 0 }
+  }
+
   @holds_passed = 0
   @holds.insert(@holds.partition_point(other => other.start < span.start), span)
   @skip_held()
 }
 
 pub fn Timeline.release(edit self, span: Span) {
-  @holds.remove(@holds.find(span) else panic("only a span that's held is released"))
+  proved require @times_held(span) > 0
+  claim @has_segments_of(old self) and @history == old @history
+  claim every other: Span {
+    @times_held(other) == (old self).times_held(other) - if other == span { 1 } else { 0 }
+  }
+
+  @holds.remove(@holds.find(span) else never)
   (@held_before, @holds_passed) = (0, 0)
   @skip_held()
 }
@@ -245,6 +256,13 @@ pub spec fn Timeline.keeps(self, segment: Segment) -> Bool {
 pub spec fn Timeline.has_rules_of(self, before: Timeline) -> Bool {
   @history == before.history and @holds == before.holds
 }
+
+pub spec fn Timeline.has_segments_of(self, before: Timeline) -> Bool {
+  @end == before.end and @newest == before.newest and identical(@older, before.older)
+}
+
+// How many of the channel's incidents have exactly this span.
+pub spec fn Timeline.times_held(self, span: Span) -> Int { @holds.count_of(span) }
 
 pub spec fn Timeline.keeps_all_of(self, before: Timeline) -> Bool {
   @has_rules_of(before) and every segment: Segment {
