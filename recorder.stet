@@ -5,7 +5,7 @@
 
 pub module
 
-import ./core/channel { Channel, sync_all }
+import ./core/channel { Channel, all_fit, sync_all }
 import ./core/geometry
 import ./core/incident { SavedIncident, check_name, holds_match, is_valid_table }
 import ./core/mount
@@ -58,6 +58,8 @@ pub unique type Recorder {
   claim @channels.size <= @volume.geometry.layout.max_channels
   claim @incident_table.size == @volume.geometry.layout.max_incidents
   claim is_valid_table(@incident_table, @volume, @channels.size)
+  claim @volume.has_failed or all_fit(@channels, @volume)
+  claim every slot in @free_slots { slot < @volume.geometry.segment_count }
   claim holds_match(@channels, @incident_table)
   claim every pub method except [mark_incident, release_incident] {
     @incident_table == old @incident_table
@@ -186,12 +188,21 @@ pub fn Recorder.write(edit self, id: ChannelId, at: Tick, sound: [u8]) fails Pro
 }
 
 fn Recorder.make_room(edit self, writer: Size, span: Span) {
+  proved require writer < @channels.size and not @volume.has_failed
+  claim if succeeds {
+    not @volume.has_failed
+      and @channels[writer].timeline.end == (old @channels)[writer].timeline.end
+      and @channels[writer].frame_size == (old @channels)[writer].frame_size
+  }
+
   claim keeps_protected(@channels, old @channels, old @volume.now)
 
   victims = recycling.choose_victims(@volume, @channels, @free_slots.size, writer, span)
     else fail Problem.full
 
-  for victim in victims {
+  for done, victim in victims {
+    invariant not @volume.has_failed and all_fit(@channels, @volume)
+    invariant every later in victims[done..] { recycling.qualifies(@channels, @volume.now, later) }
     invariant @volume.now == old @volume.now
     invariant keeps_protected(@channels, old @channels, @volume.now)
 

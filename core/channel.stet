@@ -2,7 +2,7 @@
 //
 //     frame size: u32 | history: u64 | start: u64 | recycled until: u64 | name
 
-import ./index { Index }
+import ./index { Index, max_runs }
 import ./problem { Problem }
 import ./segment { FrameSize, OpenSegment, read_index }
 import ./time { Span, Tick }
@@ -25,6 +25,36 @@ pub type Channel {
   pub readonly open: OpenSegment? = none,
 }
 
+// Whether it can be saved on this disk, and its timeline agrees with its open segment.
+pub spec fn Channel.fits(self, volume: Volume) -> Bool {
+  @record_fits(volume)
+    and @recycled_until <= @timeline.end <= volume.now
+    and (every segment: Segment {
+      if @timeline.has(segment) { segment.slot < volume.geometry.segment_count }
+    })
+    and if @open is some(open) {
+      open.fits(volume)
+        and open.frame_size == @frame_size
+        and open.index.channel == @number
+        and not open.index.runs.is_empty()
+        and @timeline.newest is some(newest)
+        and newest.slot == open.slot
+        and newest.span.start == open.index.start
+        and newest.span.end == open.index.end()
+    }
+}
+
+spec fn Channel.record_fits(self, volume: Volume) -> Bool {
+  @number < volume.geometry.layout.max_channels
+    and size_before_name + @name.size <= volume.payload_limit()
+    and @frame_size <= volume.geometry.sound_size()
+    and @start <= @recycled_until <= volume.now
+}
+
+pub spec fn all_fit(channels: [Channel], volume: Volume) -> Bool {
+  every position, channel in channels { channel.number == position and channel.fits(volume) }
+}
+
 // Makes a channel that starts now, and saves it.
 pub fn Channel.create(
   edit volume: Volume,
@@ -33,6 +63,8 @@ pub fn Channel.create(
   frame_size: FrameSize,
   history: Tick,
 ) -> Channel {
+  proved require number < volume.geometry.layout.max_channels
+
   name_limit = volume.payload_limit() - size_before_name
   if name.size > name_limit { fail Problem.name_too_long(name_limit) }
   if frame_size > volume.geometry.sound_size() { fail Problem.frame_too_large }
@@ -45,14 +77,40 @@ pub fn Channel.create(
 }
 
 pub fn Channel.save(self, edit volume: Volume) {
+  proved require @record_fits(volume)
+
+  volume.write_record(volume.geometry.channel_block(@number), @encode())
+  volume.sync()
+}
+
+fn Channel.encode(self) -> List<u8> {
+  claim result.size == size_before_name + @name.size
+
+  // Every field of the record reads back.
+  claim every volume: Volume {
+    if @record_fits(volume) {
+      Channel.decode(volume, @number, result) is some(loaded)
+        and (loaded.name, loaded.frame_size, loaded.start) == (@name, @frame_size, @start)
+        and loaded.timeline.history == @timeline.history
+        and loaded.recycled_until == @recycled_until
+    }
+  }
+
   var payload = List<u8>()
   payload.put_le32(u32(@frame_size))
   payload.put_le64(u64(@timeline.history))
   payload.put_le64(u64(@start))
   payload.put_le64(u64(@recycled_until))
   payload.extend(@name)
-  volume.write_record(volume.geometry.channel_block(@number), payload)
-  volume.sync()
+  payload
+}
+
+// Whether it has been decoded, and not yet given its segments.
+pub spec fn Channel.is_decoded(self, volume: Volume) -> Bool {
+  @record_fits(volume)
+    and @open is none
+    and @timeline.end == @start
+    and every segment: Segment { not @timeline.has(segment) }
 }
 
 // Returns the channel without its segments, or none if the record makes no sense.
@@ -71,9 +129,21 @@ pub fn Channel.decode(volume: Volume, number: u32, payload: [u8]) -> Channel? {
 
 // Gives a decoded channel the segments that a mount found for it, in order of their starts.
 pub fn Channel.restore(edit self, volume: Volume, segments: [Segment]) {
-  claim @timeline.has_rules_of(old @timeline)
+  proved require @is_decoded(volume)
+  proved require every segment in segments {
+    segment.slot < volume.geometry.segment_count and segment.span.end <= volume.now
+  }
 
-  for segment in segments {
+  claim @timeline.has_rules_of(old @timeline)
+  claim if succeeds {
+    @fits(volume) and every segment: Segment { @timeline.has(segment) == segments.has(segment) }
+  }
+
+  for done, segment in segments {
+    invariant @timeline.has_rules_of(old @timeline) and @timeline.end <= volume.now
+    invariant if done > 0 { @timeline.newest == segments[done - 1] }
+    invariant every other: Segment { @timeline.has(other) == segments[..done].has(other) }
+
     if segment.span.start < @timeline.end {
       fail Problem.damaged(volume.geometry.index_block(segment.slot))
     }
@@ -93,6 +163,13 @@ pub fn Channel.restore(edit self, volume: Volume, segments: [Segment]) {
 // Reads a segment's index. One that isn't this segment's is damage, since it would play the wrong
 // sound or hide some as silence.
 pub fn Channel.saved_index(self, volume: Volume, segment: Segment) -> Index {
+  require segment.slot < volume.geometry.segment_count
+  claim if succeeds {
+    (result.channel, result.start, result.end()) == (@number, segment.span.start, segment.span.end)
+      and result.frames() * @frame_size <= volume.geometry.sound_size()
+      and 1 <= result.runs.size <= max_runs(volume.payload_limit())
+  }
+
   if read_index(volume, segment.slot) is some(index)
       and index.channel == @number
       and index.start == segment.span.start
@@ -106,6 +183,12 @@ pub fn Channel.saved_index(self, volume: Volume, segment: Segment) -> Index {
 
 // Saves what every channel has recorded, and the clock.
 pub fn sync_all(edit volume: Volume, edit channels: [Channel]) {
+  proved require all_fit(channels, volume)
+  claim if succeeds { all_fit(channels, volume) } else { volume.has_failed }
+  claim every position, channel in channels {
+    identical(channel.timeline, (old channels)[position].timeline)
+  }
+
   for channel in channels {
     if channel.open is some(open) { open.write_partial_block(edit volume) }
   }
@@ -125,6 +208,8 @@ pub fn Channel.frames_per_segment(self, volume: Volume) -> Size {
 
 // How many frames, starting at this moment, fit without another segment.
 pub fn Channel.room_at(self, volume: Volume, moment: Tick) -> Size {
+  proved require if @open is some(open) { open.fits(volume) }
+
   if @open is some(open) { open.room_at(volume, moment) } else { 0 }
 }
 
@@ -138,8 +223,12 @@ pub fn Channel.is_open(self, segment: Segment) -> Bool { @open?.slot == segment.
 
 // Frees a segment. Its index is safely erased before any new sound can land under it.
 pub fn Channel.recycle(edit self, edit volume: Volume, segment: Segment) {
-  proved require @timeline.may_recycle(segment.span, volume.now)
-  claim @timeline.has_rules_of(old @timeline)
+  proved require @fits(volume)
+  proved require @timeline.has(segment) and @timeline.may_recycle(segment.span, volume.now)
+  claim if succeeds { @fits(volume) } else { volume.has_failed }
+  claim @timeline.has_rules_of(old @timeline) and @timeline.end == old @timeline.end
+  claim @open == if (old self).is_open(segment) { none } else { old @open }
+  claim @timeline.starting_at(segment.span.start) is none
   claim every start: Tick {
     start == segment.span.start
       or @timeline.starting_at(start) == (old @timeline).starting_at(start)
@@ -169,17 +258,25 @@ pub fn Channel.append(
   span: Span,
   sound: [u8],
 ) {
+  proved require @fits(volume) and @timeline.end <= span.start and span.end <= volume.now
+  proved require sound.size == span.ticks() * @frame_size
+  proved require every slot in free_slots { slot < volume.geometry.segment_count }
+  claim if succeeds { @fits(volume) and @timeline.end == span.end } else { volume.has_failed }
   claim @timeline.keeps_all_of(old @timeline)
+  claim free_slots.is_prefix_of(old free_slots)
 
   var at = span.start
   while at < span.end {
     invariant @timeline.keeps_all_of(old @timeline)
+    invariant @fits(volume) and free_slots.is_prefix_of(old free_slots)
+    invariant span.start <= at <= span.end and @timeline.end <= at
+    invariant at == span.start or at == @timeline.end
 
     if @room_at(volume, at) == 0 {
       @start_segment(edit volume, free_slots.pop() else panic("room is made before a write"))
     }
 
-    edit open = @open else panic("a channel with room has an open segment")
+    edit open = @open else never
     end = min(span.end, at + open.room_at(volume, at))
     part = sound[(at - span.start) * @frame_size..(end - span.start) * @frame_size]
     if open.index.runs.is_empty() {
@@ -196,6 +293,8 @@ pub fn Channel.append(
 // The old segment's index needs no sync after it. The new one's is only written after a sync, so it
 // can't reach the disk first and leave a gap that would look recycled.
 fn Channel.start_segment(edit self, edit volume: Volume, slot: Size) {
+  proved require @fits(volume)
+
   if edit @open is some(finished) {
     finished.write_partial_block(edit volume)
     volume.sync()

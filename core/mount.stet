@@ -1,7 +1,7 @@
 // Rebuilds what's kept in memory from the disk's records. There's no journal to replay and no free
 // list to repair, since each segment's index says whose it is.
 
-import ./channel { Channel, holds_nothing }
+import ./channel { Channel, all_fit, holds_nothing }
 import ./incident { SavedIncident, holds_match, is_valid_table }
 import ./problem { Problem }
 import ./time { Span }
@@ -10,12 +10,15 @@ import ./volume { Volume }
 import ./index as indexes
 
 pub fn load_channels(edit volume: Volume) -> List<Channel> {
+  claim if succeeds { are_decoded(result, volume) }
   claim if succeeds {
     result.size <= volume.geometry.layout.max_channels and holds_nothing(result)
   }
 
   var channels = List<Channel>()
   for number in 0..volume.geometry.layout.max_channels {
+    invariant are_decoded(channels, volume)
+
     block = volume.geometry.channel_block(number)
     payload = volume.recover_record(block)
     if payload.is_empty() { continue }
@@ -30,10 +33,22 @@ pub fn load_channels(edit volume: Volume) -> List<Channel> {
 
 // Gives each channel its segments, and returns the slots that are free.
 pub fn load_segments(edit volume: Volume, edit channels: [Channel]) -> List<Size> {
+  proved require are_decoded(channels, volume)
+  claim if succeeds {
+    all_fit(channels, volume) and every slot in result { slot < volume.geometry.segment_count }
+  }
+
   claim if holds_nothing(old channels) { holds_nothing(channels) }
 
   var free_slots = List<Size>(), found = List.filled(channels.size, List<Segment>())
   for slot in reverse 0..volume.geometry.segment_count {
+    invariant are_decoded(channels, volume) and found.size == channels.size
+    invariant every segments in found {
+      every segment in segments {
+        segment.slot < volume.geometry.segment_count and segment.span.end <= volume.now
+      }
+    }
+
     block = volume.geometry.index_block(slot)
     payload = volume.recover_record(block)
     if payload.is_empty() {
@@ -51,6 +66,11 @@ pub fn load_segments(edit volume: Volume, edit channels: [Channel]) -> List<Size
   }
 
   for position, segments in found {
+    invariant all_fit(channels[..position], volume)
+    invariant every later in position..channels.size {
+      identical(channels[later], (old channels)[later])
+    }
+
     channels[position].restore(volume, segments.sorted_by(segment => segment.span.start))
   }
 
@@ -60,7 +80,8 @@ pub fn load_segments(edit volume: Volume, edit channels: [Channel]) -> List<Size
 // Returns the table of incidents, and makes their channels hold them.
 pub fn load_incidents(edit volume: Volume, edit channels: [Channel]) -> List<SavedIncident?> {
   proved require channels.size <= volume.geometry.layout.max_channels and holds_nothing(channels)
-  claim if succeeds { holds_match(channels, result) }
+  proved require all_fit(channels, volume)
+  claim if succeeds { holds_match(channels, result) and all_fit(channels, volume) }
   claim if succeeds {
     result.size == volume.geometry.layout.max_incidents
       and is_valid_table(result, volume, channels.size)
@@ -69,7 +90,7 @@ pub fn load_incidents(edit volume: Volume, edit channels: [Channel]) -> List<Sav
   var incidents = List<SavedIncident?>()
   for number in 0..volume.geometry.layout.max_incidents {
     invariant incidents.size == number and is_valid_table(incidents, volume, channels.size)
-    invariant holds_match(channels, incidents)
+    invariant holds_match(channels, incidents) and all_fit(channels, volume)
 
     block = volume.geometry.incident_block(number)
     payload = volume.recover_record(block)
@@ -85,4 +106,8 @@ pub fn load_incidents(edit volume: Volume, edit channels: [Channel]) -> List<Sav
   }
 
   incidents
+}
+
+spec fn are_decoded(channels: [Channel], volume: Volume) -> Bool {
+  every position, channel in channels { channel.number == position and channel.is_decoded(volume) }
 }

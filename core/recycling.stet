@@ -1,6 +1,6 @@
 // Chooses which segments make way for a write.
 
-import ./channel { Channel }
+import ./channel { Channel, all_fit }
 import ./time { Span, Tick }
 import ./timeline { Segment }
 import ./volume { Volume }
@@ -17,6 +17,8 @@ pub fn choose_victims(
   writer: Size,
   span: Span,
 ) -> List<Victim>? {
+  require writer < channels.size
+  proved require all_fit(channels, volume)
   claim if result is some(victims) {
     every victim in victims { qualifies(channels, volume.now, victim) }
   }

@@ -13,13 +13,22 @@ pub type FrameSize = Int where 1 <= it < 1 << 32
 pub type OpenSegment {
   pub readonly slot: Size,
   pub readonly index: Index,
-  frame_size: FrameSize,
+  pub readonly frame_size: FrameSize,
 
   // The sound after the last whole block. Small writes gather here.
   partial_block: List<u8> = [],
 
   // Whether the disk has been given all of the sound and the index.
   is_saved: Bool = true,
+}
+
+// Whether its sound and its index fit in their blocks, and just the last part block is in memory.
+pub spec fn OpenSegment.fits(self, volume: Volume) -> Bool {
+  size = @index.frames() * @frame_size
+  @slot < volume.geometry.segment_count
+    and @index.runs.size <= max_runs(volume.payload_limit())
+    and size <= volume.geometry.sound_size()
+    and @partial_block.size == size % volume.geometry.block_size
 }
 
 pub fn OpenSegment.new(
@@ -38,6 +47,16 @@ pub fn OpenSegment.resume(
   take index: Index,
   frame_size: FrameSize,
 ) -> OpenSegment {
+  proved require slot < volume.geometry.segment_count
+  proved require index.runs.size <= max_runs(volume.payload_limit())
+  proved require index.frames() * frame_size <= volume.geometry.sound_size()
+  claim if succeeds {
+    result.fits(volume)
+      and result.slot == slot
+      and result.index == old index
+      and result.frame_size == frame_size
+  }
+
   size = index.frames() * frame_size
   whole = size - size % volume.geometry.block_size
   partial_block = if whole < size { read_saved_sound(volume, slot, whole, size) } else { [] }
@@ -46,6 +65,8 @@ pub fn OpenSegment.resume(
 
 // How many more frames it can take, if they start at this moment.
 pub fn OpenSegment.room_at(self, volume: Volume, moment: Tick) -> Size {
+  proved require @fits(volume)
+
   is_index_full = @index.runs.size >= max_runs(volume.payload_limit())
   if is_index_full and not @index.is_continued_at(moment) { return 0 }
   volume.geometry.sound_size() / @frame_size - @index.frames()
@@ -53,6 +74,12 @@ pub fn OpenSegment.room_at(self, volume: Volume, moment: Tick) -> Size {
 
 pub fn OpenSegment.append(edit self, edit volume: Volume, span: Span, sound: [u8]) {
   require sound.size == span.ticks() * @frame_size
+  proved require @fits(volume) and span.start >= @index.end()
+  proved require span.ticks() <= @room_at(volume, span.start)
+  claim if succeeds { @fits(volume) } else { volume.has_failed }
+  claim @index.start == old @index.start and @index.channel == old @index.channel
+  claim @index.end() == span.end and @index.frames() == old @index.frames() + span.ticks()
+  claim not @index.runs.is_empty()
 
   block_size = volume.geometry.block_size
   var rest = sound, offset = @whole_blocks_size()
@@ -82,6 +109,8 @@ pub fn OpenSegment.append(edit self, edit volume: Volume, span: Span, sound: [u8
 // Saving takes two steps with a sync between them, so that an index never lists sound that the
 // disk may lose. This is the first.
 pub fn OpenSegment.write_partial_block(self, edit volume: Volume) {
+  proved require @fits(volume)
+
   if @is_saved or @partial_block.is_empty() { return }
   var block = copy @partial_block
   block.grow_to(volume.geometry.block_size, 0)
@@ -89,6 +118,8 @@ pub fn OpenSegment.write_partial_block(self, edit volume: Volume) {
 }
 
 pub fn OpenSegment.write_index(edit self, edit volume: Volume) {
+  proved require @fits(volume)
+
   if @is_saved { return }
   volume.write_record(volume.geometry.index_block(@slot), @index.encode())
   @is_saved = true
@@ -110,7 +141,8 @@ fn OpenSegment.whole_blocks_size(self) -> Size {
 
 // Returns the bytes of a segment's sound from `start` up to `end`, in one read.
 pub fn read_saved_sound(volume: Volume, slot: Size, start: Size, end: Size) -> List<u8> {
-  require start < end <= volume.geometry.sound_size()
+  require slot < volume.geometry.segment_count and start < end <= volume.geometry.sound_size()
+  claim if succeeds { result.size == end - start }
 
   block_size = volume.geometry.block_size
   skipped = start % block_size
@@ -123,6 +155,11 @@ pub fn read_saved_sound(volume: Volume, slot: Size, start: Size, end: Size) -> L
 
 // Returns none if the segment is free.
 pub fn read_index(volume: Volume, slot: Size) -> Index? {
+  require slot < volume.geometry.segment_count
+  claim if succeeds and result is some(index) {
+    1 <= index.runs.size <= max_runs(volume.payload_limit())
+  }
+
   block = volume.geometry.index_block(slot)
   payload = volume.read_record(block).payload
   if payload.is_empty() { return none }

@@ -17,7 +17,7 @@ pub type Timeline {
 
   // The segment that has the last sound grows with every write, so it's kept out of the tree. The
   // others are found by the start of their spans.
-  newest: Segment? = none,
+  pub readonly newest: Segment? = none,
   older: SortedMap<Tick, Segment> = SortedMap.new(),
 
   // The spans of the channel's incidents, in order of their starts. They may overlap.
@@ -56,7 +56,8 @@ pub fn Timeline.new(end: Tick, history: Tick) -> Timeline { Timeline { end, hist
 // Adds a segment after the others. Any time between them has been recycled.
 pub fn Timeline.add(edit self, segment: Segment) {
   require segment.span.start >= @end
-  claim @keeps_all_of(old self)
+  claim @keeps_all_of(old self) and @end == segment.span.end and @newest == segment
+  claim every other: Segment { @has(other) == ((old self).has(other) or other == segment) }
 
   @skip_to(segment.span.end)
   @newest = segment
@@ -65,9 +66,14 @@ pub fn Timeline.add(edit self, segment: Segment) {
 // Lengthens the newest segment.
 pub fn Timeline.grow_to(edit self, end: Tick) {
   require end >= @end
-  claim @keeps_all_of(old self)
+  proved require @newest is not none
+  claim @keeps_all_of(old self) and @end == end
+  claim old @newest is some(was) and @newest == Segment { ..was, span: Span { ..was.span, end } }
+  claim every other: Segment {
+    @has(other) == (other == @newest or ((old self).has(other) and other != old @newest))
+  }
 
-  edit newest = @newest else panic("only a segment that's there can grow")
+  edit newest = @newest else never
   newest.span.end = end
   @end = end
 }
@@ -75,7 +81,8 @@ pub fn Timeline.grow_to(edit self, end: Tick) {
 // Moves the end over time that has been recycled.
 pub fn Timeline.skip_to(edit self, end: Tick) {
   require end > @end
-  claim @keeps_all_of(old self)
+  claim @keeps_all_of(old self) and @end == end and @newest is none
+  claim every segment: Segment { @has(segment) == (old self).has(segment) }
 
   if @newest.take() is some(segment) { _ = @older.put(segment.span.start, segment) }
   @end = end
@@ -167,8 +174,10 @@ pub fn Timeline.oldest_recyclable(self, now: Tick, earliest: Tick) -> Segment? {
 }
 
 pub fn Timeline.recycle(edit self, segment: Segment, now: Tick) {
-  proved require @may_recycle(segment.span, now)
-  claim @has_rules_of(old self)
+  proved require @has(segment) and @may_recycle(segment.span, now)
+  claim @has_rules_of(old self) and @end == old @end
+  claim @newest == if old @newest == segment { none } else { old @newest }
+  claim @starting_at(segment.span.start) is none
   claim every start: Tick {
     start == segment.span.start or @starting_at(start) == (old self).starting_at(start)
   }
