@@ -7,12 +7,13 @@ pub module
 
 import ./core/channel { Channel, all_fit, sync_all }
 import ./core/geometry
-import ./core/incident { SavedIncident, check_name, holds_match, is_valid_table }
+import ./core/incident { SavedIncident, check_name, holds_match, is_rising, is_valid_table }
 import ./core/mount
 import ./core/playback
 import ./core/problem
 import ./core/recycling
 import ./core/segment
+import ./core/slots
 import ./core/time
 import ./core/timeline { Segment }
 import ./core/volume { Volume }
@@ -60,6 +61,7 @@ pub unique type Recorder {
   claim is_valid_table(@incident_table, @volume, @channels.size)
   claim @volume.has_failed or all_fit(@channels, @volume)
   claim every slot in @free_slots { slot < @volume.geometry.segment_count }
+  claim @volume.has_failed or slots.are_shared_out(@volume, @channels, @free_slots)
   claim holds_match(@channels, @incident_table)
   claim every pub method except [mark_incident, release_incident] {
     @incident_table == old @incident_table
@@ -184,7 +186,10 @@ pub fn Recorder.write(edit self, id: ChannelId, at: Tick, sound: [u8]) fails Pro
 
   span = Span { start: at, end: at + frames }
   if frames > channel.room_at(@volume, at) { @make_room(position, span) }
+  spec before = @channels
+  spec were_free = @free_slots
   @channels[position].append(edit @volume, edit @free_slots, span, sound)
+  proof slots.taking_some(@volume, before, @channels, were_free, @free_slots, position)
 }
 
 fn Recorder.make_room(edit self, writer: Size, span: Span) {
@@ -196,17 +201,21 @@ fn Recorder.make_room(edit self, writer: Size, span: Span) {
   }
 
   claim keeps_protected(@channels, old @channels, old @volume.now)
+  claim if fails :full { identical(self, old self) and BlockDevice.write never called }
 
   victims = recycling.choose_victims(@volume, @channels, @free_slots.size, writer, span)
     else fail Problem.full
 
   for done, victim in victims {
     invariant not @volume.has_failed and all_fit(@channels, @volume)
+    invariant slots.are_shared_out(@volume, @channels, @free_slots)
     invariant every later in victims[done..] { recycling.qualifies(@channels, @volume.now, later) }
     invariant @volume.now == old @volume.now
     invariant keeps_protected(@channels, old @channels, @volume.now)
 
+    spec before = @channels
     @channels[victim.channel].recycle(edit @volume, victim.segment)
+    proof slots.freeing_one(@volume, before, @channels, @free_slots, victim.channel, victim.segment)
     @free_slots.push(victim.segment.slot)
   }
 }
@@ -274,15 +283,20 @@ pub fn Recorder.mark_incident(
   if @find_incident(name) is not none { fail Problem.name_taken }
   number = @incident_table.find_where(entry => entry is none) else fail Problem.too_many_incidents
 
-  var numbers = channels.map(id => id.number).sorted()
-  numbers.dedup()
-  incident = SavedIncident { number, name, span: Span { start, end }, channels: numbers }
+  incident = SavedIncident {
+    number,
+    name,
+    span: Span { start, end },
+    channels: numbers_of(channels),
+  }
 
   // The sound goes first, so that a saved incident never lacks what had been recorded of it.
   @sync()
   incident.save(edit @volume)
   incident.hold(edit @channels)
+  proof slots.keeping_segments(@volume, old @channels, @channels, @free_slots)
   @incident_table[number] = incident
+  prove @incident_table == (old @incident_table).with_item_at(number, @incident_table[number])
 
   is_late = incident.channels.any(position => {
     channel = @channels[position]
@@ -291,6 +305,18 @@ pub fn Recorder.mark_incident(
   })
 
   if is_late { :partly_recycled } else { :whole }
+}
+
+fn numbers_of(ids: [ChannelId]) -> List<u32> {
+  claim is_rising(result)
+  claim every id: ChannelId { result.has(id.number) == ids.has(id) }
+  claim every number in result {
+    any id in ids { id.number == number }
+  }
+
+  var numbers = ids.map(id => id.number).sorted()
+  numbers.dedup()
+  numbers
 }
 
 // Lets an incident's segments be recycled in their turn, unless something else keeps them.
@@ -310,6 +336,7 @@ pub fn Recorder.release_incident(edit self, name: Str) fails Problem uses BlockD
   incident = copy (@find_incident(name) else fail Problem.no_such_incident)
   incident.erase(edit @volume)
   incident.release(edit @channels)
+  proof slots.keeping_segments(@volume, old @channels, @channels, @free_slots)
   @incident_table[incident.number] = none
 }
 

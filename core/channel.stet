@@ -5,6 +5,7 @@
 import ./index { Index, max_runs }
 import ./problem { Problem }
 import ./segment { FrameSize, OpenSegment, read_index }
+import ./slots
 import ./time { Span, Tick }
 import ./timeline { Segment, Timeline }
 import ./volume { Volume }
@@ -110,6 +111,7 @@ pub spec fn Channel.is_decoded(self, volume: Volume) -> Bool {
   @record_fits(volume)
     and @open is none
     and @timeline.end == @start
+    and @timeline.segment_count() == 0
     and every segment: Segment { not @timeline.has(segment) }
 }
 
@@ -135,12 +137,14 @@ pub fn Channel.restore(edit self, volume: Volume, segments: [Segment]) {
   }
 
   claim @timeline.has_rules_of(old @timeline)
+  claim if succeeds { @timeline.segment_count() == segments.size }
   claim if succeeds {
     @fits(volume) and every segment: Segment { @timeline.has(segment) == segments.has(segment) }
   }
 
   for done, segment in segments {
     invariant @timeline.has_rules_of(old @timeline) and @timeline.end <= volume.now
+    invariant @timeline.segment_count() == done
     invariant if done > 0 { @timeline.newest == segments[done - 1] }
     invariant every other: Segment { @timeline.has(other) == segments[..done].has(other) }
 
@@ -184,7 +188,8 @@ pub fn Channel.saved_index(self, volume: Volume, segment: Segment) -> Index {
 // Saves what every channel has recorded, and the clock.
 pub fn sync_all(edit volume: Volume, edit channels: [Channel]) {
   proved require all_fit(channels, volume)
-  claim if succeeds { all_fit(channels, volume) } else { volume.has_failed }
+  claim if succeeds { all_fit(channels, volume) } else { fails :disk_failed and volume.has_failed }
+  claim slots.used_count(channels) == slots.used_count(old channels)
   claim every position, channel in channels {
     identical(channel.timeline, (old channels)[position].timeline)
   }
@@ -225,10 +230,11 @@ pub fn Channel.is_open(self, segment: Segment) -> Bool { @open?.slot == segment.
 pub fn Channel.recycle(edit self, edit volume: Volume, segment: Segment) {
   proved require @fits(volume)
   proved require @timeline.has(segment) and @timeline.may_recycle(segment.span, volume.now)
-  claim if succeeds { @fits(volume) } else { volume.has_failed }
+  claim if succeeds { @fits(volume) } else { fails :disk_failed and volume.has_failed }
   claim @timeline.has_rules_of(old @timeline) and @timeline.end == old @timeline.end
   claim @open == if (old self).is_open(segment) { none } else { old @open }
   claim @timeline.starting_at(segment.span.start) is none
+  claim @timeline.segment_count() == (old @timeline).segment_count() - 1
   claim every start: Tick {
     start == segment.span.start
       or @timeline.starting_at(start) == (old @timeline).starting_at(start)
@@ -259,16 +265,26 @@ pub fn Channel.append(
   sound: [u8],
 ) {
   proved require @fits(volume) and @timeline.end <= span.start and span.end <= volume.now
+  proved require slots.are_distinct(free_slots) and slots.are_apart(@timeline, free_slots)
   proved require sound.size == span.ticks() * @frame_size
   proved require every slot in free_slots { slot < volume.geometry.segment_count }
-  claim if succeeds { @fits(volume) and @timeline.end == span.end } else { volume.has_failed }
+  claim if succeeds {
+    @fits(volume) and @timeline.end == span.end
+  } else {
+    fails :disk_failed and volume.has_failed
+  }
+
   claim @timeline.keeps_all_of(old @timeline)
   claim free_slots.is_prefix_of(old free_slots)
+  claim if succeeds {
+    slots.has_taken(@timeline, old @timeline, free_slots, old free_slots)
+  }
 
   var at = span.start
   while at < span.end {
     invariant @timeline.keeps_all_of(old @timeline)
     invariant @fits(volume) and free_slots.is_prefix_of(old free_slots)
+    invariant slots.has_taken(@timeline, old @timeline, free_slots, old free_slots)
     invariant span.start <= at <= span.end and @timeline.end <= at
     invariant at == span.start or at == @timeline.end
 

@@ -4,6 +4,7 @@
 import ./channel { Channel, all_fit, holds_nothing }
 import ./incident { SavedIncident, holds_match, is_valid_table }
 import ./problem { Problem }
+import ./slots
 import ./time { Span }
 import ./timeline { Segment }
 import ./volume { Volume }
@@ -34,6 +35,7 @@ pub fn load_channels(edit volume: Volume) -> List<Channel> {
 // Gives each channel its segments, and returns the slots that are free.
 pub fn load_segments(edit volume: Volume, edit channels: [Channel]) -> List<Size> {
   proved require are_decoded(channels, volume)
+  claim if succeeds { slots.are_shared_out(volume, channels, result) }
   claim if succeeds {
     all_fit(channels, volume) and every slot in result { slot < volume.geometry.segment_count }
   }
@@ -43,6 +45,24 @@ pub fn load_segments(edit volume: Volume, edit channels: [Channel]) -> List<Size
   var free_slots = List<Size>(), found = List.filled(channels.size, List<Segment>())
   for slot in reverse 0..volume.geometry.segment_count {
     invariant are_decoded(channels, volume) and found.size == channels.size
+    invariant slots.are_distinct(free_slots)
+      and every free in free_slots { slot <= free < volume.geometry.segment_count }
+    invariant free_slots.size + found.sum(segments => segments.size)
+      == volume.geometry.segment_count - slot
+    invariant every segments in found {
+      every segment in segments { segment.slot >= slot and not free_slots.has(segment.slot) }
+    }
+
+    invariant every i, some_segments in found {
+      every j, others in found {
+        every a in some_segments {
+          every b in others {
+            if a.slot == b.slot { i == j and a == b }
+          }
+        }
+      }
+    }
+
     invariant every segments in found {
       every segment in segments {
         segment.slot < volume.geometry.segment_count and segment.span.end <= volume.now
@@ -67,6 +87,11 @@ pub fn load_segments(edit volume: Volume, edit channels: [Channel]) -> List<Size
 
   for position, segments in found {
     invariant all_fit(channels[..position], volume)
+    invariant every i in 0..position {
+      channels[i].timeline.segment_count() == found[i].size
+        and every segment: Segment { channels[i].timeline.has(segment) == found[i].has(segment) }
+    }
+
     invariant every later in position..channels.size {
       identical(channels[later], (old channels)[later])
     }
@@ -81,6 +106,7 @@ pub fn load_segments(edit volume: Volume, edit channels: [Channel]) -> List<Size
 pub fn load_incidents(edit volume: Volume, edit channels: [Channel]) -> List<SavedIncident?> {
   proved require channels.size <= volume.geometry.layout.max_channels and holds_nothing(channels)
   proved require all_fit(channels, volume)
+  claim slots.has_same_segments(channels, old channels)
   claim if succeeds { holds_match(channels, result) and all_fit(channels, volume) }
   claim if succeeds {
     result.size == volume.geometry.layout.max_incidents
@@ -90,6 +116,7 @@ pub fn load_incidents(edit volume: Volume, edit channels: [Channel]) -> List<Sav
   var incidents = List<SavedIncident?>()
   for number in 0..volume.geometry.layout.max_incidents {
     invariant incidents.size == number and is_valid_table(incidents, volume, channels.size)
+    invariant slots.has_same_segments(channels, old channels)
     invariant holds_match(channels, incidents) and all_fit(channels, volume)
 
     block = volume.geometry.incident_block(number)

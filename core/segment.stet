@@ -76,7 +76,7 @@ pub fn OpenSegment.append(edit self, edit volume: Volume, span: Span, sound: [u8
   require sound.size == span.ticks() * @frame_size
   proved require @fits(volume) and span.start >= @index.end()
   proved require span.ticks() <= @room_at(volume, span.start)
-  claim if succeeds { @fits(volume) } else { volume.has_failed }
+  claim if succeeds { @fits(volume) } else { fails :disk_failed and volume.has_failed }
   claim @index.start == old @index.start and @index.channel == old @index.channel
   claim @index.end() == span.end and @index.frames() == old @index.frames() + span.ticks()
   claim not @index.runs.is_empty()

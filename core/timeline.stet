@@ -57,6 +57,7 @@ pub fn Timeline.new(end: Tick, history: Tick) -> Timeline { Timeline { end, hist
 pub fn Timeline.add(edit self, segment: Segment) {
   require segment.span.start >= @end
   claim @keeps_all_of(old self) and @end == segment.span.end and @newest == segment
+  claim @segment_count() == (old self).segment_count() + 1
   claim every other: Segment { @has(other) == ((old self).has(other) or other == segment) }
 
   @skip_to(segment.span.end)
@@ -68,6 +69,7 @@ pub fn Timeline.grow_to(edit self, end: Tick) {
   require end >= @end
   proved require @newest is not none
   claim @keeps_all_of(old self) and @end == end
+  claim @segment_count() == (old self).segment_count()
   claim old @newest is some(was) and @newest == Segment { ..was, span: Span { ..was.span, end } }
   claim every other: Segment {
     @has(other) == (other == @newest or ((old self).has(other) and other != old @newest))
@@ -82,6 +84,7 @@ pub fn Timeline.grow_to(edit self, end: Tick) {
 pub fn Timeline.skip_to(edit self, end: Tick) {
   require end > @end
   claim @keeps_all_of(old self) and @end == end and @newest is none
+  claim @segment_count() == (old self).segment_count()
   claim every segment: Segment { @has(segment) == (old self).has(segment) }
 
   if @newest.take() is some(segment) { _ = @older.put(segment.span.start, segment) }
@@ -178,6 +181,7 @@ pub fn Timeline.recycle(edit self, segment: Segment, now: Tick) {
   claim @has_rules_of(old self) and @end == old @end
   claim @newest == if old @newest == segment { none } else { old @newest }
   claim @starting_at(segment.span.start) is none
+  claim @segment_count() == (old self).segment_count() - 1
   claim every start: Tick {
     start == segment.span.start or @starting_at(start) == (old self).starting_at(start)
   }
@@ -249,6 +253,10 @@ fn Timeline.last_starting_by(self, moment: Tick) -> Segment? {
 
 pub spec fn Timeline.starting_at(self, start: Tick) -> Segment? {
   if @newest?.span.start == start { @newest } else { @older.get(start) }
+}
+
+pub spec fn Timeline.segment_count(self) -> Int {
+  @older.size + if @newest is none { 0 } else { 1 }
 }
 
 pub spec fn Timeline.has(self, segment: Segment) -> Bool {
