@@ -208,12 +208,15 @@ pub fn sync_all(edit volume: Volume, edit channels: [Channel]) {
 }
 
 pub fn Channel.frames_per_segment(self, volume: Volume) -> Size {
+  claim result == @segment_frames(volume)
+
   volume.geometry.sound_size() / @frame_size
 }
 
 // How many frames, starting at this moment, fit without another segment.
 pub fn Channel.room_at(self, volume: Volume, moment: Tick) -> Size {
-  proved require if @open is some(open) { open.fits(volume) }
+  proved require if @open is some(open) { open.fits(volume) and open.frame_size == @frame_size }
+  claim result == @spare_frames(volume, moment)
 
   if @open is some(open) { open.room_at(volume, moment) } else { 0 }
 }
@@ -318,6 +321,20 @@ fn Channel.start_segment(edit self, edit volume: Volume, slot: Size) {
   }
 
   @open = OpenSegment.new(slot, @number, @frame_size, @timeline.end)
+}
+
+// How many whole frames fit in the blocks after a segment's index.
+pub spec fn Channel.segment_frames(self, volume: Volume) -> Int {
+  (volume.geometry.layout.segment_blocks - 1) * volume.geometry.block_size / @frame_size
+}
+
+// How many more fit in the open segment. After a pause, they also need 12 bytes in its index, whose
+// block has 28 bytes of other fields.
+pub spec fn Channel.spare_frames(self, volume: Volume, moment: Tick) -> Int {
+  open = @open else return 0
+  is_indexed =
+    moment == open.index.end() or 28 + 12 * (open.index.runs.size + 1) <= volume.geometry.block_size
+  if is_indexed { @segment_frames(volume) - open.index.frames() } else { 0 }
 }
 
 pub spec fn Channel.differs_only_in_holds(self, before: Channel) -> Bool {

@@ -1,6 +1,9 @@
 // Chooses which segments make way for a write.
 
+must only panic explicitly
+
 import ./channel { Channel, all_fit }
+import ./slots
 import ./time { Span, Tick }
 import ./timeline { Segment }
 import ./volume { Volume }
@@ -19,44 +22,52 @@ pub fn choose_victims(
 ) -> List<Victim>? {
   require writer < channels.size
   proved require all_fit(channels, volume)
+  proved require slots.are_apart(channels[writer].timeline, [])
+  spec demand = Demand { volume, channels, free_segments, writer, span }
   claim if result is some(victims) {
-    every victim in victims { qualifies(channels, volume.now, victim) }
-  }
-
-  claim if result is some(victims) {
-    every i, victim in victims { not victims[..i].has(victim) }
-  }
-
-  // No segment is passed over for a newer one.
-  claim if result is some(victims) {
-    every other: Victim {
-      if qualifies(channels, volume.now, other) and not victims.has(other) {
-        every victim in victims { victim.segment.span.end <= other.segment.span.end }
-      }
-    }
+    demand.is_right_choice(victims)
+  } else {
+    demand.cannot_be_met()
   }
 
   channel = channels[writer]
   open_room = channel.room_at(volume, span.start)
   segment_room = channel.frames_per_segment(volume)
+  prove open_room < segment_room
 
-  var room = open_room + free_segments * segment_room, victims = List<Victim>()
+  var room = open_room + i128(free_segments) * segment_room, victims = List<Victim>()
   var chosen_until = List.filled(channels.size, Tick(0))
   while room < span.ticks() {
+    decreases span.ticks() - room
+    invariant chosen_until.size == channels.size
+    invariant demand.are_allowed(victims) and demand.are_oldest(victims)
+    invariant room == demand.room_after(victims)
+    invariant victims.is_empty() or demand.room_after(victims[..victims.size - 1]) < span.ticks()
     invariant every victim in victims { victim.segment.span.end <= chosen_until[victim.channel] }
     invariant every other: Victim {
       if qualifies(channels, volume.now, other) and not victims.has(other) {
         other.segment.span.start >= chosen_until[other.channel]
-          and every victim in victims { victim.segment.span.end <= other.segment.span.end }
       }
     }
 
-    victim = try oldest_recyclable(channels, volume.now, chosen_until)
-    victims.push(victim)
-    chosen_until[victim.channel] = victim.segment.span.end
+    victim = oldest_recyclable(channels, volume.now, chosen_until) else {
+      prove every others: List<Victim> {
+        if demand.are_allowed(others) { demand.room_after(others) <= room }
+      } by {
+        fewer_make_less_room(demand, others, victims)
+      }
+
+      return none
+    }
 
     // The spare room in the writer's own open segment has been counted already.
-    room += if channel.is_open(victim.segment) { segment_room - open_room } else { segment_room }
+    is_open = victim.channel == writer and channel.is_open(victim.segment)
+    prove if is_open { not demand.has_open_segment(victims) }
+    prove demand.has_open_segment(victims + [victim])
+      == (is_open or demand.has_open_segment(victims))
+    room += if is_open { segment_room - open_room } else { segment_room }
+    victims.push(victim)
+    chosen_until[victim.channel] = victim.segment.span.end
   }
 
   victims
@@ -72,7 +83,7 @@ fn oldest_recyclable(channels: [Channel], now: Tick, earliest: [Tick]) -> Victim
 
   claim every other: Victim {
     if qualifies(channels, now, other) and other.segment.span.start >= earliest[other.channel] {
-      result is some(victim) and victim.segment.span.end <= other.segment.span.end
+      result is some(victim) and (victim == other or is_older(victim, other))
     }
   }
 
@@ -91,4 +102,82 @@ pub spec fn qualifies(channels: [Channel], now: Tick, victim: Victim) -> Bool {
   channels.get(victim.channel) is some(channel)
     and channel.timeline.has(victim.segment)
     and channel.timeline.may_recycle(victim.segment.span, now)
+}
+
+// The older segment is the one whose sound ended first, or on a tie, whose channel was added first.
+spec fn is_older(a: Victim, b: Victim) -> Bool {
+  a.segment.span.end < b.segment.span.end
+    or (a.segment.span.end == b.segment.span.end and a.channel < b.channel)
+}
+
+// A write that needs room, and the state of the disk before it.
+pub spec data Demand {
+  volume: Volume,
+  channels: List<Channel>,
+  free_segments: Size,
+  writer: Size,
+  span: Span,
+}
+
+// Whether these are the oldest segments that qualify, and only as many as the write needs.
+pub spec fn Demand.is_right_choice(self, victims: [Victim]) -> Bool {
+  @are_allowed(victims)
+    and @are_oldest(victims)
+    and @room_after(victims) >= @span.ticks()
+    and (victims.is_empty() or @room_after(victims[..victims.size - 1]) < @span.ticks())
+}
+
+// Whether no choice of the segments that qualify would make enough room.
+pub spec fn Demand.cannot_be_met(self) -> Bool {
+  every victims: List<Victim> {
+    if @are_allowed(victims) { @room_after(victims) < @span.ticks() }
+  }
+}
+
+pub spec fn Demand.are_allowed(self, victims: [Victim]) -> Bool {
+  every i, victim in victims {
+    qualifies(@channels, @volume.now, victim) and every j in 0..i { victims[j] != victim }
+  }
+}
+
+// Whether they're in order of age, and no segment that qualifies is passed over for a newer one.
+spec fn Demand.are_oldest(self, victims: [Victim]) -> Bool {
+  (every i, victim in victims {
+    every j in 0..i { is_older(victims[j], victim) }
+  })
+    and every other: Victim {
+      if qualifies(@channels, @volume.now, other) and not victims.has(other) {
+        every victim in victims { is_older(victim, other) }
+      }
+    }
+}
+
+// How many of the writer's frames fit, once these segments are recycled.
+pub spec fn Demand.room_after(self, victims: [Victim]) -> Int {
+  channel = @channels.get(@writer) else return 0
+  spare = if @has_open_segment(victims) { 0 } else { channel.spare_frames(@volume, @span.start) }
+  spare + (@free_segments + victims.size) * channel.segment_frames(@volume)
+}
+
+pub spec fn Demand.has_open_segment(self, victims: [Victim]) -> Bool {
+  @channels.get(@writer) is some(channel) and any victim in victims {
+    victim.channel == @writer and channel.open?.slot == victim.segment.slot
+  }
+}
+
+proof fn fewer_make_less_room(demand: Demand, fewer: [Victim], all: [Victim]) {
+  require demand.writer < demand.channels.size
+    and demand.channels[demand.writer].fits(demand.volume)
+  require demand.are_allowed(fewer) and every victim in fewer { all.has(victim) }
+  claim demand.room_after(fewer) <= demand.room_after(all)
+
+  pigeonhole(fewer, victim => victim, all)
+  prove if fewer.size == all.size {
+    demand.has_open_segment(fewer) == demand.has_open_segment(all)
+  }
+
+  channel = demand.channels[demand.writer]
+  prove 0
+    <= channel.spare_frames(demand.volume, demand.span.start)
+    <= channel.segment_frames(demand.volume)
 }
