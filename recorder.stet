@@ -11,7 +11,7 @@ import ./core/incident { SavedIncident, check_name, holds_match, is_rising, is_v
 import ./core/mount
 import ./core/playback
 import ./core/problem
-import ./core/recycling
+import ./core/recycling { Demand, Victim }
 import ./core/segment
 import ./core/slots
 import ./core/time
@@ -162,7 +162,37 @@ pub fn Recorder.write(edit self, id: ChannelId, at: Tick, sound: [u8]) fails Pro
     }
   }
 
+  // A good write is taken unless the disk is full or fails, and a bad one changes nothing.
+  claim if (old self).accepts(id, at, sound.size) {
+    succeeds or fails :full or fails :disk_failed
+  } else {
+    fails and identical(self, old self) and BlockDevice.write never called
+  }
+
+  // It's only :full if no choice of the segments that qualify would make room.
+  claim if fails :full {
+    (old self).demand(id, at, sound.size) is some(demand) and demand.cannot_be_met()
+  }
+
   claim if fails :full { identical(self, old self) and BlockDevice.write never called }
+
+  // The segments that go are the oldest that qualify, and no more than it needs.
+  claim if succeeds and (old self).demand(id, at, sound.size) is some(demand) {
+    any victims: List<Victim> {
+      demand.is_right_choice(victims) and recycling.has_lost(@channels, old @channels, victims)
+    }
+  }
+
+  // Its sound, and the silence that leads up to it, are all in segments.
+  claim if succeeds and (old self).demand(id, at, sound.size) is some(demand) {
+    timeline = @channels[id.number].timeline
+    timeline.end == demand.span.end
+      and every tick in (old @channels)[id.number].timeline.end..timeline.end {
+        not timeline.is_recycled(tick)
+      }
+  }
+
+  claim if sound.is_empty() { identical(self, old self) }
 
   // Sound that's never read can't be moved, so there's no defragmenting.
   claim BlockDevice.read never called
@@ -185,19 +215,31 @@ pub fn Recorder.write(edit self, id: ChannelId, at: Tick, sound: [u8]) fails Pro
   if frames == 0 { return }
 
   span = Span { start: at, end: at + frames }
-  if frames > channel.room_at(@volume, at) { @make_room(position, span) }
+  spec demand = @demand_of(position, span)
+  prove @demand(id, at, sound.size) is some(same) and identical(same, demand)
+  victims = if frames > channel.room_at(@volume, at) { @make_room(position, span) } else { [] }
+  prove demand.is_right_choice(victims)
+  prove recycling.are_removed(@channels, old @channels, victims)
   spec before = @channels
   spec were_free = @free_slots
   @channels[position].append(edit @volume, edit @free_slots, span, sound)
   proof slots.taking_some(@volume, before, @channels, were_free, @free_slots, position)
+  prove recycling.has_lost(@channels, old @channels, victims)
 }
 
-fn Recorder.make_room(edit self, writer: Size, span: Span) {
+// Returns the segments that it recycled.
+fn Recorder.make_room(edit self, writer: Size, span: Span) -> List<Victim> {
   proved require writer < @channels.size and not @volume.has_failed
+  spec demand = (old self).demand_of(writer, span)
+  claim succeeds or fails :full or fails :disk_failed
+  claim if fails :full { demand.cannot_be_met() }
   claim if succeeds {
     not @volume.has_failed
-      and @channels[writer].timeline.end == (old @channels)[writer].timeline.end
-      and @channels[writer].frame_size == (old @channels)[writer].frame_size
+      and demand.is_right_choice(result)
+      and recycling.are_removed(@channels, old @channels, result)
+      and span.ticks()
+        <= @channels[writer].spare_frames(@volume, span.start)
+          + @free_slots.size * @channels[writer].segment_frames(@volume)
   }
 
   claim keeps_protected(@channels, old @channels, old @volume.now)
@@ -210,6 +252,10 @@ fn Recorder.make_room(edit self, writer: Size, span: Span) {
     invariant not @volume.has_failed and all_fit(@channels, @volume)
     invariant slots.are_shared_out(@volume, @channels, @free_slots)
     invariant every later in victims[done..] { recycling.qualifies(@channels, @volume.now, later) }
+    invariant recycling.are_removed(@channels, old @channels, victims[..done])
+    invariant @free_slots.size == old @free_slots.size + done
+    invariant @channels[writer].open
+      == if demand.has_open_segment(victims[..done]) { none } else { (old @channels)[writer].open }
     invariant @volume.now == old @volume.now
     invariant keeps_protected(@channels, old @channels, @volume.now)
 
@@ -218,6 +264,8 @@ fn Recorder.make_room(edit self, writer: Size, span: Span) {
     proof slots.freeing_one(@volume, before, @channels, @free_slots, victim.channel, victim.segment)
     @free_slots.push(victim.segment.slot)
   }
+
+  victims
 }
 
 // Returns what was on a channel from `start` up to `end`, as pieces that cover that time in order.
@@ -395,6 +443,25 @@ fn Recorder.check_health(self) {
 spec fn keeps_protected(after: [Channel], before: [Channel], now: Tick) -> Bool {
   after.size == before.size
     and every i, channel in before { after[i].timeline.keeps_protected(channel.timeline, now) }
+}
+
+// Whether a write of this many bytes is whole frames, in order, and not ahead of the clock.
+spec fn Recorder.accepts(self, id: ChannelId, at: Tick, size: Int) -> Bool {
+  not @volume.has_failed
+    and @channels.get(id.number) is some(channel)
+    and size % channel.frame_size == 0
+    and at >= channel.timeline.end
+    and at + size / channel.frame_size <= @volume.now
+}
+
+// The room that a write needs, or none if it's empty or isn't accepted.
+spec fn Recorder.demand(self, id: ChannelId, at: Tick, size: Int) -> Demand? {
+  if size <= 0 or not @accepts(id, at, size) { return none }
+  @demand_of(id.number, Span { start: at, end: at + size / @channels[id.number].frame_size })
+}
+
+spec fn Recorder.demand_of(self, writer: Size, span: Span) -> Demand {
+  Demand { volume: @volume, channels: @channels, free_segments: @free_slots.size, writer, span }
 }
 
 // Whether this time on a channel reaches into its guaranteed history, or into a marked incident.

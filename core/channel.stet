@@ -269,6 +269,8 @@ pub fn Channel.append(
 ) {
   proved require @fits(volume) and @timeline.end <= span.start and span.end <= volume.now
   proved require slots.are_distinct(free_slots) and slots.are_apart(@timeline, free_slots)
+  proved require span.ticks()
+    <= @spare_frames(volume, span.start) + free_slots.size * @segment_frames(volume)
   proved require sound.size == span.ticks() * @frame_size
   proved require every slot in free_slots { slot < volume.geometry.segment_count }
   claim if succeeds {
@@ -278,6 +280,21 @@ pub fn Channel.append(
   }
 
   claim @timeline.keeps_all_of(old @timeline)
+  claim @timeline.has_gaps_of(old @timeline)
+  claim every segment: Segment {
+    if @timeline.has(segment) {
+      segment.span.start >= old @timeline.end
+        or (old @timeline).starting_at(segment.span.start) is not none
+    }
+  }
+
+  // It only takes a slot for sound that the others have no room for.
+  claim if succeeds and free_slots.size < old free_slots.size {
+    (old self).spare_frames(volume, span.start)
+        + (old free_slots.size - free_slots.size - 1) * @segment_frames(volume)
+      < span.ticks()
+  }
+
   claim free_slots.is_prefix_of(old free_slots)
   claim if succeeds {
     slots.has_taken(@timeline, old @timeline, free_slots, old free_slots)
@@ -288,12 +305,27 @@ pub fn Channel.append(
     invariant @timeline.keeps_all_of(old @timeline)
     invariant @fits(volume) and free_slots.is_prefix_of(old free_slots)
     invariant slots.has_taken(@timeline, old @timeline, free_slots, old free_slots)
+    invariant @timeline.has_gaps_of(old @timeline)
+    invariant every segment: Segment {
+      if @timeline.has(segment) {
+        segment.span.start >= old @timeline.end
+          or (old @timeline).starting_at(segment.span.start) is not none
+      }
+    }
+
+    invariant at
+        - span.start
+        + @spare_frames(volume, at)
+        + free_slots.size * @segment_frames(volume)
+      == (old self).spare_frames(volume, span.start) + old free_slots.size * @segment_frames(volume)
+    invariant if free_slots.size < old free_slots.size {
+      @spare_frames(volume, at) < @segment_frames(volume)
+    }
+
     invariant span.start <= at <= span.end and @timeline.end <= at
     invariant at == span.start or at == @timeline.end
 
-    if @room_at(volume, at) == 0 {
-      @start_segment(edit volume, free_slots.pop() else panic("room is made before a write"))
-    }
+    if @room_at(volume, at) == 0 { @start_segment(edit volume, free_slots.pop() else never) }
 
     edit open = @open else never
     end = min(span.end, at + open.room_at(volume, at))

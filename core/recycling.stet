@@ -181,3 +181,29 @@ proof fn fewer_make_less_room(demand: Demand, fewer: [Victim], all: [Victim]) {
     <= channel.spare_frames(demand.volume, demand.span.start)
     <= channel.segment_frames(demand.volume)
 }
+
+// Whether the channels have lost these segments, and no others.
+pub spec fn has_lost(after: [Channel], before: [Channel], victims: [Victim]) -> Bool {
+  after.size == before.size and every position, channel in before {
+    every segment: Segment {
+      if channel.timeline.has(segment) {
+        after[position].timeline.keeps(segment)
+          == not victims.has(Victim { channel: position, segment })
+      }
+    }
+  }
+}
+
+// Whether these segments are gone, and the channels' timelines are otherwise just as they were.
+pub spec fn are_removed(after: [Channel], before: [Channel], victims: [Victim]) -> Bool {
+  after.size == before.size and every position, channel in before {
+    timeline = after[position].timeline
+    timeline.end == channel.timeline.end
+      and after[position].frame_size == channel.frame_size
+      and every segment: Segment {
+        timeline.has(segment)
+          == (channel.timeline.has(segment)
+            and not victims.has(Victim { channel: position, segment }))
+      }
+  }
+}

@@ -58,6 +58,7 @@ pub fn Timeline.add(edit self, segment: Segment) {
   require segment.span.start >= @end
   claim @keeps_all_of(old self) and @end == segment.span.end and @newest == segment
   claim @segment_count() == (old self).segment_count() + 1
+  claim if segment.span.start == old @end { @has_gaps_of(old self) }
   claim every other: Segment { @has(other) == ((old self).has(other) or other == segment) }
 
   @skip_to(segment.span.end)
@@ -70,6 +71,7 @@ pub fn Timeline.grow_to(edit self, end: Tick) {
   proved require @newest is not none
   claim @keeps_all_of(old self) and @end == end
   claim @segment_count() == (old self).segment_count()
+  claim @has_gaps_of(old self)
   claim old @newest is some(was) and @newest == Segment { ..was, span: Span { ..was.span, end } }
   claim every other: Segment {
     @has(other) == (other == @newest or ((old self).has(other) and other != old @newest))
@@ -261,6 +263,17 @@ pub spec fn Timeline.segment_count(self) -> Int {
 
 pub spec fn Timeline.has(self, segment: Segment) -> Bool {
   @starting_at(segment.span.start) == segment
+}
+
+// Whether a tick is before the end of the last sound, and yet no segment has it.
+pub spec fn Timeline.is_recycled(self, tick: Int) -> Bool {
+  tick < @end and every segment: Segment {
+    if @has(segment) { not segment.span.start <= tick < segment.span.end }
+  }
+}
+
+pub spec fn Timeline.has_gaps_of(self, before: Timeline) -> Bool {
+  every tick: Tick { @is_recycled(tick) == before.is_recycled(tick) }
 }
 
 // Whether the segment is still in its slot, though it may have grown.
