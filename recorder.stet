@@ -274,6 +274,7 @@ pub fn Recorder.play(self, id: ChannelId, start: Tick, end: Tick) -> List<Piece>
     uses BlockDevice {
   require start <= end
   claim if succeeds { playback.covers(result, start, end) }
+  claim if succeeds { playback.are_labeled(result, @channels[id.number]) }
 
   @check_health()
   channel = @channels[@position_of(id)]
@@ -281,6 +282,8 @@ pub fn Recorder.play(self, id: ChannelId, start: Tick, end: Tick) -> List<Piece>
 
   var pieces = List<Piece>(), at = start
   while at < end {
+    invariant playback.reach(pieces, at) and playback.are_labeled(pieces, channel)
+
     at = playback.play_some(@volume, channel, Span { start: at, end }, edit pieces)
   }
 
@@ -290,6 +293,10 @@ pub fn Recorder.play(self, id: ChannelId, start: Tick, end: Tick) -> List<Piece>
 // Returns what was on a channel at one moment, in at most two reads.
 pub fn Recorder.seek(self, id: ChannelId, moment: Tick) -> Content fails Problem uses BlockDevice {
   claim BlockDevice.read.calls.size <= 2
+  claim if succeeds {
+    piece = Piece { span: Span { start: moment, end: moment + 1 }, content: result }
+    playback.is_labeled(piece, @channels[id.number])
+  }
 
   @check_health()
   channel = @channels[@position_of(id)]

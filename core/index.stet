@@ -78,8 +78,20 @@ pub fn Index.runs_during(self, span: Span) -> [Run] {
     if run.span.overlaps(span) { result.has(run) }
   }
 
+  claim are_packed(result)
+
   later = @runs[@runs.partition_point(run => run.span.end <= span.start)..]
   later[..later.partition_point(run => run.span.start < span.end)]
+}
+
+// Whether the runs are in order of time, and each one's sound follows that of the one before it.
+pub spec fn are_packed(runs: [Run]) -> Bool {
+  (every i in 1..runs.size { runs[i].offset == runs[i - 1].end_offset() })
+    and every i, later in runs {
+      every j in 0..i {
+        runs[j].span.end < later.span.start and runs[j].end_offset() <= later.offset
+      }
+    }
 }
 
 pub fn Index.encode(self) -> List<u8> {

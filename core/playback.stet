@@ -1,9 +1,10 @@
 // Turns a channel's segments back into sound, silence and recycled time.
 
+must only panic explicitly
+
 import ./channel { Channel }
 import ./index { Index }
-import ./problem { Problem }
-import ./segment { FrameSize, read_saved_sound }
+import ./segment { read_saved_sound }
 import ./time { Span, Tick }
 import ./timeline { Segment }
 import ./volume { Volume }
@@ -14,9 +15,14 @@ pub data Piece { span: Span, content: Content }
 // Plays the start of `wanted`, as far as one segment or one gap between segments goes, and returns
 // where it stopped.
 pub fn play_some(volume: Volume, channel: Channel, wanted: Span, edit pieces: List<Piece>) -> Tick {
+  proved require channel.fits(volume) and reach(pieces, wanted.start)
   claim if succeeds {
-    wanted.start < result <= wanted.end and extends(pieces, old pieces, wanted.start, result)
+    wanted.start < result <= wanted.end
+      and extends(pieces, old pieces, wanted.start, result)
+      and reach(pieces, result)
   }
+
+  claim if succeeds and are_labeled(old pieces, channel) { are_labeled(pieces, channel) }
 
   match channel.timeline.locate(wanted.start) {
     :kept(segment) => {
@@ -43,41 +49,60 @@ fn play_segment(
   span: Span,
   edit pieces: List<Piece>,
 ) {
-  if channel.open is some(open) and open.slot == segment.slot {
-    return play_runs(open.index, channel.frame_size, span, edit pieces, (start, end) => {
-      open.read_sound(volume, start, end)
-    })
+  proved require channel.fits(volume)
+    and is_within(span, segment, channel)
+    and reach(pieces, span.start)
+  claim if succeeds {
+    extends(pieces, old pieces, span.start, span.end) and reach(pieces, span.end)
   }
 
-  play_runs(
-    channel.saved_index(volume, segment),
-    channel.frame_size,
-    span,
-    edit pieces,
-    (start, end) => { read_saved_sound(volume, segment.slot, start, end) },
-  )
+  claim if succeeds and are_labeled(old pieces, channel) { are_labeled(pieces, channel) }
+
+  if channel.open is some(open) and open.slot == segment.slot {
+    return play_runs(volume, channel, segment, open.index, span, edit pieces)
+  }
+
+  play_runs(volume, channel, segment, channel.saved_index(volume, segment), span, edit pieces)
 }
 
 // The runs' sound is packed end to end, so one read fetches all of it.
 fn play_runs(
+  volume: Volume,
+  channel: Channel,
+  segment: Segment,
   index: Index,
-  frame_size: FrameSize,
   span: Span,
   edit pieces: List<Piece>,
-  read_sound: fn(Size, Size) -> List<u8> fails Problem,
 ) {
-  claim if succeeds { extends(pieces, old pieces, span.start, span.end) }
+  proved require channel.fits(volume)
+    and is_within(span, segment, channel)
+    and reach(pieces, span.start)
+  proved require index.frames() * channel.frame_size <= volume.geometry.sound_size()
+  proved require if channel.open is some(open) and open.slot == segment.slot { index == open.index }
+  claim if succeeds {
+    extends(pieces, old pieces, span.start, span.end) and reach(pieces, span.end)
+  }
 
+  claim if succeeds and are_labeled(old pieces, channel) { are_labeled(pieces, channel) }
+
+  frame_size = channel.frame_size
   runs = index.runs_during(span)
   first = runs.first() else return add_piece(edit pieces, span, :silence)
   last = runs[runs.size - 1]
   first_frame = first.offset + (max(span.start, first.span.start) - first.span.start)
   end_frame = last.offset + (min(span.end, last.span.end) - last.span.start)
-  sound = read_sound(first_frame * frame_size, end_frame * frame_size)
+  prove first_frame < end_frame <= index.frames()
+  sound = read_sound(volume, channel, segment, first_frame * frame_size, end_frame * frame_size)
 
   var at = span.start, rest = sound[..]
-  for run in runs {
-    invariant at <= span.end and extends(pieces, old pieces, span.start, at)
+  for done, run in runs {
+    invariant at <= span.end and extends(pieces, old pieces, span.start, at) and reach(pieces, at)
+    invariant at == if done == 0 { span.start } else { min(span.end, runs[done - 1].span.end) }
+    invariant if are_labeled(old pieces, channel) { are_labeled(pieces, channel) }
+    invariant if done < runs.size {
+      rest.size
+        == (end_frame - if done == 0 { first_frame } else { runs[done].offset }) * frame_size
+    }
 
     heard = Span { start: max(at, run.span.start), end: min(span.end, run.span.end) }
     if at < heard.start {
@@ -95,9 +120,30 @@ fn play_runs(
   }
 }
 
+inline fn read_sound(
+  volume: Volume,
+  channel: Channel,
+  segment: Segment,
+  start: Size,
+  end: Size,
+) -> List<u8> {
+  if channel.open is some(open) and open.slot == segment.slot {
+    return open.read_sound(volume, start, end)
+  }
+
+  read_saved_sound(volume, segment.slot, start, end)
+}
+
 // Only sound needs joining. A segment ends with sound, and a gap ends at a segment or at silence.
 fn add_piece(edit pieces: List<Piece>, span: Span, take content: Content) {
-  claim extends(pieces, old pieces, span.start, span.end)
+  proved require reach(pieces, span.start)
+  claim extends(pieces, old pieces, span.start, span.end) and reach(pieces, span.end)
+  claim every channel: Channel {
+    if are_labeled(old pieces, channel)
+        and is_labeled(Piece { span, content: old content }, channel) {
+      are_labeled(pieces, channel)
+    }
+  }
 
   if content is :sound(more) and edit pieces.last() is some(last) {
     if edit last.content is :sound(sound) {
@@ -122,4 +168,23 @@ pub spec fn extends(after: [Piece], before: [Piece], reached: Tick, end: Tick) -
   every start: Tick {
     if covers(before, start, reached) { covers(after, start, end) }
   }
+}
+
+pub spec fn reach(pieces: [Piece], end: Tick) -> Bool { (pieces.last()?.span.end else end) == end }
+
+spec fn is_within(span: Span, segment: Segment, channel: Channel) -> Bool {
+  channel.timeline.has(segment)
+    and segment.span.start <= span.start
+    and span.end <= segment.span.end
+}
+
+pub spec fn are_labeled(pieces: [Piece], channel: Channel) -> Bool {
+  every piece in pieces { is_labeled(piece, channel) }
+}
+
+// Whether it's :recycled just if each of its ticks is, and any sound has a frame for each tick.
+pub spec fn is_labeled(piece: Piece, channel: Channel) -> Bool {
+  (every tick in piece.span.start..piece.span.end {
+    channel.timeline.is_recycled(tick) == (piece.content is :recycled)
+  }) and if piece.content is :sound(bytes) { bytes.size == piece.span.ticks() * channel.frame_size }
 }

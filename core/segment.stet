@@ -1,5 +1,7 @@
 // Writing sound into a segment, and reading it back.
 
+must only panic explicitly
+
 import ./index { Index, max_runs }
 import ./problem { Problem }
 import ./time { Span, Tick }
@@ -127,6 +129,9 @@ pub fn OpenSegment.write_index(edit self, edit volume: Volume) {
 
 // Returns the bytes of its sound from `start` up to `end`, in at most one read.
 pub fn OpenSegment.read_sound(self, volume: Volume, start: Size, end: Size) -> List<u8> {
+  proved require @fits(volume) and start < end <= @index.frames() * @frame_size
+  claim if succeeds { result.size == end - start }
+
   on_disk = @whole_blocks_size()
   if start >= on_disk { return copy @partial_block[start - on_disk..end - on_disk] }
 
@@ -136,6 +141,8 @@ pub fn OpenSegment.read_sound(self, volume: Volume, start: Size, end: Size) -> L
 }
 
 fn OpenSegment.whole_blocks_size(self) -> Size {
+  proved require @partial_block.size <= @index.frames() * @frame_size < 1 << 32
+
   @index.frames() * @frame_size - @partial_block.size
 }
 
