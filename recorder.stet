@@ -14,6 +14,7 @@ import ./core/problem
 import ./core/recycling { Demand, Victim }
 import ./core/segment
 import ./core/slots
+import ./core/tape { Tape }
 import ./core/time
 import ./core/timeline { Segment }
 import ./core/volume { Volume }
@@ -276,6 +277,13 @@ pub fn Recorder.play(self, id: ChannelId, start: Tick, end: Tick) -> List<Piece>
   claim if succeeds { playback.covers(result, start, end) }
   claim if succeeds { playback.are_labeled(result, @channels[id.number]) }
 
+  // If the disk gives back what was recorded, the sound and the silence are exactly that.
+  claim every tape: Tape {
+    if succeeds and tape.is_stored(@channels[id.number]) {
+      tape.plays_as(result, @channels[id.number].frame_size)
+    }
+  }
+
   @check_health()
   channel = @channels[@position_of(id)]
   if start < channel.start or end > @volume.now { fail Problem.not_recorded }
@@ -283,6 +291,9 @@ pub fn Recorder.play(self, id: ChannelId, start: Tick, end: Tick) -> List<Piece>
   var pieces = List<Piece>(), at = start
   while at < end {
     invariant playback.reach(pieces, at) and playback.are_labeled(pieces, channel)
+    invariant every tape: Tape {
+      if tape.is_stored(channel) { tape.plays_as(pieces, channel.frame_size) }
+    }
 
     at = playback.play_some(@volume, channel, Span { start: at, end }, edit pieces)
   }
@@ -295,7 +306,10 @@ pub fn Recorder.seek(self, id: ChannelId, moment: Tick) -> Content fails Problem
   claim BlockDevice.read.calls.size <= 2
   claim if succeeds {
     piece = Piece { span: Span { start: moment, end: moment + 1 }, content: result }
-    playback.is_labeled(piece, @channels[id.number])
+    channel = @channels[id.number]
+    playback.is_labeled(piece, channel) and every tape: Tape {
+      if tape.is_stored(channel) { tape.has_piece(piece, channel.frame_size) }
+    }
   }
 
   @check_health()

@@ -3,8 +3,10 @@
 must only panic explicitly
 
 import ./channel { Channel }
-import ./index { Index }
-import ./segment { read_saved_sound }
+import ./index { Index, Run }
+import ./segment { FrameSize, read_saved_sound }
+import ./slots
+import ./tape { Tape }
 import ./time { Span, Tick }
 import ./timeline { Segment }
 import ./volume { Volume }
@@ -16,6 +18,7 @@ pub data Piece { span: Span, content: Content }
 // where it stopped.
 pub fn play_some(volume: Volume, channel: Channel, wanted: Span, edit pieces: List<Piece>) -> Tick {
   proved require channel.fits(volume) and reach(pieces, wanted.start)
+  proved require slots.are_apart(channel.timeline, [])
   claim if succeeds {
     wanted.start < result <= wanted.end
       and extends(pieces, old pieces, wanted.start, result)
@@ -23,6 +26,11 @@ pub fn play_some(volume: Volume, channel: Channel, wanted: Span, edit pieces: Li
   }
 
   claim if succeeds and are_labeled(old pieces, channel) { are_labeled(pieces, channel) }
+  claim every tape: Tape {
+    if succeeds and tape.is_stored(channel) and tape.plays_as(old pieces, channel.frame_size) {
+      tape.plays_as(pieces, channel.frame_size)
+    }
+  }
 
   match channel.timeline.locate(wanted.start) {
     :kept(segment) => {
@@ -52,11 +60,17 @@ fn play_segment(
   proved require channel.fits(volume)
     and is_within(span, segment, channel)
     and reach(pieces, span.start)
+  proved require slots.are_apart(channel.timeline, [])
   claim if succeeds {
     extends(pieces, old pieces, span.start, span.end) and reach(pieces, span.end)
   }
 
   claim if succeeds and are_labeled(old pieces, channel) { are_labeled(pieces, channel) }
+  claim every tape: Tape {
+    if succeeds and tape.is_stored(channel) and tape.plays_as(old pieces, channel.frame_size) {
+      tape.plays_as(pieces, channel.frame_size)
+    }
+  }
 
   if channel.open is some(open) and open.slot == segment.slot {
     return play_runs(volume, channel, segment, open.index, span, edit pieces)
@@ -77,6 +91,7 @@ fn play_runs(
   proved require channel.fits(volume)
     and is_within(span, segment, channel)
     and reach(pieces, span.start)
+  proved require index.start == segment.span.start and index.end() == segment.span.end
   proved require index.frames() * channel.frame_size <= volume.geometry.sound_size()
   proved require if channel.open is some(open) and open.slot == segment.slot { index == open.index }
   claim if succeeds {
@@ -84,6 +99,14 @@ fn play_runs(
   }
 
   claim if succeeds and are_labeled(old pieces, channel) { are_labeled(pieces, channel) }
+  claim every tape: Tape {
+    if succeeds
+        and has_segment(tape, channel, segment, index)
+        and tape.is_read_back()
+        and tape.plays_as(old pieces, channel.frame_size) {
+      tape.plays_as(pieces, channel.frame_size)
+    }
+  }
 
   frame_size = channel.frame_size
   runs = index.runs_during(span)
@@ -93,12 +116,26 @@ fn play_runs(
   end_frame = last.offset + (min(span.end, last.span.end) - last.span.start)
   prove first_frame < end_frame <= index.frames()
   sound = read_sound(volume, channel, segment, first_frame * frame_size, end_frame * frame_size)
+  prove every tape: Tape {
+    if has_segment(tape, channel, segment, index) and tape.is_read_back() {
+      appears_at(tape.slots[segment.slot], sound, first_frame * frame_size)
+    }
+  }
 
   var at = span.start, rest = sound[..]
   for done, run in runs {
     invariant at <= span.end and extends(pieces, old pieces, span.start, at) and reach(pieces, at)
     invariant at == if done == 0 { span.start } else { min(span.end, runs[done - 1].span.end) }
     invariant if are_labeled(old pieces, channel) { are_labeled(pieces, channel) }
+    invariant rest.size <= sound.size and rest == sound[sound.size - rest.size..]
+    invariant every tape: Tape {
+      if has_segment(tape, channel, segment, index)
+          and tape.is_read_back()
+          and tape.plays_as(old pieces, frame_size) {
+        tape.plays_as(pieces, frame_size)
+      }
+    }
+
     invariant if done < runs.size {
       rest.size
         == (end_frame - if done == 0 { first_frame } else { runs[done].offset }) * frame_size
@@ -106,16 +143,29 @@ fn play_runs(
 
     heard = Span { start: max(at, run.span.start), end: min(span.end, run.span.end) }
     if at < heard.start {
+      prove every other in index.runs { other.span.end <= at or other.span.start >= heard.start }
       add_piece(edit pieces, Span { start: at, end: heard.start }, :silence)
     }
 
     size = heard.ticks() * frame_size
+    spec frame = run.offset + (heard.start - run.span.start)
+    prove sound.size - rest.size + first_frame * frame_size == frame * frame_size
+    prove every tape: Tape {
+      if has_segment(tape, channel, segment, index) and tape.is_read_back() {
+        appears_at(tape.frames, rest[..size], heard.start * frame_size)
+      }
+    } by {
+      prove appears_at(tape.slots[segment.slot], rest[..size], frame * frame_size)
+      part_of_a_run(tape, run, tape.slots[segment.slot], frame_size, heard, rest[..size])
+    }
+
     add_piece(edit pieces, heard, :sound(copy rest[..size]))
     rest = rest[size..]
     at = heard.end
   }
 
   if at < span.end {
+    prove every other in index.runs { other.span.end <= at or other.span.start >= span.end }
     add_piece(edit pieces, Span { start: at, end: span.end }, :silence)
   }
 }
@@ -142,6 +192,15 @@ fn add_piece(edit pieces: List<Piece>, span: Span, take content: Content) {
     if are_labeled(old pieces, channel)
         and is_labeled(Piece { span, content: old content }, channel) {
       are_labeled(pieces, channel)
+    }
+  }
+
+  claim every tape: Tape {
+    every frame_size: FrameSize {
+      if tape.plays_as(old pieces, frame_size)
+          and tape.has_piece(Piece { span, content: old content }, frame_size) {
+        tape.plays_as(pieces, frame_size)
+      }
     }
   }
 
@@ -187,4 +246,23 @@ pub spec fn is_labeled(piece: Piece, channel: Channel) -> Bool {
   (every tick in piece.span.start..piece.span.end {
     channel.timeline.is_recycled(tick) == (piece.content is :recycled)
   }) and if piece.content is :sound(bytes) { bytes.size == piece.span.ticks() * channel.frame_size }
+}
+
+spec fn has_segment(tape: Tape, channel: Channel, segment: Segment, index: Index) -> Bool {
+  tape.is_in_memory(channel) and tape.is_listed(index, segment.slot, channel.frame_size)
+}
+
+proof fn part_of_a_run(
+  tape: Tape,
+  run: Run,
+  stored: [u8],
+  frame_size: FrameSize,
+  part: Span,
+  bytes: [u8],
+) {
+  require tape.is_packed(run, stored, frame_size)
+  require run.span.start <= part.start and part.end <= run.span.end
+  require bytes.size == part.ticks() * frame_size
+  require appears_at(stored, bytes, (run.offset + (part.start - run.span.start)) * frame_size)
+  claim appears_at(tape.frames, bytes, part.start * frame_size)
 }

@@ -4,6 +4,7 @@ must only panic explicitly
 
 import ./index { Index, max_runs }
 import ./problem { Problem }
+import ./tape { Tape }
 import ./time { Span, Tick }
 import ./volume { Volume, read_blocks }
 import ./index as indexes
@@ -31,6 +32,11 @@ pub spec fn OpenSegment.fits(self, volume: Volume) -> Bool {
     and @index.runs.size <= max_runs(volume.payload_limit())
     and size <= volume.geometry.sound_size()
     and @partial_block.size == size % volume.geometry.block_size
+}
+
+// Whether the part of its sound that's in memory is the same as in `sound`.
+pub spec fn OpenSegment.ends_with(self, sound: [u8]) -> Bool {
+  appears_at(sound, @partial_block, @index.frames() * @frame_size - @partial_block.size)
 }
 
 pub fn OpenSegment.new(
@@ -131,6 +137,14 @@ pub fn OpenSegment.write_index(edit self, edit volume: Volume) {
 pub fn OpenSegment.read_sound(self, volume: Volume, start: Size, end: Size) -> List<u8> {
   proved require @fits(volume) and start < end <= @index.frames() * @frame_size
   claim if succeeds { result.size == end - start }
+  claim every tape: Tape {
+    if succeeds
+        and tape.is_read_back()
+        and @slot < tape.slots.size
+        and @ends_with(tape.slots[@slot]) {
+      appears_at(tape.slots[@slot], result, start)
+    }
+  }
 
   on_disk = @whole_blocks_size()
   if start >= on_disk { return copy @partial_block[start - on_disk..end - on_disk] }
