@@ -2,8 +2,6 @@
 
 pub module
 
-must only panic explicitly
-
 import random
 
 // A disk of equal blocks. Each read and write covers a whole number of blocks.

@@ -5,13 +5,16 @@
 
 pub module
 
+must only panic explicitly
+must terminate
+
 import ./core/channel { Channel, all_fit, sync_all }
 import ./core/geometry
 import ./core/incident { SavedIncident, check_name, holds_match, is_rising, is_valid_table }
 import ./core/mount
 import ./core/playback
 import ./core/problem
-import ./core/recycling { Demand, Victim }
+import ./core/recycling { Demand, Victim, keeps_protected }
 import ./core/segment
 import ./core/slots
 import ./core/tape { Tape }
@@ -249,23 +252,7 @@ fn Recorder.make_room(edit self, writer: Size, span: Span) -> List<Victim> {
   victims = recycling.choose_victims(@volume, @channels, @free_slots.size, writer, span)
     else fail Problem.full
 
-  for done, victim in victims {
-    invariant not @volume.has_failed and all_fit(@channels, @volume)
-    invariant slots.are_shared_out(@volume, @channels, @free_slots)
-    invariant every later in victims[done..] { recycling.qualifies(@channels, @volume.now, later) }
-    invariant recycling.are_removed(@channels, old @channels, victims[..done])
-    invariant @free_slots.size == old @free_slots.size + done
-    invariant @channels[writer].open
-      == if demand.has_open_segment(victims[..done]) { none } else { (old @channels)[writer].open }
-    invariant @volume.now == old @volume.now
-    invariant keeps_protected(@channels, old @channels, @volume.now)
-
-    spec before = @channels
-    @channels[victim.channel].recycle(edit @volume, victim.segment)
-    proof slots.freeing_one(@volume, before, @channels, @free_slots, victim.channel, victim.segment)
-    @free_slots.push(victim.segment.slot)
-  }
-
+  recycling.recycle_all(edit @volume, edit @channels, edit @free_slots, victims)
   victims
 }
 
@@ -290,6 +277,7 @@ pub fn Recorder.play(self, id: ChannelId, start: Tick, end: Tick) -> List<Piece>
 
   var pieces = List<Piece>(), at = start
   while at < end {
+    decreases end - at
     invariant playback.reach(pieces, at) and playback.are_labeled(pieces, channel)
     invariant every tape: Tape {
       if tape.is_stored(channel) { tape.plays_as(pieces, channel.frame_size) }
@@ -458,12 +446,6 @@ fn Recorder.position_of(self, id: ChannelId) -> Size {
 
 fn Recorder.check_health(self) {
   if @volume.has_failed { fail Problem.needs_mount }
-}
-
-// Whether each channel still has every segment that was in an incident or in guaranteed history.
-spec fn keeps_protected(after: [Channel], before: [Channel], now: Tick) -> Bool {
-  after.size == before.size
-    and every i, channel in before { after[i].timeline.keeps_protected(channel.timeline, now) }
 }
 
 // Whether a write of this many bytes is whole frames, in order, and not ahead of the clock.

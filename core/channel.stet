@@ -233,7 +233,12 @@ pub fn Channel.is_open(self, segment: Segment) -> Bool { @open?.slot == segment.
 pub fn Channel.recycle(edit self, edit volume: Volume, segment: Segment) {
   proved require @fits(volume)
   proved require @timeline.has(segment) and @timeline.may_recycle(segment.span, volume.now)
-  claim if succeeds { @fits(volume) } else { fails :disk_failed and volume.has_failed }
+  claim if succeeds {
+    @fits(volume) and volume.has_failed == old volume.has_failed
+  } else {
+    fails :disk_failed and volume.has_failed
+  }
+
   claim @timeline.has_rules_of(old @timeline) and @timeline.end == old @timeline.end
   claim @open == if (old self).is_open(segment) { none } else { old @open }
   claim @timeline.starting_at(segment.span.start) is none
@@ -302,6 +307,7 @@ pub fn Channel.append(
 
   var at = span.start
   while at < span.end {
+    decreases span.end - at
     invariant @timeline.keeps_all_of(old @timeline)
     invariant @fits(volume) and free_slots.is_prefix_of(old free_slots)
     invariant slots.has_taken(@timeline, old @timeline, free_slots, old free_slots)

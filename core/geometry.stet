@@ -4,8 +4,6 @@
 //
 // A segment is one block of index, and then its sound. Nothing ever moves.
 
-must only panic explicitly
-
 import ../disk { BlockSize, Shape }
 import ./problem { Problem }
 
@@ -55,6 +53,11 @@ pub fn Geometry.sound_size(self) -> Size {
   claim @block_size <= result < 1 << 32
 
   (Int(@layout.segment_blocks) - 1) * @block_size
+}
+
+// Whether a request of this many bytes is for whole blocks that are on the disk.
+pub spec fn Geometry.has_blocks(self, first_block: Int, size: Int) -> Bool {
+  size % @block_size == 0 and first_block + size / @block_size <= @block_count
 }
 
 pub fn Geometry.channel_block(self, number: Size) -> Size {

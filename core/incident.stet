@@ -2,8 +2,6 @@
 //
 //     start: u64 | end: u64 | a bit for each of max_channels | name
 
-must only panic explicitly
-
 import ./channel { Channel }
 import ./problem { Problem }
 import ./time { Span, Tick }

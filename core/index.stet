@@ -3,8 +3,6 @@
 //
 //     channel: u32 | start of the segment: u64 | for each run, start: u64 | ticks: u32
 
-must only panic explicitly
-
 import cursor
 import ./time { Span, Tick }
 

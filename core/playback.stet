@@ -1,7 +1,5 @@
 // Turns a channel's segments back into sound, silence and recycled time.
 
-must only panic explicitly
-
 import ./channel { Channel }
 import ./index { Index, Run }
 import ./segment { FrameSize, read_saved_sound }

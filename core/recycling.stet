@@ -1,7 +1,5 @@
 // Chooses which segments make way for a write.
 
-must only panic explicitly
-
 import ./channel { Channel, all_fit }
 import ./slots
 import ./time { Span, Tick }
@@ -73,6 +71,62 @@ pub fn choose_victims(
   victims
 }
 
+pub fn recycle_all(
+  edit volume: Volume,
+  edit channels: [Channel],
+  edit free_slots: List<Size>,
+  victims: [Victim],
+) {
+  proved require is_consistent(volume, channels, free_slots)
+    and are_allowed(channels, volume.now, victims)
+  claim keeps_protected(channels, old channels, volume.now)
+  claim if succeeds { are_removed(channels, old channels, victims) }
+  claim every slot in free_slots { slot < volume.geometry.segment_count }
+  claim if succeeds {
+    is_consistent(volume, channels, free_slots)
+      and free_slots.size == old free_slots.size + victims.size
+  } else {
+    fails :disk_failed and volume.has_failed
+  }
+
+  for done, victim in victims {
+    invariant is_consistent(volume, channels, free_slots)
+      and free_slots.size == old free_slots.size + done
+    invariant are_removed(channels, old channels, victims[..done])
+
+    prove not victims[..done].has(victim)
+    recycle(edit volume, edit channels, edit free_slots, victim)
+  }
+}
+
+fn recycle(
+  edit volume: Volume,
+  edit channels: [Channel],
+  edit free_slots: List<Size>,
+  victim: Victim,
+) {
+  proved require is_consistent(volume, channels, free_slots)
+    and qualifies(channels, volume.now, victim)
+  claim are_removed(channels, old channels, [victim])
+  claim every slot in free_slots { slot < volume.geometry.segment_count }
+  claim if succeeds {
+    is_consistent(volume, channels, free_slots) and free_slots.size == old free_slots.size + 1
+  } else {
+    fails :disk_failed and volume.has_failed
+  }
+
+  channels[victim.channel].recycle(edit volume, victim.segment)
+  proof slots.freeing_one(
+    volume,
+    old channels,
+    channels,
+    free_slots,
+    victim.channel,
+    victim.segment,
+  )
+  free_slots.push(victim.segment.slot)
+}
+
 // Returns the segment whose sound ended first, of those that may be recycled and that start at or
 // after their channel's entry in `earliest`. The first channel wins a tie.
 fn oldest_recyclable(channels: [Channel], now: Tick, earliest: [Tick]) -> Victim? {
@@ -135,8 +189,13 @@ pub spec fn Demand.cannot_be_met(self) -> Bool {
 }
 
 pub spec fn Demand.are_allowed(self, victims: [Victim]) -> Bool {
+  are_allowed(@channels, @volume.now, victims)
+}
+
+// Whether each of them qualifies, and none is listed twice.
+pub spec fn are_allowed(channels: [Channel], now: Tick, victims: [Victim]) -> Bool {
   every i, victim in victims {
-    qualifies(@channels, @volume.now, victim) and every j in 0..i { victims[j] != victim }
+    qualifies(channels, now, victim) and every j in 0..i { victims[j] != victim }
   }
 }
 
@@ -194,16 +253,34 @@ pub spec fn has_lost(after: [Channel], before: [Channel], victims: [Victim]) -> 
   }
 }
 
-// Whether these segments are gone, and the channels' timelines are otherwise just as they were.
+// Whether these segments are gone, and the channels are otherwise just as they were.
 pub spec fn are_removed(after: [Channel], before: [Channel], victims: [Victim]) -> Bool {
-  after.size == before.size and every position, channel in before {
-    timeline = after[position].timeline
-    timeline.end == channel.timeline.end
-      and after[position].frame_size == channel.frame_size
+  after.size == before.size and every position, was in before {
+    channel = after[position]
+    is_closed = any victim in victims {
+      victim.channel == position and was.open?.slot == victim.segment.slot
+    }
+
+    channel.timeline.has_rules_of(was.timeline)
+      and channel.timeline.end == was.timeline.end
+      and channel.frame_size == was.frame_size
+      and identical(channel.open, if is_closed { none } else { was.open })
       and every segment: Segment {
-        timeline.has(segment)
-          == (channel.timeline.has(segment)
-            and not victims.has(Victim { channel: position, segment }))
+        channel.timeline.has(segment)
+          == (was.timeline.has(segment) and not victims.has(Victim { channel: position, segment }))
       }
   }
+}
+
+// Whether each channel still has every segment that was in an incident or in guaranteed history.
+pub spec fn keeps_protected(after: [Channel], before: [Channel], now: Tick) -> Bool {
+  after.size == before.size
+    and every i, channel in before { after[i].timeline.keeps_protected(channel.timeline, now) }
+}
+
+pub spec fn is_consistent(volume: Volume, channels: [Channel], free_slots: [Size]) -> Bool {
+  not volume.has_failed
+    and all_fit(channels, volume)
+    and slots.are_shared_out(volume, channels, free_slots)
+    and every slot in free_slots { slot < volume.geometry.segment_count }
 }

@@ -1,12 +1,10 @@
 // Writing sound into a segment, and reading it back.
 
-must only panic explicitly
-
 import ./index { Index, max_runs }
 import ./problem { Problem }
 import ./tape { Tape }
 import ./time { Span, Tick }
-import ./volume { Volume, read_blocks }
+import ./volume { Volume }
 import ./index as indexes
 
 // How many bytes of sound make one tick.
@@ -168,7 +166,7 @@ pub fn read_saved_sound(volume: Volume, slot: Size, start: Size, end: Size) -> L
   block_size = volume.geometry.block_size
   skipped = start % block_size
   var bytes = List.filled((skipped + end - start).round_up(block_size), u8(0))
-  read_blocks(volume.geometry.sound_block(slot, start), edit bytes)
+  volume.read_blocks(volume.geometry.sound_block(slot, start), edit bytes)
   bytes.truncate(skipped + end - start)
   bytes.remove_range(0, skipped)
   bytes

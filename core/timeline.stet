@@ -115,11 +115,19 @@ pub fn Timeline.locate(self, moment: Tick) -> Place {
 }
 
 pub fn Timeline.has_recycled_any(self, span: Span) -> Bool {
+  claim result == any tick in span.start..span.end { @is_recycled(tick) }
+
   var at = span.start
   while at < span.end {
+    decreases span.end - at
+    invariant at >= span.start and every tick in span.start..at { not @is_recycled(tick) }
+
     match @locate(at) {
       :kept(segment) => at = segment.span.end
-      :recycled_until(_) => return true
+      :recycled_until(_) => {
+        prove @is_recycled(at)
+        return true
+      }
       :after_last_sound => break
     }
   }

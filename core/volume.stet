@@ -7,8 +7,6 @@
 //
 // Numbers are little-endian. An empty payload marks a channel, incident or segment as unused.
 
-must only panic explicitly
-
 import crc
 import ../disk { BlockDevice, BlockSize, Shape }
 import ./geometry { Geometry, Layout, min_block_size, superblock }
@@ -56,7 +54,7 @@ pub fn Volume.open() -> Volume {
   if shape.block_size < min_block_size or shape.block_count == 0 { fail Problem.not_formatted }
 
   var bytes = List.filled(shape.block_size, u8(0))
-  read_blocks(superblock, edit bytes)
+  read_disk(superblock, edit bytes)
   if not bytes[header_size..].starts_with(magic) { fail Problem.not_formatted }
 
   record = decode_record(superblock, bytes) else fail Problem.damaged(superblock)
@@ -114,20 +112,24 @@ fn decode_superblock(payload: [u8]) -> (Shape, Layout)? {
 pub fn Volume.payload_limit(self) -> Size { @geometry.block_size - header_size }
 
 pub fn Volume.write_record(edit self, block: Size, payload: [u8]) {
-  require payload.size <= @payload_limit()
+  require block < @geometry.block_count and payload.size <= @payload_limit()
+  claim if succeeds { @has_failed == old @has_failed } else { fails :disk_failed and @has_failed }
 
   @write_blocks(block, encode_record(block, @geometry.block_size, @now, payload))
   @last_written_now = @now
 }
 
 pub fn Volume.read_record(self, block: Size) -> Record {
+  require block < @geometry.block_count
+
   var bytes = List.filled(@geometry.block_size, u8(0))
-  read_blocks(block, edit bytes)
+  @read_blocks(block, edit bytes)
   decode_record(block, bytes) else fail Problem.damaged(block)
 }
 
 // Returns a record's payload, and brings the clock up to the time when it was written.
 pub fn Volume.recover_record(edit self, block: Size) -> List<u8> {
+  require block < @geometry.block_count
   claim if succeeds { result.size <= @payload_limit() }
 
   Record { now, payload } = @read_record(block)
@@ -159,12 +161,20 @@ fn decode_record(block: Size, bytes: [u8]) -> Record? {
 // Starting from the block's number catches a record that was written to the wrong place.
 fn checksum(block: Size, bytes: [u8]) -> u32 { crc.crc32c(u32.wrap(block), bytes) }
 
-pub fn read_blocks(first_block: Size, edit into: [u8]) {
+pub fn Volume.read_blocks(self, first_block: Size, edit into: [u8]) {
+  proved require @geometry.has_blocks(first_block, into.size)
+
+  read_disk(first_block, edit into)
+}
+
+fn read_disk(first_block: Size, edit into: [u8]) {
   if BlockDevice.read(first_block, edit into) is not :done { fail Problem.disk_failed }
 }
 
 pub fn Volume.write_blocks(edit self, first_block: Size, bytes: [u8]) {
   require bytes.size % @geometry.block_size == 0
+  proved require @geometry.has_blocks(first_block, bytes.size)
+  claim if succeeds { @has_failed == old @has_failed } else { fails :disk_failed and @has_failed }
 
   @has_unsynced_writes = true
   if BlockDevice.write(first_block, bytes) is not :done {
@@ -175,6 +185,8 @@ pub fn Volume.write_blocks(edit self, first_block: Size, bytes: [u8]) {
 
 // Makes every earlier write safe, before any later one.
 pub fn Volume.sync(edit self) {
+  claim if succeeds { @has_failed == old @has_failed } else { fails :disk_failed and @has_failed }
+
   if not @has_unsynced_writes { return }
   if BlockDevice.sync() is not :done {
     @has_failed = true

@@ -51,7 +51,7 @@ test "a record reads back, unless any bit of it has changed" {
 
 test "a record in the wrong block is damage" {
   var volume = Volume.format(layout, 5), bytes = [u8(0); 64]
-  read_blocks(1, edit bytes)
+  volume.read_blocks(1, edit bytes)
   volume.write_blocks(2, bytes)
   expect volume.read_record(2) fails :damaged(2)
 }
