@@ -166,6 +166,15 @@ pub fn Recorder.write(edit self, id: ChannelId, at: Tick, sound: [u8]) fails Pro
     }
   }
 
+  // Nor is any block of such a segment written, unless it's the one that this channel is filling.
+  claim before BlockDevice.write(block, bytes) {
+    every slot: Size {
+      if (old @volume.geometry).touches(block, bytes.size, slot) {
+        not (old self).must_leave(id.number, slot)
+      }
+    }
+  }
+
   // A good write is taken unless the disk is full or fails, and a bad one changes nothing.
   claim if (old self).accepts(id, at, sound.size) {
     succeeds or fails :full or fails :disk_failed
@@ -220,6 +229,7 @@ pub fn Recorder.write(edit self, id: ChannelId, at: Tick, sound: [u8]) fails Pro
 
   span = Span { start: at, end: at + frames }
   spec demand = @demand_of(position, span)
+  proof other_slots_may_change(self, position)
   prove @demand(id, at, sound.size) is some(same) and identical(same, demand)
   victims = if frames > channel.room_at(@volume, at) { @make_room(position, span) } else { [] }
   prove demand.is_right_choice(victims)
@@ -236,14 +246,26 @@ fn Recorder.make_room(edit self, writer: Size, span: Span) -> List<Victim> {
   proved require writer < @channels.size and not @volume.has_failed
   spec demand = (old self).demand_of(writer, span)
   claim succeeds or fails :full or fails :disk_failed
+  claim before BlockDevice.write(block, bytes) {
+    every slot: Size {
+      if (old @volume.geometry).touches(block, bytes.size, slot) {
+        recycling.may_be_recycled(old @channels, old @volume.now, slot)
+      }
+    }
+  }
+
+  claim if succeeds {
+    every slot in @free_slots {
+      (old @free_slots).has(slot) or recycling.may_be_recycled(old @channels, old @volume.now, slot)
+    }
+  }
+
   claim if fails :full { demand.cannot_be_met() }
   claim if succeeds {
     not @volume.has_failed
       and demand.is_right_choice(result)
       and recycling.are_removed(@channels, old @channels, result)
-      and span.ticks()
-        <= @channels[writer].spare_frames(@volume, span.start)
-          + @free_slots.size * @channels[writer].segment_frames(@volume)
+      and span.ticks() <= @channels[writer].capacity(@volume, @free_slots.size, span.start)
   }
 
   claim keeps_protected(@channels, old @channels, old @volume.now)
@@ -488,5 +510,34 @@ proof fn holds_are_the_incidents(recorder: Recorder, position: Size, span: Span)
   prove every hold in timeline.holds { timeline.times_held(hold) > 0 }
   prove every entry in recorder.incident_table {
     if entry is some(saved) and saved.names(position) { timeline.times_held(saved.span) > 0 }
+  }
+}
+
+// Whether the slot has a segment that must be kept, other than the one that `writer` is filling.
+spec fn Recorder.must_leave(self, writer: Int, slot: Size) -> Bool {
+  any position, channel in @channels {
+    not (position == writer and channel.open?.slot == slot) and any segment: Segment {
+      channel.timeline.has(segment) and segment.slot == slot and @must_keep(position, segment.span)
+    }
+  }
+}
+
+proof fn other_slots_may_change(recorder: Recorder, writer: Size) {
+  require writer < recorder.channels.size and not recorder.volume.has_failed
+  claim every slot: Size {
+    if recorder.must_leave(writer, slot) {
+      not recorder.free_slots.has(slot)
+        and recorder.channels[writer].open?.slot != slot
+        and not recycling.may_be_recycled(recorder.channels, recorder.volume.now, slot)
+    }
+  }
+
+  prove every position, channel in recorder.channels {
+    every span: Span {
+      channel.timeline.may_recycle(span, recorder.volume.now)
+        == not recorder.must_keep(position, span)
+    }
+  } by {
+    holds_are_the_incidents(recorder, position, span)
   }
 }

@@ -2,6 +2,7 @@
 //
 //     frame size: u32 | history: u64 | start: u64 | recycled until: u64 | name
 
+import ../disk { BlockDevice }
 import ./index { Index, max_runs }
 import ./problem { Problem }
 import ./segment { FrameSize, OpenSegment, read_index }
@@ -242,6 +243,10 @@ pub fn Channel.recycle(edit self, edit volume: Volume, segment: Segment) {
   claim @timeline.has_rules_of(old @timeline) and @timeline.end == old @timeline.end
   claim @open == if (old self).is_open(segment) { none } else { old @open }
   claim @timeline.starting_at(segment.span.start) is none
+  claim before BlockDevice.write(block, bytes) {
+    (old volume.geometry).stays_in(block, bytes.size, segment.slot)
+  }
+
   claim @timeline.segment_count() == (old @timeline).segment_count() - 1
   claim every start: Tick {
     start == segment.span.start
@@ -272,85 +277,102 @@ pub fn Channel.append(
   span: Span,
   sound: [u8],
 ) {
-  proved require @fits(volume) and @timeline.end <= span.start and span.end <= volume.now
-  proved require slots.are_distinct(free_slots) and slots.are_apart(@timeline, free_slots)
-  proved require span.ticks()
-    <= @spare_frames(volume, span.start) + free_slots.size * @segment_frames(volume)
-  proved require sound.size == span.ticks() * @frame_size
-  proved require every slot in free_slots { slot < volume.geometry.segment_count }
+  proved require @is_ready(volume, free_slots, span, sound.size)
+  claim @timeline.has_grown_from(old @timeline) and free_slots.is_prefix_of(old free_slots)
   claim if succeeds {
-    @fits(volume) and @timeline.end == span.end
+    @fits(volume)
+      and @timeline.end == span.end
+      and slots.has_taken(@timeline, old @timeline, free_slots, old free_slots)
   } else {
     fails :disk_failed and volume.has_failed
   }
 
-  claim @timeline.keeps_all_of(old @timeline)
-  claim @timeline.has_gaps_of(old @timeline)
-  claim every segment: Segment {
-    if @timeline.has(segment) {
-      segment.span.start >= old @timeline.end
-        or (old @timeline).starting_at(segment.span.start) is not none
+  // It only writes to its open segment, and to slots that were free.
+  claim before BlockDevice.write(block, bytes) {
+    every slot: Size {
+      if (old volume.geometry).touches(block, bytes.size, slot) {
+        (old @open)?.slot == slot or (old free_slots).has(slot)
+      }
     }
   }
 
   // It only takes a slot for sound that the others have no room for.
   claim if succeeds and free_slots.size < old free_slots.size {
-    (old self).spare_frames(volume, span.start)
-        + (old free_slots.size - free_slots.size - 1) * @segment_frames(volume)
+    (old self).capacity(volume, old free_slots.size - free_slots.size - 1, span.start)
       < span.ticks()
-  }
-
-  claim free_slots.is_prefix_of(old free_slots)
-  claim if succeeds {
-    slots.has_taken(@timeline, old @timeline, free_slots, old free_slots)
   }
 
   var at = span.start
   while at < span.end {
     decreases span.end - at
-    invariant @timeline.keeps_all_of(old @timeline)
-    invariant @fits(volume) and free_slots.is_prefix_of(old free_slots)
+    invariant span.start <= at <= span.end and @timeline.end <= at
+    invariant at == span.start or at == @timeline.end
+    invariant @fits(volume) and @timeline.has_grown_from(old @timeline)
     invariant slots.has_taken(@timeline, old @timeline, free_slots, old free_slots)
-    invariant @timeline.has_gaps_of(old @timeline)
-    invariant every segment: Segment {
-      if @timeline.has(segment) {
-        segment.span.start >= old @timeline.end
-          or (old @timeline).starting_at(segment.span.start) is not none
-      }
-    }
-
-    invariant at
-        - span.start
-        + @spare_frames(volume, at)
-        + free_slots.size * @segment_frames(volume)
-      == (old self).spare_frames(volume, span.start) + old free_slots.size * @segment_frames(volume)
+    invariant @fills_one_of(old self, old free_slots)
+    invariant at - span.start + @capacity(volume, free_slots.size, at)
+      == (old self).capacity(volume, old free_slots.size, span.start)
     invariant if free_slots.size < old free_slots.size {
       @spare_frames(volume, at) < @segment_frames(volume)
     }
 
-    invariant span.start <= at <= span.end and @timeline.end <= at
-    invariant at == span.start or at == @timeline.end
-
-    if @room_at(volume, at) == 0 { @start_segment(edit volume, free_slots.pop() else never) }
-
-    edit open = @open else never
-    end = min(span.end, at + open.room_at(volume, at))
-    part = sound[(at - span.start) * @frame_size..(end - span.start) * @frame_size]
-    if open.index.runs.is_empty() {
-      @timeline.add(Segment { slot: open.slot, span: Span { start: open.index.start, end } })
-    } else {
-      @timeline.grow_to(end)
-    }
-
-    open.append(edit volume, Span { start: at, end }, part)
-    at = end
+    rest = sound[(at - span.start) * @frame_size..]
+    at = @append_some(edit volume, edit free_slots, Span { start: at, end: span.end }, rest)
   }
+}
+
+// Appends as much as one segment takes, and returns where it stopped.
+fn Channel.append_some(
+  edit self,
+  edit volume: Volume,
+  edit free_slots: List<Size>,
+  span: Span,
+  sound: [u8],
+) -> Tick {
+  proved require @is_ready(volume, free_slots, span, sound.size)
+  claim @timeline.has_grown_from(old @timeline) and free_slots.is_prefix_of(old free_slots)
+  claim if fails { fails :disk_failed and volume.has_failed }
+  claim if succeeds { span.start < result <= span.end }
+  claim if succeeds {
+    @fits(volume)
+      and @timeline.end == result
+      and slots.has_taken(@timeline, old @timeline, free_slots, old free_slots)
+      and @fills_one_of(old self, old free_slots)
+      and @spare_frames(volume, result) < @segment_frames(volume)
+      and result - span.start + @capacity(volume, free_slots.size, result)
+        == (old self).capacity(volume, old free_slots.size, span.start)
+  }
+
+  claim before BlockDevice.write(block, bytes) {
+    every slot: Size {
+      if (old volume.geometry).touches(block, bytes.size, slot) {
+        (old @open)?.slot == slot or (old free_slots).has(slot)
+      }
+    }
+  }
+
+  at = span.start
+  if @room_at(volume, at) == 0 { @start_segment(edit volume, free_slots.pop() else never) }
+
+  edit open = @open else never
+  end = min(span.end, at + open.room_at(volume, at))
+  if open.index.runs.is_empty() {
+    @timeline.add(Segment { slot: open.slot, span: Span { start: open.index.start, end } })
+  } else {
+    @timeline.grow_to(end)
+  }
+
+  open.append(edit volume, Span { start: at, end }, sound[..(end - at) * @frame_size])
+  end
 }
 
 // The old segment's index needs no sync after it. The new one's is only written after a sync, so it
 // can't reach the disk first and leave a gap that would look recycled.
 fn Channel.start_segment(edit self, edit volume: Volume, slot: Size) {
   proved require @fits(volume)
+  claim before BlockDevice.write(block, bytes) {
+    old @open is some(open) and (old volume.geometry).stays_in(block, bytes.size, open.slot)
+  }
 
   if edit @open is some(finished) {
     finished.write_partial_block(edit volume)
@@ -359,6 +381,28 @@ fn Channel.start_segment(edit self, edit volume: Volume, slot: Size) {
   }
 
   @open = OpenSegment.new(slot, @number, @frame_size, @timeline.end)
+}
+
+// Whether it can record this many bytes at this time, with no more than these slots.
+spec fn Channel.is_ready(self, volume: Volume, free_slots: [Size], span: Span, size: Int) -> Bool {
+  @fits(volume)
+    and @timeline.end <= span.start
+    and span.end <= volume.now
+    and size == span.ticks() * @frame_size
+    and span.ticks() <= @capacity(volume, free_slots.size, span.start)
+    and slots.are_distinct(free_slots)
+    and slots.are_apart(@timeline, free_slots)
+    and every slot in free_slots { slot < volume.geometry.segment_count }
+}
+
+// Whether any open segment is the one that it had before, or is in a slot that was free.
+spec fn Channel.fills_one_of(self, before: Channel, were_free: [Size]) -> Bool {
+  if @open is some(open) { before.open?.slot == open.slot or were_free.has(open.slot) }
+}
+
+// How many frames, starting at this moment, fit in its open segment and this many empty ones.
+pub spec fn Channel.capacity(self, volume: Volume, empty_segments: Int, moment: Tick) -> Int {
+  @spare_frames(volume, moment) + empty_segments * @segment_frames(volume)
 }
 
 // How many whole frames fit in the blocks after a segment's index.

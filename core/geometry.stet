@@ -60,6 +60,21 @@ pub spec fn Geometry.has_blocks(self, first_block: Int, size: Int) -> Bool {
   size % @block_size == 0 and first_block + size / @block_size <= @block_count
 }
 
+// Whether such a request includes any block of the segment in this slot.
+pub spec fn Geometry.touches(self, first_block: Int, size: Int, slot: Int) -> Bool {
+  opaque
+
+  start = first_segment_block(@layout) + slot * @layout.segment_blocks
+  first_block < start + @layout.segment_blocks and start < first_block + size / @block_size
+}
+
+// Whether it touches no segment but the one in this slot.
+pub spec fn Geometry.stays_in(self, first_block: Int, size: Int, slot: Int) -> Bool {
+  every other: Size {
+    if @touches(first_block, size, other) { other == slot }
+  }
+}
+
 pub fn Geometry.channel_block(self, number: Size) -> Size {
   require number < @layout.max_channels
 

@@ -1,5 +1,6 @@
 // Chooses which segments make way for a write.
 
+import ../disk { BlockDevice }
 import ./channel { Channel, all_fit }
 import ./slots
 import ./time { Span, Tick }
@@ -79,6 +80,16 @@ pub fn recycle_all(
 ) {
   proved require is_consistent(volume, channels, free_slots)
     and are_allowed(channels, volume.now, victims)
+  claim before BlockDevice.write(block, bytes) {
+    every slot: Size {
+      if (old volume.geometry).touches(block, bytes.size, slot) { has_slot(victims, slot) }
+    }
+  }
+
+  claim if succeeds {
+    every slot in free_slots { (old free_slots).has(slot) or has_slot(victims, slot) }
+  }
+
   claim keeps_protected(channels, old channels, volume.now)
   claim if succeeds { are_removed(channels, old channels, victims) }
   claim every slot in free_slots { slot < volume.geometry.segment_count }
@@ -92,6 +103,7 @@ pub fn recycle_all(
   for done, victim in victims {
     invariant is_consistent(volume, channels, free_slots)
       and free_slots.size == old free_slots.size + done
+    invariant every slot in free_slots { (old free_slots).has(slot) or has_slot(victims, slot) }
     invariant are_removed(channels, old channels, victims[..done])
 
     prove not victims[..done].has(victim)
@@ -108,6 +120,11 @@ fn recycle(
   proved require is_consistent(volume, channels, free_slots)
     and qualifies(channels, volume.now, victim)
   claim are_removed(channels, old channels, [victim])
+  claim if succeeds { free_slots == old free_slots + [victim.segment.slot] }
+  claim before BlockDevice.write(block, bytes) {
+    (old volume.geometry).stays_in(block, bytes.size, victim.segment.slot)
+  }
+
   claim every slot in free_slots { slot < volume.geometry.segment_count }
   claim if succeeds {
     is_consistent(volume, channels, free_slots) and free_slots.size == old free_slots.size + 1
@@ -283,4 +300,15 @@ pub spec fn is_consistent(volume: Volume, channels: [Channel], free_slots: [Size
     and all_fit(channels, volume)
     and slots.are_shared_out(volume, channels, free_slots)
     and every slot in free_slots { slot < volume.geometry.segment_count }
+}
+
+spec fn has_slot(victims: [Victim], slot: Size) -> Bool {
+  any victim in victims { victim.segment.slot == slot }
+}
+
+// Whether it's the slot of a segment that qualifies.
+pub spec fn may_be_recycled(channels: [Channel], now: Tick, slot: Size) -> Bool {
+  any victim: Victim {
+    qualifies(channels, now, victim) and victim.segment.slot == slot
+  }
 }

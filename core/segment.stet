@@ -1,5 +1,6 @@
 // Writing sound into a segment, and reading it back.
 
+import ../disk { BlockDevice }
 import ./index { Index, max_runs }
 import ./problem { Problem }
 import ./tape { Tape }
@@ -86,6 +87,9 @@ pub fn OpenSegment.append(edit self, edit volume: Volume, span: Span, sound: [u8
   claim @index.start == old @index.start and @index.channel == old @index.channel
   claim @index.end() == span.end and @index.frames() == old @index.frames() + span.ticks()
   claim not @index.runs.is_empty()
+  claim before BlockDevice.write(block, bytes) {
+    (old volume.geometry).stays_in(block, bytes.size, old @slot)
+  }
 
   block_size = volume.geometry.block_size
   var rest = sound, offset = @whole_blocks_size()
@@ -116,6 +120,9 @@ pub fn OpenSegment.append(edit self, edit volume: Volume, span: Span, sound: [u8
 // disk may lose. This is the first.
 pub fn OpenSegment.write_partial_block(self, edit volume: Volume) {
   proved require @fits(volume)
+  claim before BlockDevice.write(block, bytes) {
+    (old volume.geometry).stays_in(block, bytes.size, old @slot)
+  }
 
   if @is_saved or @partial_block.is_empty() { return }
   var block = copy @partial_block
@@ -125,6 +132,9 @@ pub fn OpenSegment.write_partial_block(self, edit volume: Volume) {
 
 pub fn OpenSegment.write_index(edit self, edit volume: Volume) {
   proved require @fits(volume)
+  claim before BlockDevice.write(block, bytes) {
+    (old volume.geometry).stays_in(block, bytes.size, old @slot)
+  }
 
   if @is_saved { return }
   volume.write_record(volume.geometry.index_block(@slot), @index.encode())

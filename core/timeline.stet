@@ -308,6 +308,15 @@ pub spec fn Timeline.keeps_all_of(self, before: Timeline) -> Bool {
   }
 }
 
+// Whether it has lost nothing, has no new gap, and has only gained segments after its old end.
+pub spec fn Timeline.has_grown_from(self, before: Timeline) -> Bool {
+  @keeps_all_of(before) and @has_gaps_of(before) and @end >= before.end and every segment: Segment {
+    if @has(segment) {
+      segment.span.start >= before.end or before.starting_at(segment.span.start) is not none
+    }
+  }
+}
+
 // Whether it still has every segment that had a protected tick.
 pub spec fn Timeline.keeps_protected(self, before: Timeline, now: Tick) -> Bool {
   @has_rules_of(before) and every segment: Segment {
