@@ -67,6 +67,21 @@ pub unique type Recorder {
   claim every slot in @free_slots { slot < @volume.geometry.segment_count }
   claim @volume.has_failed or slots.are_shared_out(@volume, @channels, @free_slots)
   claim holds_match(@channels, @incident_table)
+
+  // Only a write changes which segments there are, and nothing changes a history or turns the clock
+  // back.
+  claim every pub method except [write] {
+    @channels.size >= old @channels.size
+      and slots.has_same_segments(@channels[..old @channels.size], old @channels)
+  }
+  claim every pub method {
+    @volume.now >= old @volume.now
+      and @channels.size >= old @channels.size
+      and every position, was in old @channels {
+        @channels[position].timeline.history == was.timeline.history
+      }
+  }
+
   claim every pub method except [mark_incident, release_incident] {
     @incident_table == old @incident_table
   }
@@ -119,6 +134,13 @@ pub fn Recorder.add_channel(
   history: Tick,
   frame_size: FrameSize = 1,
 ) -> ChannelId fails Problem uses BlockDevice {
+  claim if succeeds {
+    @channels.get(result.number) is some(channel)
+      and result.number == old @channels.size
+      and (channel.name, channel.frame_size, channel.start) == (name, frame_size, @volume.now)
+      and channel.timeline.history == history
+  }
+
   @check_health()
   if @find_channel(name) is not none { fail Problem.name_taken }
   if @channels.size >= @volume.geometry.layout.max_channels { fail Problem.too_many_channels }
@@ -342,6 +364,14 @@ pub fn Recorder.mark_incident(
 ) -> Marked fails Problem uses BlockDevice {
   claim if fails { @incident_table == old @incident_table }
 
+  // It's :whole exactly if none of it has been recycled.
+  claim if succeeds {
+    (result is :partly_recycled) == any id in channels {
+      channel = @channels[id.number]
+      any tick in max(start, channel.start)..end { channel.timeline.is_recycled(tick) }
+    }
+  }
+
   // It takes an empty place in the table, and has the name, time and channels that were asked for.
   claim if succeeds {
     any number, entry in @incident_table {
@@ -377,12 +407,7 @@ pub fn Recorder.mark_incident(
   @incident_table[number] = incident
   prove @incident_table == (old @incident_table).with_item_at(number, @incident_table[number])
 
-  is_late = incident.channels.any(position => {
-    channel = @channels[position]
-    channel.recorded_part(incident.span, @volume.now) is some(part)
-      and channel.timeline.has_recycled_any(part)
-  })
-
+  is_late = channels.any(id => @channels[id.number].has_recycled_any(@volume, incident.span))
   if is_late { :partly_recycled } else { :whole }
 }
 

@@ -80,6 +80,11 @@ pub fn Channel.create(
 
 pub fn Channel.save(self, edit volume: Volume) {
   proved require @record_fits(volume)
+  claim if succeeds {
+    any Volume.write_record(_, block, payload) returned _ {
+      block == volume.geometry.channel_block(@number) and payload == @encode()
+    }
+  }
 
   volume.write_record(volume.geometry.channel_block(@number), @encode())
   volume.sync()
@@ -226,6 +231,13 @@ pub fn Channel.room_at(self, volume: Volume, moment: Tick) -> Size {
 pub fn Channel.recorded_part(self, span: Span, now: Tick) -> Span? {
   (start, end) = (max(span.start, @start), min(span.end, now))
   if start < end { Span { start, end } } else { none }
+}
+
+pub fn Channel.has_recycled_any(self, volume: Volume, span: Span) -> Bool {
+  proved require @timeline.end <= volume.now
+  claim result == any tick in max(span.start, @start)..span.end { @timeline.is_recycled(tick) }
+
+  @recorded_part(span, volume.now) is some(part) and @timeline.has_recycled_any(part)
 }
 
 pub fn Channel.is_open(self, segment: Segment) -> Bool { @open?.slot == segment.slot }

@@ -75,6 +75,11 @@ pub fn check_name(volume: Volume, name: Str) {
 
 pub fn SavedIncident.save(self, edit volume: Volume) {
   proved require @fits(volume)
+  claim if succeeds {
+    any Volume.write_record(_, block, payload) returned _ {
+      block == volume.geometry.incident_block(@number) and payload == @encode(volume)
+    }
+  }
 
   volume.write_record(volume.geometry.incident_block(@number), @encode(volume))
   volume.sync()

@@ -113,10 +113,14 @@ pub fn load_incidents(edit volume: Volume, edit channels: [Channel]) -> List<Sav
       and is_valid_table(result, volume, channels.size)
   }
 
+  // Each place in the table has just what its block's record says.
+  claim if succeeds { are_loaded(result, volume) }
+
   var incidents = List<SavedIncident?>()
   for number in 0..volume.geometry.layout.max_incidents {
     invariant incidents.size == number and is_valid_table(incidents, volume, channels.size)
     invariant slots.has_same_segments(channels, old channels)
+    invariant are_loaded(incidents, volume)
     invariant holds_match(channels, incidents) and all_fit(channels, volume)
 
     block = volume.geometry.incident_block(number)
@@ -137,4 +141,17 @@ pub fn load_incidents(edit volume: Volume, edit channels: [Channel]) -> List<Sav
 
 spec fn are_decoded(channels: [Channel], volume: Volume) -> Bool {
   every position, channel in channels { channel.number == position and channel.is_decoded(volume) }
+}
+
+spec fn are_loaded(incidents: [SavedIncident?], volume: Volume) -> Bool {
+  every number, entry in incidents {
+    any Volume.recover_record(_, block) returned payload {
+      block == 1 + volume.geometry.layout.max_channels + number
+        and if entry is some(incident) {
+          SavedIncident.decode(volume, number, payload) == incident
+        } else {
+          payload.is_empty()
+        }
+    }
+  }
 }
