@@ -63,9 +63,13 @@ pub unique type Recorder {
   claim @channels.size <= @volume.geometry.layout.max_channels
   claim @incident_table.size == @volume.geometry.layout.max_incidents
   claim is_valid_table(@incident_table, @volume, @channels.size)
+
+  // A failed write can stop a change halfway, and then only a mount is allowed.
   claim @volume.has_failed or all_fit(@channels, @volume)
   claim every slot in @free_slots { slot < @volume.geometry.segment_count }
   claim @volume.has_failed or slots.are_shared_out(@volume, @channels, @free_slots)
+
+  // The channels hold the incidents that are marked, and no others.
   claim holds_match(@channels, @incident_table)
 
   // Only a write changes which segments there are, and nothing changes a history or turns the clock
@@ -322,6 +326,8 @@ pub fn Recorder.play(self, id: ChannelId, start: Tick, end: Tick) -> List<Piece>
   var pieces = List<Piece>(), at = start
   while at < end {
     decreases end - at
+
+    // The claims hold of the pieces so far.
     invariant playback.reach(pieces, at) and playback.are_labeled(pieces, channel)
     invariant every tape: Tape {
       if tape.is_stored(channel) { tape.plays_as(pieces, channel.frame_size) }
@@ -531,6 +537,7 @@ proof fn holds_are_the_incidents(recorder: Recorder, position: Size, span: Span)
   claim recorder.channels[position].timeline.may_recycle(span, recorder.volume.now)
     == not recorder.must_keep(position, span)
 
+  // Each hold is counted, so it's some incident's, and each incident is counted, so it's held.
   timeline = recorder.channels[position].timeline
   prove every hold in timeline.holds { timeline.times_held(hold) > 0 }
   prove every entry in recorder.incident_table {

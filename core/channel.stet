@@ -149,8 +149,6 @@ pub fn Channel.restore(edit self, volume: Volume, segments: [Segment]) {
   }
 
   for done, segment in segments {
-    invariant @timeline.has_rules_of(old @timeline) and @timeline.end <= volume.now
-    invariant @timeline.segment_count() == done
     invariant if done > 0 { @timeline.newest == segments[done - 1] }
     invariant every other: Segment { @timeline.has(other) == segments[..done].has(other) }
 

@@ -96,8 +96,6 @@ fn SavedIncident.encode(self, volume: Volume) -> List<u8> {
   bits = encode_channels(@channels, size_before_name(volume) - span_size)
   payload.extend(bits)
   payload.extend(@name)
-  prove payload.slice(span_size, size_before_name(volume)) == bits
-  prove payload[size_before_name(volume)..] == @name.bytes
   proof if is_rising(@channels) {
     same_members_sorted(decode_channels(bits), @channels, (a, b) => a < b)
   }
@@ -114,7 +112,6 @@ fn encode_channels(channels: [u32], size: Size) -> List<u8> {
 
   var bits = List.filled(size, u8(0))
   for position, channel in channels {
-    invariant bits.size == size
     invariant every other in 0..size * 8 {
       has_channel(bits, other) == any each in channels[..position] { each == other }
     }
@@ -155,7 +152,6 @@ fn decode_channels(bits: [u8]) -> List<u32> {
 
   var channels = List<u32>()
   for channel in 0..bits.size * 8 {
-    invariant channels.size <= channel and is_rising(channels)
     invariant every other: u32 {
       channels.has(other) == (other < channel and has_channel(bits, other))
     }
@@ -185,6 +181,7 @@ pub fn SavedIncident.hold(self, edit channels: [Channel]) {
   }
 }
 
+// Undoes `hold`. Another incident with the same span stays held.
 pub fn SavedIncident.release(self, edit channels: [Channel]) {
   proved require is_rising(@channels)
   proved require every number in @channels {

@@ -18,8 +18,6 @@ pub fn load_channels(edit volume: Volume) -> List<Channel> {
 
   var channels = List<Channel>()
   for number in 0..volume.geometry.layout.max_channels {
-    invariant are_decoded(channels, volume)
-
     block = volume.geometry.channel_block(number)
     payload = volume.recover_record(block)
     if payload.is_empty() { continue }
@@ -90,10 +88,6 @@ pub fn load_segments(edit volume: Volume, edit channels: [Channel]) -> List<Size
     invariant every i in 0..position {
       channels[i].timeline.segment_count() == found[i].size
         and every segment: Segment { channels[i].timeline.has(segment) == found[i].has(segment) }
-    }
-
-    invariant every later in position..channels.size {
-      identical(channels[later], (old channels)[later])
     }
 
     channels[position].restore(volume, segments.sorted_by(segment => segment.span.start))

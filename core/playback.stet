@@ -227,6 +227,7 @@ pub spec fn extends(after: [Piece], before: [Piece], reached: Tick, end: Tick) -
   }
 }
 
+// Whether the pieces so far, if there are any, stop at `end`.
 pub spec fn reach(pieces: [Piece], end: Tick) -> Bool { (pieces.last()?.span.end else end) == end }
 
 spec fn is_within(span: Span, segment: Segment, channel: Channel) -> Bool {
@@ -246,6 +247,7 @@ pub spec fn is_labeled(piece: Piece, channel: Channel) -> Bool {
   }) and if piece.content is :sound(bytes) { bytes.size == piece.span.ticks() * channel.frame_size }
 }
 
+// Whether the tape agrees with what's in memory, and with this index of the segment.
 spec fn has_segment(tape: Tape, channel: Channel, segment: Segment, index: Index) -> Bool {
   tape.is_in_memory(channel) and tape.is_listed(index, segment.slot, channel.frame_size)
 }

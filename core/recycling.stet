@@ -72,6 +72,7 @@ pub fn choose_victims(
   victims
 }
 
+// Frees the segments, in order, and adds their slots to the free ones.
 pub fn recycle_all(
   edit volume: Volume,
   edit channels: [Channel],
@@ -103,7 +104,6 @@ pub fn recycle_all(
   for done, victim in victims {
     invariant is_consistent(volume, channels, free_slots)
       and free_slots.size == old free_slots.size + done
-    invariant every slot in free_slots { (old free_slots).has(slot) or has_slot(victims, slot) }
     invariant are_removed(channels, old channels, victims[..done])
 
     prove not victims[..done].has(victim)
@@ -248,14 +248,6 @@ proof fn fewer_make_less_room(demand: Demand, fewer: [Victim], all: [Victim]) {
   claim demand.room_after(fewer) <= demand.room_after(all)
 
   pigeonhole(fewer, victim => victim, all)
-  prove if fewer.size == all.size {
-    demand.has_open_segment(fewer) == demand.has_open_segment(all)
-  }
-
-  channel = demand.channels[demand.writer]
-  prove 0
-    <= channel.spare_frames(demand.volume, demand.span.start)
-    <= channel.segment_frames(demand.volume)
 }
 
 // Whether the channels have lost these segments, and no others.
@@ -295,6 +287,7 @@ pub spec fn keeps_protected(after: [Channel], before: [Channel], now: Tick) -> B
     and every i, channel in before { after[i].timeline.keeps_protected(channel.timeline, now) }
 }
 
+// What the recorder's tables keep to, until the disk fails a write.
 pub spec fn is_consistent(volume: Volume, channels: [Channel], free_slots: [Size]) -> Bool {
   not volume.has_failed
     and all_fit(channels, volume)

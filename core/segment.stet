@@ -24,7 +24,7 @@ pub type OpenSegment {
   is_saved: Bool = true,
 }
 
-// Whether its sound and its index fit in their blocks, and just the last part block is in memory.
+// Whether its sound and its index fit in their blocks, and only its partial block is in memory.
 pub spec fn OpenSegment.fits(self, volume: Volume) -> Bool {
   size = @index.frames() * @frame_size
   @slot < volume.geometry.segment_count

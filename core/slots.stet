@@ -123,9 +123,6 @@ pub proof fn taking_some(
     i == position
       or (are_apart(channel.timeline, free_slots)
         and share_no_slot(channel.timeline, after[position].timeline))
-  } by {
-    prove are_apart(before[i].timeline, were_free)
-    prove i == position or share_no_slot(before[i].timeline, before[position].timeline)
   }
 }
 

@@ -120,14 +120,13 @@ pub fn Timeline.has_recycled_any(self, span: Span) -> Bool {
   var at = span.start
   while at < span.end {
     decreases span.end - at
+
+    // Nothing before `at` has been recycled.
     invariant at >= span.start and every tick in span.start..at { not @is_recycled(tick) }
 
     match @locate(at) {
       :kept(segment) => at = segment.span.end
-      :recycled_until(_) => {
-        prove @is_recycled(at)
-        return true
-      }
+      :recycled_until(_) => return true
       :after_last_sound => break
     }
   }
