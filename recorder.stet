@@ -309,6 +309,12 @@ fn Recorder.make_room(edit self, writer: Size, span: Span) -> List<Victim> {
 pub fn Recorder.play(self, id: ChannelId, start: Tick, end: Tick) -> List<Piece> fails Problem
     uses BlockDevice {
   require start <= end
+  claim if @can_play(id, start, end) {
+    succeeds or fails :disk_failed or fails :damaged(_)
+  } else {
+    fails
+  }
+
   claim if succeeds { playback.covers(result, start, end) }
   claim if succeeds { playback.are_labeled(result, @channels[id.number]) }
 
@@ -342,6 +348,12 @@ pub fn Recorder.play(self, id: ChannelId, start: Tick, end: Tick) -> List<Piece>
 // Returns what was on a channel at one moment, in at most two reads.
 pub fn Recorder.seek(self, id: ChannelId, moment: Tick) -> Content fails Problem uses BlockDevice {
   claim BlockDevice.read.calls.size <= 2
+  claim if @can_play(id, moment, moment + 1) {
+    succeeds or fails :disk_failed or fails :damaged(_)
+  } else {
+    fails
+  }
+
   claim if succeeds {
     piece = Piece { span: Span { start: moment, end: moment + 1 }, content: result }
     channel = @channels[id.number]
@@ -356,6 +368,15 @@ pub fn Recorder.seek(self, id: ChannelId, moment: Tick) -> Content fails Problem
 
   var pieces = List<Piece>()
   _ = playback.play_some(@volume, channel, Span { start: moment, end: moment + 1 }, edit pieces)
+
+  // There's just one piece, so what holds of the pieces holds of the answer.
+  prove playback.covers(pieces, moment, moment + 1)
+  prove pieces.size > 0 and pieces[0].span == Span { start: moment, end: moment + 1 }
+  prove playback.is_labeled(pieces[0], channel)
+  prove every tape: Tape {
+    if tape.is_stored(channel) { tape.has_piece(pieces[0], channel.frame_size) }
+  }
+
   pieces.remove(0).content
 }
 
@@ -508,6 +529,14 @@ spec fn Recorder.accepts(self, id: ChannelId, at: Tick, size: Int) -> Bool {
     and size % channel.frame_size == 0
     and at >= channel.timeline.end
     and at + size / channel.frame_size <= @volume.now
+}
+
+// Whether this time is between the channel's start and the clock.
+spec fn Recorder.can_play(self, id: ChannelId, start: Int, end: Int) -> Bool {
+  not @volume.has_failed
+    and @channels.get(id.number) is some(channel)
+    and channel.start <= start
+    and end <= @volume.now
 }
 
 // The room that a write needs, or none if it's empty or isn't accepted.

@@ -332,7 +332,7 @@ pub fn Channel.append(
 }
 
 // Appends as much as one segment takes, and returns where it stopped.
-fn Channel.append_some(
+inline fn Channel.append_some(
   edit self,
   edit volume: Volume,
   edit free_slots: List<Size>,

@@ -17,6 +17,7 @@ pub data Piece { span: Span, content: Content }
 pub fn play_some(volume: Volume, channel: Channel, wanted: Span, edit pieces: List<Piece>) -> Tick {
   proved require channel.fits(volume) and reach(pieces, wanted.start)
   proved require slots.are_apart(channel.timeline, [])
+  claim succeeds or fails :disk_failed or fails :damaged(_)
   claim if succeeds {
     wanted.start < result <= wanted.end
       and extends(pieces, old pieces, wanted.start, result)
@@ -59,6 +60,7 @@ fn play_segment(
     and is_within(span, segment, channel)
     and reach(pieces, span.start)
   proved require slots.are_apart(channel.timeline, [])
+  claim succeeds or fails :disk_failed or fails :damaged(_)
   claim if succeeds {
     extends(pieces, old pieces, span.start, span.end) and reach(pieces, span.end)
   }
@@ -92,6 +94,7 @@ fn play_runs(
   proved require index.start == segment.span.start and index.end() == segment.span.end
   proved require index.frames() * channel.frame_size <= volume.geometry.sound_size()
   proved require if channel.open is some(open) and open.slot == segment.slot { index == open.index }
+  claim succeeds or fails :disk_failed
   claim if succeeds {
     extends(pieces, old pieces, span.start, span.end) and reach(pieces, span.end)
   }
@@ -228,7 +231,9 @@ pub spec fn extends(after: [Piece], before: [Piece], reached: Tick, end: Tick) -
 }
 
 // Whether the pieces so far, if there are any, stop at `end`.
-pub spec fn reach(pieces: [Piece], end: Tick) -> Bool { (pieces.last()?.span.end else end) == end }
+pub spec fn reach(pieces: [Piece], end: Tick) -> Bool {
+  (pieces.last()?.span.end else end) == end and every piece in pieces { piece.span.end <= end }
+}
 
 spec fn is_within(span: Span, segment: Segment, channel: Channel) -> Bool {
   channel.timeline.has(segment)
