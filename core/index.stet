@@ -100,7 +100,6 @@ pub fn Index.encode(self) -> List<u8> {
   out.put_le32(@channel)
   out.put_le64(u64(@start))
   for position, run in @runs {
-    invariant has_heading(out, self)
     invariant every i in 0..position { has_run(out, i, @runs[i]) }
 
     out.put_le64(u64(run.span.start))

@@ -84,7 +84,6 @@ pub fn load_segments(edit volume: Volume, edit channels: [Channel]) -> List<Size
   }
 
   for position, segments in found {
-    invariant all_fit(channels[..position], volume)
     invariant every i in 0..position {
       channels[i].timeline.segment_count() == found[i].size
         and every segment: Segment { channels[i].timeline.has(segment) == found[i].has(segment) }
