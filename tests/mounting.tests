@@ -60,3 +60,13 @@ test "a mount names a damaged record, and doesn't guess what it held" {
   BlockDevice.damage(block * 64 + 9, 4)
   expect Recorder.mount() fails :damaged(block)
 }
+
+test "one flipped bit doesn't make a disk of incidents look unformatted" {
+  var recorder = Recorder.format(layout)
+  tower = recorder.add_channel("tower", 0)
+  _ = recorder.mark_incident("go-around", 0, 10, [tower])
+
+  // This byte is in the format's name.
+  BlockDevice.damage(16, 1)
+  expect Recorder.mount() fails :damaged(0)
+}
