@@ -52,12 +52,17 @@ test "a changed or shortened record is refused at the mount, or else the disk wo
         })
 
         var recorder = Recorder.mount() catch problem {
-          expect problem is :damaged(_)
-            | :not_formatted
-            | :wrong_size
-            | :disk_too_small
-            | :blocks_too_small
-            | :segments_too_large
+          // An empty superblock is what an interrupted format leaves.
+          if block == 0 and at == 0 and bits == 0 {
+            expect problem is :not_formatted
+          } else {
+            expect problem is :damaged(_)
+              | :wrong_size
+              | :disk_too_small
+              | :blocks_too_small
+              | :segments_too_large
+          }
+
           continue
         }
 
