@@ -46,3 +46,6 @@ SPEC.md doesn't settle these. Each says what the package does today.
   before the last sync. `channel_info` says where each channel's sound now ends.
 - One damaged record makes the whole mount fail, naming its block, because guessing could pass lost
   sound off as recycled. There's no repair tool. A disk that has changed size isn't mounted either.
+- A mount says `:not_formatted` of a disk that was never formatted, or whose format was interrupted.
+  A damaged superblock is `:damaged`, as is one of another version. Only a disk that has lost both of
+  its first two blocks can be mistaken for a new one.

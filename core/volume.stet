@@ -53,11 +53,16 @@ pub fn Volume.open() -> Volume {
   shape = BlockDevice.shape()
   if shape.block_size < min_block_size or shape.block_count == 0 { fail Problem.not_formatted }
 
+  // A caller answers :not_formatted by erasing the disk, so damage mustn't pass for that.
   var bytes = List.filled(shape.block_size, u8(0))
   read_disk(superblock, edit bytes)
-  if not bytes[header_size..].starts_with(magic) { fail Problem.not_formatted }
+  record = decode_record(superblock, bytes) else {
+    if was_formatted(shape, bytes) { fail Problem.damaged(superblock) }
+    fail Problem.not_formatted
+  }
 
-  record = decode_record(superblock, bytes) else fail Problem.damaged(superblock)
+  // An interrupted format leaves it empty.
+  if record.payload.is_empty() { fail Problem.not_formatted }
   (formatted_shape, layout) =
     decode_superblock(record.payload) else fail Problem.damaged(superblock)
 
@@ -69,6 +74,19 @@ pub fn Volume.open() -> Volume {
   // anything is built on them.
   volume.sync()
   volume
+}
+
+// Whether a first block that isn't a record was once a superblock. Even if nothing is left of it,
+// the next block tells, since that's a record in every layout.
+fn was_formatted(shape: Shape, first_block: [u8]) -> Bool {
+  require first_block.size >= header_size
+
+  if first_block[header_size..].starts_with(magic) { return true }
+  if shape.block_count < 2 { return false }
+
+  var bytes = List.filled(shape.block_size, u8(0))
+  read_disk(superblock + 1, edit bytes)
+  decode_record(superblock + 1, bytes) is not none
 }
 
 // Writes the clock, unless some record already has it.

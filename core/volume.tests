@@ -68,3 +68,15 @@ test "an interrupted format leaves the old volume, no volume or the new one" {
   volume = Volume.open() catch :not_formatted { return }
   expect volume.read_record(1).payload.size == if volume.now == 1 { 5 } else { 0 }
 }
+
+test "an interrupted first format doesn't look like damage" {
+  BlockDevice.fail_after(each(0..9))
+  expect Volume.format(layout, 0) fails :disk_failed
+  BlockDevice.cut_power(each(0..8))
+  expect Volume.open() fails :not_formatted
+}
+
+test "a disk that can't be read isn't called unformatted" {
+  BlockDevice.fail_after(each(0, 1))
+  expect Volume.open() fails :disk_failed
+}
