@@ -74,3 +74,14 @@ test "a damaged index or a failed read is reported, and the rest still plays" {
   expect recorder.seek(tower, 0) fails :damaged(7)
   expect recorder.play(tower, 128, 300) == [sound(128, tone(172))]
 }
+
+test "a listener who has got ahead of the clock is refused, when a power cut sets it back" {
+  var recorder = Recorder.format(layout)
+  tower = recorder.add_channel("tower", 0)
+  recorder.advance_to(150)
+  heard_until = recorder.now()
+
+  BlockDevice.cut_power(0)
+  recorder = Recorder.mount()
+  expect recorder.play(tower, heard_until, recorder.now()) fails :not_recorded
+}
