@@ -1,0 +1,67 @@
+// The proof that nothing panics takes a public function's `require` as given. This makes every call
+// with any arguments that its types allow, since a panic would stop the recording of every channel.
+
+import recorder { ChannelId, FrameSize, Recorder, Tick }
+import ../disk { BlockDevice }
+import ./helpers { layout, tiny_disk, tone }
+
+type Call =
+  | advance_to(Tick)
+  | add_channel((Text, Tick, FrameSize))
+  | channel_info(ChannelId)
+  | write((ChannelId, Tick, List<u8>))
+  | play((ChannelId, Tick, Tick))
+  | seek((ChannelId, Tick))
+  | mark_incident((Text, Tick, Tick, List<ChannelId>))
+  | play_incident(Text)
+  | release_incident(Text)
+  | sync
+
+with BlockDevice = tiny_disk(3)
+
+fn used_recorder() -> Recorder {
+  var recorder = Recorder.format(layout, now: 2)
+  tower = recorder.add_channel("tower", 0)
+  recorder.advance_to(500)
+  for at in [5, 200] { recorder.write(tower, at, tone(150)) }
+  _ = recorder.mark_incident("", 0, 10, [tower])
+  recorder
+}
+
+fn make(edit recorder: Recorder, call: Call) {
+  match call {
+    :advance_to(now) => recorder.advance_to(now)
+    :add_channel((name, history, frame_size)) => _ = recorder.add_channel(name, history, frame_size)
+    :channel_info(id) => _ = recorder.channel_info(id)
+    :write((id, at, bytes)) => recorder.write(id, at, bytes)
+    :play((id, start, end)) => _ = recorder.play(id, start, end)
+    :seek((id, moment)) => _ = recorder.seek(id, moment)
+    :mark_incident((name, start, end, ids)) => _ = recorder.mark_incident(name, start, end, ids)
+    :play_incident(name) => _ = recorder.play_incident(name)
+    :release_incident(name) => recorder.release_incident(name)
+    :sync => recorder.sync()
+  }
+}
+
+test "no call panics or blames a good disk, whatever its arguments" (calls: List<Call>) {
+  var recorder = used_recorder()
+  for call in calls {
+    make(edit recorder, call) catch problem {
+      expect problem is not :disk_failed | :needs_mount | :damaged(_)
+    }
+  }
+
+  recorder.sync()
+  expect Recorder.mount().incidents() == recorder.incidents()
+}
+
+test "just the time from a channel's start to the clock can be played" {
+  recorder = used_recorder()
+  edges = [0, 1, 2, 3, 499, 500, 501, 1 << 62]
+  (tower, start, end) = (recorder.channel_ids()[0], each(edges), each(edges))
+  if 2 <= start <= end <= 500 {
+    expect recorder.play(tower, start, end).sum(piece => piece.span.ticks()) == end - start
+  } else {
+    expect recorder.play(tower, start, end) fails :not_recorded
+  }
+}
