@@ -31,8 +31,8 @@ SPEC.md doesn't settle these. Each says what the package does today.
   larger than the space that can be freed is refused, even on a channel with no guaranteed history.
 - A channel's writes go forward in time. Sound may arrive late, and its time plays as silence until
   it does.
-- Playing time before a channel was added, or after the clock, fails with `:not_recorded`.
-  `play_incident` leaves such time out.
+- Playing time before a channel was added, or after the clock, fails with `:not_recorded`, and so
+  does a `start` that's after its `end`. `play_incident` leaves such time out.
 - Guaranteed histories may add up to more than the disk, since silence is free. Writes are then
   refused until some history expires.
 - A channel can't be removed, and its history can't be changed.

@@ -308,7 +308,6 @@ fn Recorder.make_room(edit self, writer: Size, span: Span) -> List<Victim> {
 // Neighboring pieces are never of the same kind. It makes at most two reads for each segment.
 pub fn Recorder.play(self, id: ChannelId, start: Tick, end: Tick) -> List<Piece> fails Problem
     uses BlockDevice {
-  require start <= end
   claim if @can_play(id, start, end) {
     succeeds or fails :disk_failed or fails :damaged(_)
   } else {
@@ -327,7 +326,7 @@ pub fn Recorder.play(self, id: ChannelId, start: Tick, end: Tick) -> List<Piece>
 
   @check_health()
   channel = @channels[@position_of(id)]
-  if start < channel.start or end > @volume.now { fail Problem.not_recorded }
+  if not channel.start <= start <= end <= @volume.now { fail Problem.not_recorded }
 
   var pieces = List<Piece>(), at = start
   while at < end {
@@ -535,8 +534,7 @@ spec fn Recorder.accepts(self, id: ChannelId, at: Tick, size: Int) -> Bool {
 spec fn Recorder.can_play(self, id: ChannelId, start: Int, end: Int) -> Bool {
   not @volume.has_failed
     and @channels.get(id.number) is some(channel)
-    and channel.start <= start
-    and end <= @volume.now
+    and channel.start <= start <= end <= @volume.now
 }
 
 // The room that a write needs, or none if it's empty or isn't accepted.

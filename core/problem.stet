@@ -48,7 +48,7 @@ pub Problem is Shown {
       :out_of_order => "the sound starts before the channel's recording ends"
       :in_the_future => "the sound ends after the recorder's clock"
       :full => "the disk is full of incidents and guaranteed history"
-      :not_recorded => "that time is before the channel was added, or after the recorder's clock"
+      :not_recorded => "that isn't a stretch of time between the channel's start and the clock"
     }
   }
 }
