@@ -72,19 +72,19 @@ pub unique type Recorder {
   // The channels hold the incidents that are marked, and no others.
   claim holds_match(@channels, @incident_table)
 
-  // Only a write changes which segments there are, and nothing changes a history or turns the clock
-  // back.
+  // Only a write changes which segments there are, and nothing changes a history.
   claim every pub method except [write] {
     @channels.size >= old @channels.size
       and slots.has_same_segments(@channels[..old @channels.size], old @channels)
   }
   claim every pub method {
-    @volume.now >= old @volume.now
-      and @channels.size >= old @channels.size
-      and every position, was in old @channels {
-        @channels[position].timeline.history == was.timeline.history
-      }
+    @channels.size >= old @channels.size and every position, was in old @channels {
+      @channels[position].timeline.history == was.timeline.history
+    }
   }
+
+  // A clock that ran ahead would expire history, so only the caller moves it.
+  claim every pub method except [advance_to] { @volume.now == old @volume.now }
 
   claim every pub method except [mark_incident, release_incident] {
     @incident_table == old @incident_table
@@ -122,6 +122,9 @@ pub fn Recorder.now(self) -> Tick { @volume.now }
 
 // Moves the clock, which guaranteed history is measured from. It can never be moved back.
 pub fn Recorder.advance_to(edit self, now: Tick) fails Problem {
+  claim fails == (now < old @volume.now)
+  claim @volume.now == if succeeds { now } else { old @volume.now }
+
   if now < @volume.now { fail Problem.clock_went_back }
   @volume.now = now
 }
