@@ -393,6 +393,20 @@ pub fn Recorder.mark_incident(
 ) -> Marked fails Problem uses BlockDevice {
   claim if fails { @incident_table == old @incident_table }
 
+  // A good mark is taken unless the disk fails, and a bad one writes nothing.
+  claim if (old self).can_mark(name, start, end, channels) {
+    succeeds or fails :disk_failed
+  } else {
+    fails and BlockDevice.write never called
+  }
+
+  // The incident that goes in the table is the one that was saved.
+  claim if succeeds {
+    any SavedIncident.save(saved, _) returned _ {
+      saved.name == name and @incident_table[saved.number] == saved
+    }
+  }
+
   // It's :whole exactly if none of it has been recycled.
   claim if succeeds {
     (result is :partly_recycled) == any id in channels {
@@ -455,6 +469,21 @@ fn numbers_of(ids: [ChannelId]) -> List<u32> {
 // Lets an incident's segments be recycled in their turn, unless something else keeps them.
 pub fn Recorder.release_incident(edit self, name: Str) fails Problem uses BlockDevice {
   claim if fails { @incident_table == old @incident_table }
+
+  // An incident that's there is released unless the disk fails. Otherwise nothing is written.
+  claim if not old @volume.has_failed and (old self).has_incident(name) {
+    succeeds or fails :disk_failed
+  } else {
+    fails and BlockDevice.write never called
+  }
+
+  // Its own record is erased, and no other.
+  claim if succeeds { Volume.write_record returned _ }
+  claim before Volume.write_record(_, block, payload) {
+    payload.is_empty() and any number, entry in old @incident_table {
+      entry?.name == name and block == 1 + (old @volume.geometry).layout.max_channels + number
+    }
+  }
 
   // One incident with that name goes, and no other.
   claim if succeeds {
@@ -538,6 +567,23 @@ spec fn Recorder.can_play(self, id: ChannelId, start: Int, end: Int) -> Bool {
   not @volume.has_failed
     and @channels.get(id.number) is some(channel)
     and channel.start <= start <= end <= @volume.now
+}
+
+// Whether an incident has some time, some channels that exist, a new name that fits in a block with
+// its 32 bytes of other fields and a bit for each channel, and a place in the table.
+spec fn Recorder.can_mark(self, name: Str, start: Tick, end: Tick, ids: [ChannelId]) -> Bool {
+  geometry = @volume.geometry
+  not @volume.has_failed
+    and start < end
+    and ids.size > 0
+    and (every id in ids { id.number < @channels.size })
+    and 8 * (32 + name.size) + geometry.layout.max_channels <= 8 * geometry.block_size
+    and not @has_incident(name)
+    and any entry in @incident_table { entry is none }
+}
+
+spec fn Recorder.has_incident(self, name: Str) -> Bool {
+  any entry in @incident_table { entry is some(saved) and saved.name == name }
 }
 
 // The room that a write needs, or none if it's empty or isn't accepted.
