@@ -90,6 +90,13 @@ pub unique type Recorder {
     @incident_table == old @incident_table
   }
 
+  // The next mount only keeps an incident's segments if its record is still there.
+  claim every pub method except [mark_incident, release_incident] {
+    before BlockDevice.write(block, bytes) {
+      not (old @volume.geometry).touches_incidents(block, bytes.size)
+    }
+  }
+
 // Erases the disk, and starts the clock at `now`.
 pub fn Recorder.format(layout: Layout = Layout {}, now: Tick = 0) -> Recorder fails Problem
     uses BlockDevice {
@@ -276,7 +283,7 @@ fn Recorder.make_room(edit self, writer: Size, span: Span) -> List<Victim> {
   spec demand = (old self).demand_of(writer, span)
   claim succeeds or fails :full or fails :disk_failed
   claim before BlockDevice.write(block, bytes) {
-    every slot: Size {
+    not (old @volume.geometry).touches_incidents(block, bytes.size) and every slot: Size {
       if (old @volume.geometry).touches(block, bytes.size, slot) {
         recycling.may_be_recycled(old @channels, old @volume.now, slot)
       }
@@ -311,6 +318,7 @@ fn Recorder.make_room(edit self, writer: Size, span: Span) -> List<Victim> {
 // Neighboring pieces are never of the same kind. It makes at most two reads for each segment.
 pub fn Recorder.play(self, id: ChannelId, start: Tick, end: Tick) -> List<Piece> fails Problem
     uses BlockDevice {
+  claim BlockDevice.write never called
   claim if @can_play(id, start, end) {
     succeeds or fails :disk_failed or fails :damaged(_)
   } else {
@@ -349,7 +357,7 @@ pub fn Recorder.play(self, id: ChannelId, start: Tick, end: Tick) -> List<Piece>
 
 // Returns what was on a channel at one moment, in at most two reads.
 pub fn Recorder.seek(self, id: ChannelId, moment: Tick) -> Content fails Problem uses BlockDevice {
-  claim BlockDevice.read.calls.size <= 2
+  claim BlockDevice.read.calls.size <= 2 and BlockDevice.write never called
   claim if @can_play(id, moment, moment + 1) {
     succeeds or fails :disk_failed or fails :damaged(_)
   } else {
@@ -516,6 +524,8 @@ pub fn Recorder.incidents(self) -> List<Incident> {
 
 // Plays each of an incident's channels, as far as the incident has been recorded so far.
 pub fn Recorder.play_incident(self, name: Str) -> List<Track> fails Problem uses BlockDevice {
+  claim BlockDevice.write never called
+
   @check_health()
   incident = @find_incident(name) else fail Problem.no_such_incident
   incident.channels.map(number => {

@@ -299,7 +299,7 @@ pub fn Channel.append(
 
   // It only writes to its open segment, and to slots that were free.
   claim before BlockDevice.write(block, bytes) {
-    every slot: Size {
+    not (old volume.geometry).touches_incidents(block, bytes.size) and every slot: Size {
       if (old volume.geometry).touches(block, bytes.size, slot) {
         (old @open)?.slot == slot or (old free_slots).has(slot)
       }
@@ -354,7 +354,7 @@ inline fn Channel.append_some(
   }
 
   claim before BlockDevice.write(block, bytes) {
-    every slot: Size {
+    not (old volume.geometry).touches_incidents(block, bytes.size) and every slot: Size {
       if (old volume.geometry).touches(block, bytes.size, slot) {
         (old @open)?.slot == slot or (old free_slots).has(slot)
       }

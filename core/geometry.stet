@@ -68,9 +68,17 @@ pub spec fn Geometry.touches(self, first_block: Int, size: Int, slot: Int) -> Bo
   first_block < start + @layout.segment_blocks and start < first_block + size / @block_size
 }
 
-// Whether it touches no segment but the one in this slot.
+// Whether it includes the block of any incident.
+pub spec fn Geometry.touches_incidents(self, first_block: Int, size: Int) -> Bool {
+  opaque
+
+  start = 1 + @layout.max_channels
+  first_block < start + @layout.max_incidents and start < first_block + size / @block_size
+}
+
+// Whether it touches no incident, and no segment but the one in this slot.
 pub spec fn Geometry.stays_in(self, first_block: Int, size: Int, slot: Int) -> Bool {
-  every other: Size {
+  not @touches_incidents(first_block, size) and every other: Size {
     if @touches(first_block, size, other) { other == slot }
   }
 }

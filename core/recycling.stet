@@ -82,7 +82,7 @@ pub fn recycle_all(
   proved require is_consistent(volume, channels, free_slots)
     and are_allowed(channels, volume.now, victims)
   claim before BlockDevice.write(block, bytes) {
-    every slot: Size {
+    not (old volume.geometry).touches_incidents(block, bytes.size) and every slot: Size {
       if (old volume.geometry).touches(block, bytes.size, slot) { has_slot(victims, slot) }
     }
   }
