@@ -211,6 +211,18 @@ pub fn Recorder.write(edit self, id: ChannelId, at: Tick, sound: [u8]) fails Pro
     }
   }
 
+  // No protected tick starts to play as recycled, even if it's silence that no segment has yet.
+  claim if succeeds {
+    every position, channel in old @channels {
+      every tick: Tick {
+        if channel.timeline.is_protected(tick, old @volume.now)
+            and @channels[position].timeline.is_recycled(tick) {
+          channel.timeline.is_recycled(tick)
+        }
+      }
+    }
+  }
+
   // A good write is taken unless the disk is full or fails, and a bad one changes nothing.
   claim if (old self).accepts(id, at, sound.size) {
     succeeds or fails :full or fails :disk_failed
