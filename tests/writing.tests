@@ -78,3 +78,27 @@ test "after a failed write, the recorder touches the disk no more" {
   expect recorder.write(tower, 64, tone(64)) fails :needs_mount
   expect recorder.add_channel("ground", 0) fails :needs_mount
 }
+
+test "after a failed write or sync, every call that uses the disk needs a mount" {
+  var recorder = Recorder.format(layout)
+  tower = recorder.add_channel("tower", 0)
+  _ = recorder.mark_incident("drill", 500, 600, [tower])
+  recorder.advance_to(10)
+  recorder.write(tower, 0, tone(5))
+
+  // It writes the sound, syncs, writes the index and syncs again.
+  BlockDevice.fail_after(each(0..4))
+  expect recorder.sync() fails :disk_failed
+  BlockDevice.repair()
+
+  before = BlockDevice.counts
+  expect recorder.sync() fails :needs_mount
+  expect recorder.add_channel("ground", 0) fails :needs_mount
+  expect recorder.write(tower, 5, tone(5)) fails :needs_mount
+  expect recorder.play(tower, 0, 10) fails :needs_mount
+  expect recorder.seek(tower, 0) fails :needs_mount
+  expect recorder.mark_incident("late", 0, 5, [tower]) fails :needs_mount
+  expect recorder.play_incident("drill") fails :needs_mount
+  expect recorder.release_incident("drill") fails :needs_mount
+  expect BlockDevice.counts == before
+}
