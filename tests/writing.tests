@@ -1,5 +1,5 @@
-import recorder { ChannelInfo, Recorder }
-import ../disk { BlockDevice }
+import recorder { ChannelInfo, Layout, Recorder }
+import ../disk { BlockDevice, SimulatedDisk }
 import ./helpers { layout, tiny_disk, tone }
 
 with BlockDevice = tiny_disk(4)
@@ -55,6 +55,18 @@ test "silence takes no space, however long it is" {
   recorder.write(tower, 1 << 40, tone(64))
   recorder.write(tower, (1 << 62) - 64, tone(64))
   expect recorder.free_segments() == 3
+}
+
+// This is the limit in README.md. If it changes, so does the first open question in NOTES.md.
+test "a segment of 64 blocks holds 339 bursts, however short they are" {
+  (burst, pause) = (each(20, 761), each(1, 1 << 40))
+  with BlockDevice = SimulatedDisk(4096, 66) {
+    var recorder = Recorder.format(Layout { max_channels: 1, max_incidents: 0 })
+    tower = recorder.add_channel("tower", history: 1 << 62)
+    recorder.advance_to(1 << 62)
+    for count in 0..339 { recorder.write(tower, count * (burst + pause), tone(burst)) }
+    expect recorder.write(tower, 339 * (burst + pause), tone(burst)) fails :full
+  }
 }
 
 test "a write can use every byte of the disk, and no more" {
