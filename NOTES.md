@@ -10,16 +10,29 @@ SPEC.md doesn't settle these. Each says what the package does today.
 2. **Is silence in a recycled segment still silence?** No, it plays as recycled. Remembering every
    pause for ever would fill the disk. A segment covers the time from the end of its channel's
    previous sound to the end of its own last sound, and all of that is kept or recycled together.
-   So an incident also holds a segment that it only touches in silence.
+   So an incident also holds a segment that it only touches in silence, however much later that
+   segment's sound is. The alternative is a record of pauses, which would take space.
 3. **Which segment is the oldest?** The one whose last sound ended first. On a tie, it's the one
    whose channel was added first. A channel's partly filled segment counts like any other.
 4. **What is guaranteed history measured from?** From the recorder's one clock, which only the
    caller moves, and never back. Sound that's dated after the clock is refused, so a wrong date on a
    write can't expire anything. Setting the clock far ahead does expire history, but no incident.
+   Once that's saved, only a format undoes it. The alternative is a limit on how far it may jump.
 5. **What plays for time when the power was off?** Silence, since the spec has no fourth answer.
-   The same goes for sound that was lost because it hadn't been synced.
+   The same goes for sound that was lost because it hadn't been synced, or that was refused with
+   `:full`, even inside an incident. The alternative is a fourth answer, "not recorded".
+6. **May a disk be mounted twice at once?** No, but nothing stops it. Each recorder trusts its own
+   tables, so one records over an incident that the other marked, and one that only plays can give
+   another channel's sound. The alternative is a lock, which every `BlockDevice` would have to offer.
+7. **What should be rescued from a failing disk?** Nothing is. One damaged or torn record stops the
+   mount, even an unused one, and so does a disk that can be read but not synced. Every incident is
+   then out of reach. The alternative is a read-only mount that says which time is in doubt.
+8. **Should damaged sound be noticed?** It isn't, and plays as if it had been recorded that way. The
+   alternative is a checksum for each block of sound, which needs a new format.
 
 ## Rules that must always hold
+These take it that a disk has one recorder at a time.
+
 1. An incident that I saved is never recorded over, until I release it.
 2. A channel's guaranteed history is never recorded over.
 3. When the disk is full, the segment that goes is the oldest that rules 1 and 2 allow. If there

@@ -1,7 +1,7 @@
 // A file system for endless multichannel recording.
 //
 // Each channel is a file that's addressed by time. Every call that reads or writes needs a provider
-// of disk.BlockDevice, and it has to be the same disk each time.
+// of disk.BlockDevice. It has to be the same disk each time, and no other recorder may be using it.
 
 pub module
 
