@@ -237,7 +237,7 @@ pub fn Recorder.write(edit self, id: ChannelId, at: Tick, sound: [u8]) fails Pro
 
   claim if fails :full { identical(self, old self) and BlockDevice.write never called }
 
-  // The segments that go are the oldest that qualify, and no more than it needs.
+  // The segments that go are the oldest that qualify, and it stops once it has room.
   claim if succeeds and (old self).demand(id, at, sound.size) is some(demand) {
     any victims: List<Victim> {
       demand.is_right_choice(victims) and recycling.has_lost(@channels, old @channels, victims)
@@ -340,7 +340,7 @@ pub fn Recorder.play(self, id: ChannelId, start: Tick, end: Tick) -> List<Piece>
   claim if succeeds { playback.covers(result, start, end) }
   claim if succeeds { playback.are_labeled(result, @channels[id.number]) }
 
-  // If the disk gives back what was recorded, the sound and the silence are exactly that.
+  // If the indexes and sound that it finds are what was recorded, it plays exactly that.
   claim every tape: Tape {
     if succeeds and tape.is_stored(@channels[id.number]) {
       tape.plays_as(result, @channels[id.number].frame_size)

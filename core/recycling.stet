@@ -190,7 +190,7 @@ pub spec data Demand {
   span: Span,
 }
 
-// Whether these are the oldest segments that qualify, and only as many as the write needs.
+// Whether these are the oldest segments that qualify, up to the first that makes enough room.
 pub spec fn Demand.is_right_choice(self, victims: [Victim]) -> Bool {
   @are_allowed(victims)
     and @are_oldest(victims)
