@@ -3,10 +3,11 @@
 ## Open questions
 SPEC.md doesn't settle these. Each says what the package does today.
 
-1. **May many short pauses use up the disk?** Today they can, though the spec says that silence takes
-   no space. A segment closes when its index is full, so short bursts leave most of it unused, and a
-   write can be refused on a disk that's mostly empty. README.md says how to choose a layout that
-   avoids it. The alternative is an index that grows into its segment, which needs a new format.
+1. **May many short pauses use up the disk?** Today they can, though the spec says that silence
+   takes no space. A segment closes when its index is full, so short bursts leave most of it unused,
+   and a write can be refused on a disk that's mostly empty. README.md says how to choose a layout
+   that avoids it. The alternative is an index that grows into its segment, which needs a new
+   format.
 2. **Is silence in a recycled segment still silence?** No, it plays as recycled. Remembering every
    pause for ever would fill the disk. A segment covers the time from the end of its channel's
    previous sound to the end of its own last sound, and all of that is kept or recycled together.
@@ -23,7 +24,8 @@ SPEC.md doesn't settle these. Each says what the package does today.
    `:full`, even inside an incident. The alternative is a fourth answer, "not recorded".
 6. **May a disk be mounted twice at once?** No, but nothing stops it. Each recorder trusts its own
    tables, so one records over an incident that the other marked, and one that only plays can give
-   another channel's sound. The alternative is a lock, which every `BlockDevice` would have to offer.
+   another channel's sound. The alternative is a lock, which every `BlockDevice` would have to
+   offer.
 7. **What should be rescued from a failing disk?** Nothing is. One damaged or torn record stops the
    mount, even an unused one, and so does a disk that can be read but not synced. Every incident is
    then out of reach. The alternative is a read-only mount that says which time is in doubt.
@@ -65,5 +67,5 @@ These take it that a disk has one recorder at a time.
 - One damaged record makes the whole mount fail, naming its block, because guessing could pass lost
   sound off as recycled. There's no repair tool. A disk that has changed size isn't mounted either.
 - A mount says `:not_formatted` of a disk that was never formatted, or whose format was interrupted.
-  A damaged superblock is `:damaged`, as is one of another version. Only a disk that has lost both of
-  its first two blocks can be mistaken for a new one.
+  A damaged superblock is `:damaged`, as is one of another version. Only a disk that has lost both
+  of its first two blocks can be mistaken for a new one.
