@@ -1,4 +1,4 @@
-import recorder { Layout, Piece, Span, Tick }
+import recorder { ChannelId, Layout, Piece, Recorder, Span, Tick }
 import ../disk { SimulatedDisk }
 
 // A tiny disk, so that a few writes fill it. A segment holds 128 bytes, in at most three runs.
@@ -18,4 +18,32 @@ pub fn silence(start: Tick, end: Tick) -> Piece {
 
 pub fn recycled(start: Tick, end: Tick) -> Piece {
   Piece { span: Span { start, end }, content: :recycled }
+}
+
+// The disk on which pauses were found to waste space. The default layout gives it four segments.
+pub fn radio_disk() -> SimulatedDisk { SimulatedDisk(4096, 1537) }
+
+// A radio's 20-byte frame, which is different at every tick.
+pub fn radio_frame(tick: Tick) -> List<u8> {
+  var frame = List<u8>()
+  frame.put_le64(u64(tick))
+  frame.put_le64(~u64(tick))
+  frame.put_le32(u32.wrap(tick))
+  frame
+}
+
+// Moves the clock up, and writes one frame.
+pub fn speak(edit recorder: Recorder, radio: ChannelId, tick: Tick) {
+  recorder.advance_to(tick + 1)
+  recorder.write(radio, tick, radio_frame(tick))
+}
+
+// How it plays if the radio spoke at every even tick. Both ends are even.
+pub fn chatter(start: Tick, end: Tick) -> List<Piece> {
+  var pieces = List<Piece>()
+  for tick in start..end by 2 {
+    pieces.extend([sound(tick, radio_frame(tick), 20), silence(tick + 1, tick + 2)])
+  }
+
+  pieces
 }

@@ -2,9 +2,11 @@
 // Every other test reads what the same code wrote, so it can't see the format change.
 
 import codec
+import crc
 import recorder { ChannelInfo, Incident, Recorder, Span }
+import sha256
 import ../disk { BlockDevice, SimulatedDisk }
-import ./helpers { recycled, silence, sound }
+import ./helpers { chatter, radio_disk, radio_frame, recycled, silence, sound, speak }
 
 // Each block goes on with zeros. A record's checksum, size and clock come before the first space.
 const blocks: List<Text> = [
@@ -32,9 +34,13 @@ const blocks: List<Text> = [
   "78797a",
 ]
 
+fn unhex(hex: Str) -> List<u8> {
+  codec.from_hex(hex.replace(" ", "")) else panic("it's in hex")
+}
+
 test "a disk in the first format still mounts and plays" with BlockDevice = SimulatedDisk(64, 11) {
   for block, hex in blocks {
-    var bytes = codec.from_hex(hex.replace(" ", "")) else panic("the blocks are in hex")
+    var bytes = unhex(hex)
     bytes.grow_to(64, 0)
     expect BlockDevice.write(block, bytes) is :done
   }
@@ -53,4 +59,60 @@ test "a disk in the first format still mounts and plays" with BlockDevice = Simu
     == [silence(1000, 1010), sound(1010, "aabb", 2), silence(1012, 1040), sound(1040, "cc", 2)]
   expect recorder.play(ground, 1005, 1300)
     == [recycled(1005, 1020), silence(1020, 1100), sound(1100, "xyz"), silence(1103, 1300)]
+}
+
+fn put(block: Size, take bytes: List<u8>) {
+  bytes.grow_to(bytes.size.round_up(4096), 0)
+  expect BlockDevice.write(block, bytes) is :done
+}
+
+fn put_record(block: Size, now: u64, payload: [u8]) {
+  body = concat([u32(payload.size).le_bytes(), now.le_bytes(), payload])
+  put(block, concat([crc.crc32c(u32(block), body).le_bytes(), body]))
+}
+
+// A segment that covers the time from `start`, and has a frame at every even tick before `end`.
+fn put_chatter(block: Size, now: u64, start: Size, end: Size) {
+  var index = concat([u32(0).le_bytes(), u64(start).le_bytes()]), frames = List<u8>()
+  for tick in start.round_up(2)..end by 2 {
+    index.put_le64(u64(tick))
+    index.put_le32(1)
+    frames.append(radio_frame(tick))
+  }
+
+  put_record(block, now, index)
+  put(block + 1, frames)
+}
+
+// What the first version wrote for every even tick before 1,000, and an incident from 600 to 800.
+fn put_first_version_chatter() {
+  for block in 1..1281 { put_record(block, 0, []) }
+  for block in 1281..1537 by 64 { put_record(block, 0, []) }
+  put_record(0, 0, unhex("5245434f52445231 00100000 0106000000000000 40000000 00010000 00040000"))
+  put_record(1, 0, concat([unhex("14000000 0000000000000040"), [0; 16], "radio"]))
+  put_record(257, 999, concat([unhex("5802000000000000 2003000000000000 01"), [0; 31], "squelch"]))
+  put_chatter(1281, 679, 0, 678)
+  put_chatter(1345, 999, 677, 1000)
+}
+
+test "a first-format disk of short bursts keeps its incident, and takes more sound"
+    with BlockDevice = radio_disk() {
+  put_first_version_chatter()
+
+  // This is the hash of the disk that the first version itself wrote.
+  expect codec.hex(sha256.sha256(BlockDevice.bytes))
+    == "cb23bbce8700debae6a0f5635c3f887cc8e333883144324303433a9ff261646f"
+
+  var recorder = Recorder.mount()
+  radio = recorder.channel_ids()[0]
+  incident = Incident { name: "squelch", span: Span { start: 600, end: 800 }, channels: [radio] }
+  expect recorder.incidents() == [incident]
+  recorder.advance_to(1000)
+  expect recorder.play(radio, 0, 1000) == chatter(0, 1000)
+
+  speak(edit recorder, radio, 1000)
+  recorder.advance_to(1002)
+  recorder.sync()
+  recorder = Recorder.mount()
+  expect recorder.play(radio, 0, 1002) == chatter(0, 1002) and recorder.incidents() == [incident]
 }
