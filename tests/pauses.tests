@@ -1,8 +1,8 @@
 // A radio whose link drops packets. Its pauses mustn't use up the disk.
 
-import recorder { ChannelId, Recorder, Tick }
+import recorder { ChannelId, Content, Piece, Recorder, Tick, Track }
 import ../disk { BlockDevice }
-import ./helpers { radio_disk, speak }
+import ./helpers { chatter, radio_disk, radio_frame, silence, sound, speak }
 
 const always = 1 << 62
 
@@ -21,4 +21,114 @@ test "unbroken sound fills every block but each segment's first" {
   before = BlockDevice.counts
   expect speak(edit recorder, radio, 51_608) fails :full
   expect BlockDevice.counts == before
+}
+
+test "a radio that drops every 20th frame has all the others taken" {
+  var (recorder, radio) = new_radio(always)
+  var expected = List<Piece>()
+  for start in 0..45_000 by 20 {
+    var burst = List<u8>()
+    for tick in start..start + 19 {
+      speak(edit recorder, radio, tick)
+      burst.append(radio_frame(tick))
+    }
+
+    expected.extend([sound(start, burst, 20), silence(start + 19, start + 20)])
+  }
+
+  recorder.advance_to(45_000)
+  expect recorder.play(radio, 0, 45_000) == expected
+}
+
+test "every other frame is taken, and after a power cut each moment is found in two reads" {
+  var (recorder, radio) = new_radio(always)
+  for tick in 0..50_000 by 2 { speak(edit recorder, radio, tick) }
+  recorder.advance_to(50_000)
+  recorder.sync()
+  BlockDevice.cut_power(1)
+  recorder = Recorder.mount()
+
+  for tick in 0..50_000 {
+    before = BlockDevice.counts.reads
+    expect recorder.seek(radio, tick)
+      == if tick % 2 == 0 { Content.sound(radio_frame(tick)) } else { :silence }
+    expect BlockDevice.counts.reads - before <= 2
+  }
+}
+
+// How many segments are free after each of 25,000 frames.
+fn free_segments_with(spacing: Tick) -> List<Size> {
+  var (recorder, radio) = new_radio(always)
+  List.filled_by(25_000, count => {
+    speak(edit recorder, radio, count * spacing)
+    recorder.free_segments()
+  })
+}
+
+test "a long pause costs the same as a short one" {
+  expect free_segments_with(1 << 40) == free_segments_with(2)
+}
+
+// With no history, and an incident near the start, it records every even tick before 500,000.
+fn long_chatter() -> (Recorder, ChannelId) {
+  var (recorder, radio) = new_radio(0)
+  _ = recorder.mark_incident("squelch", 1000, 2000, [radio])
+  for tick in 0..500_000 by 2 { speak(edit recorder, radio, tick) }
+  recorder.advance_to(500_000)
+  (recorder, radio)
+}
+
+test "pauses don't get recent sound recycled" {
+  (recorder, radio) = long_chatter()
+  expect recorder.play_incident("squelch")
+    == [Track { channel: radio, pieces: chatter(1000, 2000) }]
+  expect recorder.play(radio, 475_000, 500_000) == chatter(475_000, 500_000)
+}
+
+// Records 10,000 more frames, unless the disk stops first. Returns where the synced ones end, or
+// none if it never stopped.
+fn chatter_on(edit recorder: Recorder, radio: ChannelId) -> Tick? {
+  var synced_end = 499_999
+  for count in 1..=10_000 {
+    tick = 499_998 + 2 * count
+    speak(edit recorder, radio, tick) catch :disk_failed { return synced_end }
+    if count % 300 == 0 {
+      recorder.sync() catch :disk_failed { return synced_end }
+      synced_end = tick + 1
+    }
+  }
+
+  none
+}
+
+test "the power can fail at any request while short bursts go into recycled segments" {
+  set_time_limit(120s)
+  var used_disk = radio_disk(), requests = 0
+  radio = with BlockDevice = edit used_disk {
+    var (recorder, id) = long_chatter()
+    recorder.sync()
+    id
+  }
+
+  loop {
+    with BlockDevice = copy used_disk {
+      var recorder = Recorder.mount()
+      BlockDevice.fail_after(requests)
+      synced_end = chatter_on(edit recorder, radio) else break
+      BlockDevice.cut_power(requests)
+
+      recorder = Recorder.mount()
+      recorder.advance_to(520_000)
+      end = recorder.channel_info(radio).end
+      expect end >= synced_end
+      expect recorder.play_incident("squelch")[0].pieces == chatter(1000, 2000)
+      expect recorder.play(radio, 499_998, 520_000)
+        == chatter(499_998, end - 1)
+          + [sound(end - 1, radio_frame(end - 1), 20), silence(end, 520_000)]
+    }
+
+    requests += 1
+  }
+
+  expect requests > 150
 }
