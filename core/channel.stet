@@ -420,13 +420,13 @@ pub spec fn Channel.segment_frames(self, volume: Volume) -> Int {
   (volume.geometry.layout.segment_blocks - 1) * volume.geometry.block_size / @frame_size
 }
 
-// How many more fit in the open segment. After a pause, they also need 12 bytes in its index, whose
-// block has 28 bytes of other fields.
+// How many more fit in the open segment, beside the index that they would need. Only that can close
+// a segment, however many pauses it has.
 pub spec fn Channel.spare_frames(self, volume: Volume, moment: Tick) -> Int {
   open = @open else return 0
-  is_indexed =
-    moment == open.index.end() or 28 + 12 * (open.index.runs.size + 1) <= volume.geometry.block_size
-  if is_indexed { @segment_frames(volume) - open.index.frames() } else { 0 }
+  is_unbroken = not open.index.runs.is_empty() and moment == open.index.end()
+  bursts = open.bursts(volume) + if is_unbroken { 0 } else { 1 }
+  max(volume.geometry.sound_beside(bursts) / @frame_size - open.index.frames(), 0)
 }
 
 pub spec fn Channel.differs_only_in_holds(self, before: Channel) -> Bool {

@@ -33,6 +33,8 @@ pub spec fn OpenSegment.fits(self, volume: Volume) -> Bool {
     and @partial_block.size == size % volume.geometry.block_size
 }
 
+pub spec fn OpenSegment.bursts(self, _volume: Volume) -> Int { @index.runs.size }
+
 // Whether the part of its sound that's in memory is the same as in `sound`.
 pub spec fn OpenSegment.ends_with(self, sound: [u8]) -> Bool {
   appears_at(sound, @partial_block, @index.frames() * @frame_size - @partial_block.size)
@@ -87,6 +89,11 @@ pub fn OpenSegment.append(edit self, edit volume: Volume, span: Span, sound: [u8
   claim @index.start == old @index.start and @index.channel == old @index.channel
   claim @index.end() == span.end and @index.frames() == old @index.frames() + span.ticks()
   claim not @index.runs.is_empty()
+  claim if succeeds {
+    is_new_burst = not (old @index).is_continued_at(span.start)
+    @bursts(volume) == (old self).bursts(volume) + if is_new_burst { 1 } else { 0 }
+  }
+
   claim before BlockDevice.write(block, bytes) {
     (old volume.geometry).stays_in(block, bytes.size, old @slot)
   }

@@ -6,6 +6,11 @@ pub const layout = Layout { segment_blocks: 3, max_channels: 3, max_incidents: 3
 
 pub fn tiny_disk(segments: Size) -> SimulatedDisk { SimulatedDisk(64, 7 + 3 * segments) }
 
+// The whole blocks that this much sound takes, and those that index its bursts.
+pub fn blocks_for(block_size: Size, sound_size: Size, bursts: Size) -> Int {
+  sound_size.ceil_div(block_size) + bursts.ceil_div((block_size - 28) / 12)
+}
+
 pub fn tone(size: Size, level: u8 = 1) -> List<u8> { List.filled(size, level) }
 
 pub fn sound(start: Tick, bytes: [u8], frame_size: Size = 1) -> Piece {

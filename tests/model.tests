@@ -2,7 +2,8 @@
 
 import recorder { Content, Recorder }
 import ../disk { BlockDevice }
-import ./scenario { Hold, Setup, Step, any_setup, tiny }
+import ./helpers { blocks_for }
+import ./scenario { Hold, Setup, Step, any_setup, chattering_setup, tiny }
 
 data PlainSegment { channel: Int, start: Int, end: Int, frames: Int = 0, runs: Int = 0 }
 
@@ -26,13 +27,12 @@ fn Model.add_channel(edit self) {
 // Adds as many segments as it takes, whether or not the disk has them.
 fn Model.add_frame(edit self, channel: Int, tick: Int) {
   end = @tapes[channel].size
-  sound_size = @setup.block_size * (@setup.layout.segment_blocks - 1)
-  max_runs = (@setup.block_size - 28) / 12
   position = @segments.find_where(segment => {
+    size = (segment.frames + 1) * @setup.radios[channel].frame_size
+    runs = segment.runs + if tick > end { 1 } else { 0 }
     segment.channel == channel
       and segment.end == end
-      and (segment.frames + 1) * @setup.radios[channel].frame_size <= sound_size
-      and (tick == end or segment.runs < max_runs)
+      and blocks_for(@setup.block_size, size, runs) <= @setup.layout.segment_blocks
   }) else @segments.size
 
   if position == @segments.size { @segments.push(PlainSegment { channel, start: end, end }) }
@@ -161,4 +161,9 @@ test "they agree on any disk" (seed: Int, steps: List<Step>) {
 test "they agree through a busy day on any disk" (setup_seed: Int, seed: Int) {
   setup = any_setup(setup_seed)
   expect_agreement(setup, setup.busy_day(seed, 120))
+}
+
+test "they agree when segments have many bursts" (setup_seed: Int, seed: Int) {
+  setup = chattering_setup(setup_seed)
+  expect_agreement(setup, setup.busy_day(seed, 150))
 }

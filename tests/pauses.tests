@@ -1,8 +1,9 @@
 // A radio whose link drops packets. Its pauses mustn't use up the disk.
 
-import recorder { ChannelId, Content, Piece, Recorder, Tick, Track }
-import ../disk { BlockDevice }
-import ./helpers { chatter, radio_disk, radio_frame, silence, sound, speak }
+import random
+import recorder { ChannelId, Content, Layout, Piece, Recorder, Tick, Track }
+import ../disk { BlockDevice, SimulatedDisk }
+import ./helpers { blocks_for, chatter, radio_disk, radio_frame, silence, sound, speak, tone }
 
 const always = 1 << 62
 
@@ -131,4 +132,56 @@ test "the power can fail at any request while short bursts go into recycled segm
   }
 
   expect requests > 150
+}
+
+// What a segment held when it closed, and whether the frame that it had no room for followed a
+// pause.
+data Closed { sound_size: Size = 0, bursts: Size = 0, is_at_pause: Bool = false }
+
+// Writes single frames until one is refused, with pauses that may be rare or come after every one.
+fn fill_segments(layout: Layout, frame_size: Size, edit rng: random.Rng) -> List<Closed> {
+  var recorder = Recorder.format(layout)
+  radio = recorder.add_channel("radio", always, frame_size)
+  recorder.advance_to(always)
+
+  (frame, mean_burst) = (tone(frame_size), 1 + rng.below(1 << rng.below(8)))
+  var segments = List<Closed>(), open = Closed {}, tick = 0
+  loop {
+    open.is_at_pause = rng.below(mean_burst) == 0
+    tick += if open.is_at_pause { 2 + rng.below(1 << rng.below(40)) } else { 1 }
+    were_free = recorder.free_segments()
+    recorder.write(radio, tick, frame) catch :full { break }
+    if recorder.free_segments() < were_free and open.bursts > 0 {
+      segments.push(replace(edit open, Closed {}))
+    }
+
+    if open.is_at_pause or open.bursts == 0 { open.bursts += 1 }
+    open.sound_size += frame_size
+  }
+
+  expect segments.size + 1 == recorder.segment_count()
+  segments + [open]
+}
+
+test "a segment only closes when the next frame and its index won't fit, in any layout" (
+  seed: Int,
+) {
+  var rng = random.new(seed)
+  (block_size, segment_blocks) =
+    (64 + rng.below(1 << rng.below(11)), 2 + rng.below(1 << rng.below(9)))
+  frame_size = 1 + rng.below(min(1 << rng.below(12), block_size * (segment_blocks - 1)))
+  layout = Layout { segment_blocks: u32(segment_blocks), max_channels: 1, max_incidents: 0 }
+  with BlockDevice = SimulatedDisk(block_size, 2 + 2 * segment_blocks) {
+    for segment in fill_segments(layout, frame_size, edit rng) {
+      bursts = segment.bursts + if segment.is_at_pause { 1 } else { 0 }
+      expect blocks_for(block_size, segment.sound_size + frame_size, bursts) > segment_blocks
+    }
+  }
+}
+
+test "by default, sound and 16 bytes for each burst come to 90% of a closed segment" (seed: Int) {
+  var rng = random.new(seed)
+  for segment in fill_segments(Layout {}, 1 + rng.below(1000 >> rng.below(10)), edit rng) {
+    expect 10 * (segment.sound_size + 16 * segment.bursts) >= 9 * 64 * 4096
+  }
 }

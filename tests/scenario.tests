@@ -65,6 +65,17 @@ pub fn any_setup(seed: Int) -> Setup {
   }
 }
 
+// A few radios with small frames, and few segments, so that each segment gets many bursts.
+pub fn chattering_setup(seed: Int) -> Setup {
+  var rng = random.new(seed), setup = any_setup(seed)
+  setup.layout.segment_blocks = u32(5 + rng.below(6))
+  setup.segment_count = 2 + rng.below(3)
+  setup.radios.truncate(1 + rng.below(2))
+  setup.first_radios = 1
+  for edit radio in setup.radios { radio.frame_size = 1 + rng.below(12) }
+  setup
+}
+
 pub fn Setup.new_disk(self) -> SimulatedDisk {
   tables = 1 + Int(@layout.max_channels) + @layout.max_incidents
   SimulatedDisk(@block_size, tables + @segment_count * @layout.segment_blocks + @spare_blocks)
