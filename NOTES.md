@@ -1,11 +1,7 @@
 # Notes
 
 ## Open questions
-1. **May many short pauses use up the disk?** Today they can, though the spec says that silence
-   takes no space. A segment closes when its index is full, so short bursts leave most of it unused,
-   and a write can be refused on a disk that's mostly empty. README.md says how to choose a layout
-   that avoids it. The alternative is an index that grows into its segment, which needs a new
-   format.
+None.
 
 ## Rules that must always hold
 These take it that a disk has one recorder at a time.
@@ -16,10 +12,13 @@ These take it that a disk has one recorder at a time.
    aren't enough of those, my write is refused and nothing changes.
 4. Playback gives me the sound that I recorded, silence where I recorded none, and "recycled" where
    the time is gone. It never passes one off as another.
-5. A pause takes one index entry, however long it is, and recording never stops to move old sound
-   around.
-6. Seeking to any moment takes at most two reads, however large the disk is.
-7. A power cut loses nothing that I had synced, and breaks none of the rules above.
+5. Silence takes no space, apart from a few bytes of index for each pause, however long it is. No
+   write is refused, and nothing is recycled, because pauses left a segment part empty. Recording
+   never stops to move old sound around.
+6. Seeking to any moment takes at most two reads, however large the disk is, and however many pauses
+   the segment has.
+7. A power cut loses nothing that I had synced, never plays sound that I didn't record at that time,
+   and breaks none of the rules above.
 
 ## Other rules
 The owner has settled these:

@@ -3,9 +3,10 @@
 //     frame size: u32 | history: u64 | start: u64 | recycled until: u64 | name
 
 import ../disk { BlockDevice }
+import ./directory { Boundary, read_index }
 import ./index { Index, max_runs }
 import ./problem { Problem }
-import ./segment { FrameSize, OpenSegment, read_index }
+import ./segment { FrameSize, OpenSegment }
 import ./slots
 import ./time { Span, Tick }
 import ./timeline { Segment, Timeline }
@@ -25,6 +26,9 @@ pub type Channel {
   // The channel's recording reached at least this far, even if no segment is left to show it.
   recycled_until: Tick,
   pub readonly open: OpenSegment? = none,
+
+  // The directory of each closed segment that has full indexes, by its slot.
+  directories: Map<Size, List<Boundary>> = Map(),
 }
 
 // Whether it can be saved on this disk, and its timeline agrees with its open segment.
@@ -41,7 +45,7 @@ pub spec fn Channel.fits(self, volume: Volume) -> Bool {
         and not open.index.runs.is_empty()
         and @timeline.newest is some(newest)
         and newest.slot == open.slot
-        and newest.span.start == open.index.start
+        and open.index.start == (open.directory.last()?.tick else newest.span.start)
         and newest.span.end == open.index.end()
     }
 }
@@ -136,7 +140,12 @@ pub fn Channel.decode(volume: Volume, number: u32, payload: [u8]) -> Channel? {
 }
 
 // Gives a decoded channel the segments that a mount found for it, in order of their starts.
-pub fn Channel.restore(edit self, volume: Volume, segments: [Segment]) {
+pub fn Channel.restore(
+  edit self,
+  volume: Volume,
+  segments: [Segment],
+  take directories: Map<Size, List<Boundary>>,
+) {
   proved require @is_decoded(volume)
   proved require every segment in segments {
     segment.slot < volume.geometry.segment_count and segment.span.end <= volume.now
@@ -148,6 +157,7 @@ pub fn Channel.restore(edit self, volume: Volume, segments: [Segment]) {
     @fits(volume) and every segment: Segment { @timeline.has(segment) == segments.has(segment) }
   }
 
+  @directories = directories
   for done, segment in segments {
     invariant if done > 0 { @timeline.newest == segments[done - 1] }
     invariant every other: Segment { @timeline.has(other) == segments[..done].has(other) }
@@ -164,29 +174,48 @@ pub fn Channel.restore(edit self, volume: Volume, segments: [Segment]) {
   if @recycled_until > @timeline.end {
     @timeline.skip_to(@recycled_until)
   } else if segments.last() is some(last) {
-    @open = OpenSegment.resume(volume, last.slot, @saved_index(volume, last), @frame_size)
+    index = @saved_index(volume, last, @directory_of(last).size)
+    directory = @directories.swap_remove(last.slot) else []
+    @open = OpenSegment.resume(volume, last.slot, index, directory, @frame_size)
   }
 }
 
-// Reads a segment's index. One that isn't this segment's is damage, since it would play the wrong
-// sound or hide some as silence.
-pub fn Channel.saved_index(self, volume: Volume, segment: Segment) -> Index {
+pub fn Channel.directory_of(self, segment: Segment) -> [Boundary] {
+  if @open is some(open) and open.slot == segment.slot { return open.directory }
+  if @directories.get(segment.slot) is some(directory) { directory } else { [] }
+}
+
+// Reads the index that follows `number` others in a segment. One that doesn't belong there is
+// damage, since it would play the wrong sound or hide some as silence.
+pub fn Channel.saved_index(self, volume: Volume, segment: Segment, number: Size) -> Index {
   require segment.slot < volume.geometry.segment_count
   claim if succeeds {
-    (result.channel, result.start, result.end()) == (@number, segment.span.start, segment.span.end)
-      and result.frames() * @frame_size <= volume.geometry.sound_size()
+    listed = @directory_of(segment)
+    result.channel == @number
+      and result.start == (listed.get(number - 1)?.tick else segment.span.start)
+      and result.end() == (listed.get(number)?.tick else segment.span.end)
+      and result.frames() * @frame_size <= volume.geometry.sound_size_with(listed.size)
       and 1 <= result.runs.size <= max_runs(volume.payload_limit())
   }
 
-  if read_index(volume, segment.slot) is some(index)
-      and index.channel == @number
-      and index.start == segment.span.start
-      and index.end() == segment.span.end
-      and index.frames() <= @frames_per_segment(volume) {
+  directory = @directory_of(segment)
+  (before, after) = (directory.get(number - 1), directory.get(number))
+  block = if after is none {
+    volume.geometry.index_block(segment.slot)
+  } else {
+    volume.geometry.full_index_block(segment.slot, number)
+  }
+
+  index = read_index(volume, block, before?.frames else 0)
+  if index.channel == @number
+      and index.start == (before?.tick else segment.span.start)
+      and index.end() == (after?.tick else segment.span.end)
+      and (after is none or after?.frames == index.frames())
+      and index.frames() <= volume.geometry.sound_size_with(directory.size) / @frame_size {
     return index
   }
 
-  fail Problem.damaged(volume.geometry.index_block(segment.slot))
+  fail Problem.damaged(block)
 }
 
 // Saves what every channel has recorded, and the clock.
@@ -265,6 +294,7 @@ pub fn Channel.recycle(edit self, edit volume: Volume, segment: Segment) {
 
   @timeline.recycle(segment, volume.now)
   if @is_open(segment) { @open = none }
+  @directories.swap_remove(segment.slot)
 
   // A mount has to find that the recording went on past this segment, or it would take the time for
   // silence. A later index shows that, once it's synced. An open segment may not have one yet.
@@ -388,6 +418,7 @@ fn Channel.start_segment(edit self, edit volume: Volume, slot: Size) {
     finished.write_partial_block(edit volume)
     volume.sync()
     finished.write_index(edit volume)
+    if not finished.directory.is_empty() { @directories[finished.slot] = finished.directory }
   }
 
   @open = OpenSegment.new(slot, @number, @frame_size, @timeline.end)

@@ -2,7 +2,8 @@
 //
 //     superblock | a block for each channel | a block for each incident | segments
 //
-// A segment is one block of index, and then its sound. Nothing ever moves.
+// A segment's first block has its latest index. Its sound comes next, and any full indexes go
+// backward from its last block. Nothing ever moves.
 
 import ../disk { BlockSize, Shape }
 import ./problem { Problem }
@@ -12,8 +13,7 @@ pub const min_block_size = 64
 
 // What's chosen when a disk is formatted. Each channel and each incident reserves one block.
 pub data Layout {
-  // This includes the index. A segment is closed early if its index fills, so smaller ones suit
-  // sound that comes in very short bursts.
+  // This includes the blocks that index the segment's sound.
   segment_blocks: u32 = 64,
   max_channels: u32 = 256,
   max_incidents: u32 = 1024,
@@ -48,11 +48,24 @@ pub fn Geometry.new(shape: Shape, layout: Layout) -> Geometry {
   Geometry { layout, block_size: shape.block_size, block_count: shape.block_count, segment_count }
 }
 
-// How many bytes of sound fit in a segment.
+// How many bytes of sound fit in a segment that needs just one index.
 pub fn Geometry.sound_size(self) -> Size {
   claim @block_size <= result < 1 << 32
 
   (Int(@layout.segment_blocks) - 1) * @block_size
+}
+
+// Whether a segment can have this many full indexes, as well as its latest and some sound.
+pub fn Geometry.has_room_for(self, full_indexes: Size) -> Bool {
+  full_indexes + 2 <= @layout.segment_blocks
+}
+
+// How many bytes of sound fit in a segment that has this many full indexes.
+pub fn Geometry.sound_size_with(self, full_indexes: Size) -> Size {
+  require full_indexes < @layout.segment_blocks
+  claim result <= @sound_size()
+
+  (Int(@layout.segment_blocks) - 1 - full_indexes) * @block_size
 }
 
 // How many bytes a segment has left for sound, once this many bursts are indexed. Each takes 12
@@ -114,6 +127,12 @@ pub fn Geometry.index_block(self, slot: Size) -> Size {
   require slot < @segment_count
 
   first_segment_block(@layout) + slot * Int(@layout.segment_blocks)
+}
+
+pub fn Geometry.full_index_block(self, slot: Size, number: Size) -> Size {
+  require slot < @segment_count and @has_room_for(number + 1)
+
+  @index_block(slot) + @layout.segment_blocks - 1 - number
 }
 
 // The block that holds the byte at `offset` in a segment's sound.

@@ -1,13 +1,17 @@
-// A segment's time index. Its sound is packed end to end, and the index says when each run of it
-// was heard. A pause costs one entry, however long it is.
+// A time index, which fits in one block. A segment's sound is packed end to end, and its indexes
+// say when each run of it was heard. A pause costs one entry, however long it is.
 //
-//     channel: u32 | start of the segment: u64 | for each run, start: u64 | ticks: u32
+//     channel: u32 | start: u64 | for each run, start: u64 | ticks: u32
+//
+// A segment's first index starts where the segment does. Any other starts where the one before it
+// ended, and has the top bit of its start set.
 
 import cursor
 import ./time { Span, Tick }
 
 const heading_size = 12
 const run_size = 12
+const follows_bit: u64 = 1 << 63
 
 // Unbroken sound. `offset` counts the frames that come before it in the segment.
 pub data Run { span: Span, offset: u32 }
@@ -17,6 +21,9 @@ pub fn Run.end_offset(self) -> Int { @offset + @span.ticks() }
 pub type Index {
   pub readonly channel: u32,
   pub readonly start: Tick,
+
+  // How many frames the segment's earlier indexes list.
+  pub readonly first_frame: u32,
   pub readonly runs: List<Run> = [],
 }
   claim every i, later in @runs {
@@ -26,21 +33,26 @@ pub type Index {
 
   // The runs' sound is packed end to end.
   claim every i, run in @runs {
-    run.offset == if i == 0 { 0 } else { @runs[i - 1].end_offset() }
+    run.offset == if i == 0 { @first_frame } else { @runs[i - 1].end_offset() }
   }
   claim every i, later in @runs {
     every j in 0..i { @runs[j].end_offset() <= later.offset }
   }
 
-pub fn Index.new(channel: u32, start: Tick) -> Index { Index { channel, start } }
+pub data Heading { channel: u32, start: Tick, follows_another: Bool }
+
+pub fn Index.new(channel: u32, start: Tick, first_frame: u32 = 0) -> Index {
+  Index { channel, start, first_frame }
+}
 
 // How many runs fit in an index of this many bytes.
 pub fn max_runs(size: Size) -> Int { (size - heading_size) / run_size }
 
 pub fn Index.end(self) -> Tick { @runs.last()?.span.end else @start }
 
+// How many frames the segment has, up to the end of this index.
 pub fn Index.frames(self) -> Size {
-  last = @runs.last() else return 0
+  last = @runs.last() else return @first_frame
   last.end_offset()
 }
 
@@ -51,7 +63,7 @@ pub fn Index.is_continued_at(self, moment: Tick) -> Bool {
 
 pub fn Index.add(edit self, span: Span) {
   require span.start >= @end() and @frames() + span.ticks() < 1 << 32
-  claim @channel == old @channel and @start == old @start
+  claim (@channel, @start, @first_frame) == (old @channel, old @start, old @first_frame)
   claim @end() == span.end and @frames() == old @frames() + span.ticks()
   claim @runs
     == if (old self).is_continued_at(span.start) {
@@ -98,7 +110,7 @@ pub fn Index.encode(self) -> List<u8> {
 
   var out = List<u8>()
   out.put_le32(@channel)
-  out.put_le64(u64(@start))
+  out.put_le64(u64(@start) + if @first_frame > 0 { follows_bit } else { 0 })
   for position, run in @runs {
     invariant every i in 0..position { has_run(out, i, @runs[i]) }
 
@@ -109,22 +121,39 @@ pub fn Index.encode(self) -> List<u8> {
   out
 }
 
+pub fn Heading.decode(bytes: [u8]) -> Heading? {
+  field = try bytes.le64(4)
+  start = try Tick.of(field % follows_bit)
+  Heading { channel: try bytes.le32(0), start, follows_another: field >= follows_bit }
+}
+
 // Returns none unless the bytes are an index with some sound, and its runs are in order.
-pub fn decode(bytes: [u8]) -> Index? {
-  claim if result is some(index) { 1 <= index.runs.size <= max_runs(bytes.size) }
-  claim every saved: Index {
-    if is_encoding(bytes, saved) and not saved.runs.is_empty() { result == saved }
+pub fn decode(bytes: [u8], first_frame: u32) -> Index? {
+  claim if result is some(index) {
+    index.first_frame == first_frame
+      and Heading.decode(bytes)?.start == index.start
+      and 1 <= index.runs.size <= max_runs(bytes.size)
   }
 
+  claim every saved: Index {
+    if is_encoding(bytes, saved)
+        and saved.first_frame == first_frame
+        and not saved.runs.is_empty() {
+      result == saved
+    }
+  }
+
+  heading = try Heading.decode(bytes)
+  if heading.follows_another != (first_frame > 0) { return none }
+
   {
-    var input = cursor.new(bytes)
-    channel = input.le32()
-    var index = Index.new(channel, try Tick.of(input.le64()))
+    var input = cursor.new(bytes[heading_size..])
+    var index = Index.new(heading.channel, heading.start, first_frame)
     while not input.is_at_end() {
       invariant input.rest.size + heading_size + run_size * index.runs.size <= bytes.size
       invariant input.rest == bytes[bytes.size - input.rest.size..]
       invariant every saved: Index {
-        if is_encoding(bytes, saved) {
+        if is_encoding(bytes, saved) and saved.first_frame == first_frame {
           index.channel == saved.channel
             and index.start == saved.start
             and index.runs.is_prefix_of(saved.runs)
@@ -145,7 +174,7 @@ pub fn decode(bytes: [u8]) -> Index? {
 }
 
 pub proof fn an_index_reads_back(index: Index) {
-  claim if not index.runs.is_empty() { decode(index.encode()) == index }
+  claim if not index.runs.is_empty() { decode(index.encode(), index.first_frame) == index }
 }
 
 spec fn is_encoding(bytes: [u8], index: Index) -> Bool {
@@ -157,7 +186,7 @@ spec fn is_encoding(bytes: [u8], index: Index) -> Bool {
 spec fn has_heading(bytes: [u8], index: Index) -> Bool {
   bytes.size >= heading_size
     and bytes.load_le32(0) == index.channel
-    and bytes.load_le64(4) == index.start
+    and bytes.load_le64(4) == index.start + if index.first_frame > 0 { 1 << 63 } else { 0 }
 }
 
 spec fn has_run(bytes: [u8], position: Int, run: Run) -> Bool {

@@ -2,13 +2,14 @@
 // list to repair, since each segment's index says whose it is.
 
 import ./channel { Channel, all_fit, holds_nothing }
+import ./directory { Boundary, Found }
 import ./incident { SavedIncident, holds_match, is_valid_table }
 import ./problem { Problem }
 import ./slots
 import ./time { Span }
 import ./timeline { Segment }
 import ./volume { Volume }
-import ./index as indexes
+import ./directory as directories
 
 pub fn load_channels(edit volume: Volume) -> List<Channel> {
   claim if succeeds { are_decoded(result, volume) }
@@ -41,6 +42,7 @@ pub fn load_segments(edit volume: Volume, edit channels: [Channel]) -> List<Size
   claim if holds_nothing(old channels) { holds_nothing(channels) }
 
   var free_slots = List<Size>(), found = List.filled(channels.size, List<Segment>())
+  var full_indexes = List.filled(channels.size, Map<Size, List<Boundary>>())
   for slot in reverse 0..volume.geometry.segment_count {
     invariant are_decoded(channels, volume) and found.size == channels.size
     invariant slots.are_distinct(free_slots)
@@ -74,13 +76,13 @@ pub fn load_segments(edit volume: Volume, edit channels: [Channel]) -> List<Size
       continue
     }
 
-    index = indexes.decode(payload) else fail Problem.damaged(block)
-    owner = channels.get(index.channel) else fail Problem.damaged(block)
-    if index.frames() > owner.frames_per_segment(volume) or index.end() > volume.now {
-      fail Problem.damaged(block)
-    }
+    Found { start, directory, latest } = directories.load(volume, slot, payload)
+    owner = channels.get(latest.channel) else fail Problem.damaged(block)
+    frame_limit = volume.geometry.sound_size_with(directory.size) / owner.frame_size
+    if latest.frames() > frame_limit or latest.end() > volume.now { fail Problem.damaged(block) }
 
-    found[index.channel].push(Segment { slot, span: Span { start: index.start, end: index.end() } })
+    found[latest.channel].push(Segment { slot, span: Span { start, end: latest.end() } })
+    if not directory.is_empty() { full_indexes[latest.channel][slot] = directory }
   }
 
   for position, segments in found {
@@ -89,7 +91,11 @@ pub fn load_segments(edit volume: Volume, edit channels: [Channel]) -> List<Size
         and every segment: Segment { channels[i].timeline.has(segment) == found[i].has(segment) }
     }
 
-    channels[position].restore(volume, segments.sorted_by(segment => segment.span.start))
+    channels[position].restore(
+      volume,
+      segments.sorted_by(segment => segment.span.start),
+      full_indexes[position],
+    )
   }
 
   free_slots

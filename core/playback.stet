@@ -12,7 +12,7 @@ import ./volume { Volume }
 pub type Content = sound(List<u8>) | silence | recycled
 pub data Piece { span: Span, content: Content }
 
-// Plays the start of `wanted`, as far as one segment or one gap between segments goes, and returns
+// Plays the start of `wanted`, as far as one index or one gap between segments goes, and returns
 // where it stopped.
 pub fn play_some(volume: Volume, channel: Channel, wanted: Span, edit pieces: List<Piece>) -> Tick {
   proved require channel.fits(volume) and reach(pieces, wanted.start)
@@ -35,7 +35,6 @@ pub fn play_some(volume: Volume, channel: Channel, wanted: Span, edit pieces: Li
     :kept(segment) => {
       span = Span { start: wanted.start, end: min(wanted.end, segment.span.end) }
       play_segment(volume, channel, segment, span, edit pieces)
-      span.end
     }
     :recycled_until(end) => {
       span = Span { start: wanted.start, end: min(wanted.end, end) }
@@ -49,20 +48,23 @@ pub fn play_some(volume: Volume, channel: Channel, wanted: Span, edit pieces: Li
   }
 }
 
+// Plays as much of `span` as one of the segment's indexes has, and returns where it stopped.
 fn play_segment(
   volume: Volume,
   channel: Channel,
   segment: Segment,
   span: Span,
   edit pieces: List<Piece>,
-) {
+) -> Tick {
   proved require channel.fits(volume)
     and is_within(span, segment, channel)
     and reach(pieces, span.start)
   proved require slots.are_apart(channel.timeline, [])
   claim succeeds or fails :disk_failed or fails :damaged(_)
   claim if succeeds {
-    extends(pieces, old pieces, span.start, span.end) and reach(pieces, span.end)
+    span.start < result <= span.end
+      and extends(pieces, old pieces, span.start, result)
+      and reach(pieces, result)
   }
 
   claim if succeeds and are_labeled(old pieces, channel) { are_labeled(pieces, channel) }
@@ -72,11 +74,16 @@ fn play_segment(
     }
   }
 
-  if channel.open is some(open) and open.slot == segment.slot {
-    return play_runs(volume, channel, segment, open.index, span, edit pieces)
+  if channel.open is some(open) and open.slot == segment.slot and span.start >= open.index.start {
+    play_runs(volume, channel, segment, open.index, span, edit pieces)
+    return span.end
   }
 
-  play_runs(volume, channel, segment, channel.saved_index(volume, segment), span, edit pieces)
+  number = channel.directory_of(segment).partition_point(boundary => boundary.tick <= span.start)
+  index = channel.saved_index(volume, segment, number)
+  part = Span { start: span.start, end: min(span.end, index.end()) }
+  play_runs(volume, channel, segment, index, part, edit pieces)
+  part.end
 }
 
 // The runs' sound is packed end to end, so one read fetches all of it.
@@ -91,9 +98,12 @@ fn play_runs(
   proved require channel.fits(volume)
     and is_within(span, segment, channel)
     and reach(pieces, span.start)
-  proved require index.start == segment.span.start and index.end() == segment.span.end
+  proved require index.start <= span.start and span.end <= index.end()
   proved require index.frames() * channel.frame_size <= volume.geometry.sound_size()
-  proved require if channel.open is some(open) and open.slot == segment.slot { index == open.index }
+  proved require if channel.open is some(open) and open.slot == segment.slot {
+    index.frames() <= open.index.frames()
+  }
+
   claim succeeds or fails :disk_failed
   claim if succeeds {
     extends(pieces, old pieces, span.start, span.end) and reach(pieces, span.end)
@@ -185,7 +195,7 @@ inline fn read_sound(
   read_saved_sound(volume, segment.slot, start, end)
 }
 
-// Only sound needs joining. A segment ends with sound, and a gap ends at a segment or at silence.
+// Only sound needs joining. An index ends with sound, and a gap ends at a segment or at silence.
 fn add_piece(edit pieces: List<Piece>, span: Span, take content: Content) {
   proved require reach(pieces, span.start)
   claim extends(pieces, old pieces, span.start, span.end) and reach(pieces, span.end)

@@ -1,12 +1,11 @@
 // Writing sound into a segment, and reading it back.
 
 import ../disk { BlockDevice }
+import ./directory { Boundary }
 import ./index { Index, max_runs }
-import ./problem { Problem }
 import ./tape { Tape }
 import ./time { Span, Tick }
 import ./volume { Volume }
-import ./index as indexes
 
 // How many bytes of sound make one tick.
 pub type FrameSize = Int where 1 <= it < 1 << 32
@@ -14,8 +13,11 @@ pub type FrameSize = Int where 1 <= it < 1 << 32
 // The segment that a channel is filling.
 pub type OpenSegment {
   pub readonly slot: Size,
-  pub readonly index: Index,
   pub readonly frame_size: FrameSize,
+
+  // Its latest index, and where the full ones before it end.
+  pub readonly index: Index,
+  pub readonly directory: List<Boundary> = [],
 
   // The sound after the last whole block. Small writes gather here.
   partial_block: List<u8> = [],
@@ -24,16 +26,25 @@ pub type OpenSegment {
   is_saved: Bool = true,
 }
 
-// Whether its sound and its index fit in their blocks, and only its partial block is in memory.
+// Whether its sound and its indexes fit in blocks of their own, and only its partial block is in
+// memory.
 pub spec fn OpenSegment.fits(self, volume: Volume) -> Bool {
-  size = @index.frames() * @frame_size
-  @slot < volume.geometry.segment_count
-    and @index.runs.size <= max_runs(volume.payload_limit())
-    and size <= volume.geometry.sound_size()
-    and @partial_block.size == size % volume.geometry.block_size
+  @indexes_fit(volume)
+    and @partial_block.size == @index.frames() * @frame_size % volume.geometry.block_size
 }
 
-pub spec fn OpenSegment.bursts(self, _volume: Volume) -> Int { @index.runs.size }
+spec fn OpenSegment.indexes_fit(self, volume: Volume) -> Bool {
+  @slot < volume.geometry.segment_count
+    and @index.runs.size <= max_runs(volume.payload_limit())
+    and volume.geometry.has_room_for(@directory.size)
+    and @index.frames() * @frame_size <= volume.geometry.sound_size_with(@directory.size)
+    and (@directory.is_empty() or not @index.runs.is_empty())
+    and every boundary in @directory { boundary.frames <= @index.first_frame }
+}
+
+pub spec fn OpenSegment.bursts(self, volume: Volume) -> Int {
+  @directory.size * max_runs(volume.payload_limit()) + @index.runs.size
+}
 
 // Whether the part of its sound that's in memory is the same as in `sound`.
 pub spec fn OpenSegment.ends_with(self, sound: [u8]) -> Bool {
@@ -54,6 +65,7 @@ pub fn OpenSegment.resume(
   volume: Volume,
   slot: Size,
   take index: Index,
+  take directory: List<Boundary>,
   frame_size: FrameSize,
 ) -> OpenSegment {
   proved require slot < volume.geometry.segment_count
@@ -69,16 +81,19 @@ pub fn OpenSegment.resume(
   size = index.frames() * frame_size
   whole = size - size % volume.geometry.block_size
   partial_block = if whole < size { read_saved_sound(volume, slot, whole, size) } else { [] }
-  OpenSegment { slot, index, frame_size, partial_block }
+  OpenSegment { slot, frame_size, index, directory, partial_block }
 }
 
 // How many more frames it can take, if they start at this moment.
 pub fn OpenSegment.room_at(self, volume: Volume, moment: Tick) -> Size {
   proved require @fits(volume)
 
-  is_index_full = @index.runs.size >= max_runs(volume.payload_limit())
-  if is_index_full and not @index.is_continued_at(moment) { return 0 }
-  volume.geometry.sound_size() / @frame_size - @index.frames()
+  full_indexes = @directory.size + if @needs_new_index(volume, moment) { 1 } else { 0 }
+  max(volume.geometry.sound_size_with(full_indexes) / @frame_size - @index.frames(), 0)
+}
+
+fn OpenSegment.needs_new_index(self, volume: Volume, moment: Tick) -> Bool {
+  @index.runs.size >= max_runs(volume.payload_limit()) and not @index.is_continued_at(moment)
 }
 
 pub fn OpenSegment.append(edit self, edit volume: Volume, span: Span, sound: [u8]) {
@@ -86,7 +101,9 @@ pub fn OpenSegment.append(edit self, edit volume: Volume, span: Span, sound: [u8
   proved require @fits(volume) and span.start >= @index.end()
   proved require span.ticks() <= @room_at(volume, span.start)
   claim if succeeds { @fits(volume) } else { fails :disk_failed and volume.has_failed }
-  claim @index.start == old @index.start and @index.channel == old @index.channel
+  claim @index.channel == old @index.channel
+  claim (@directory == old @directory and @index.start == old @index.start)
+    or @directory.last()?.tick == @index.start
   claim @index.end() == span.end and @index.frames() == old @index.frames() + span.ticks()
   claim not @index.runs.is_empty()
   claim if succeeds {
@@ -100,8 +117,8 @@ pub fn OpenSegment.append(edit self, edit volume: Volume, span: Span, sound: [u8
 
   block_size = volume.geometry.block_size
   var rest = sound, offset = @whole_blocks_size()
-  @index.add(span)
   @is_saved = false
+  @add_to_index(edit volume, span)
 
   if not @partial_block.is_empty() {
     head = rest.first_items(block_size - @partial_block.size)
@@ -121,6 +138,18 @@ pub fn OpenSegment.append(edit self, edit volume: Volume, span: Span, sound: [u8
   }
 
   @partial_block.extend(rest[whole..])
+}
+
+// A full index goes to the disk like sound, and is synced with it before the latest is saved.
+fn OpenSegment.add_to_index(edit self, edit volume: Volume, span: Span) {
+  if not @needs_new_index(volume, span.start) { return @index.add(span) }
+
+  block = volume.geometry.full_index_block(@slot, @directory.size)
+  boundary = Boundary { tick: @index.end(), frames: u32(@index.frames()) }
+  full = replace(edit @index, Index.new(@index.channel, boundary.tick, boundary.frames))
+  @directory.push(boundary)
+  @index.add(span)
+  volume.write_record(block, full.encode())
 }
 
 // Saving takes two steps with a sync between them, so that an index never lists sound that the
@@ -187,17 +216,4 @@ pub fn read_saved_sound(volume: Volume, slot: Size, start: Size, end: Size) -> L
   bytes.truncate(skipped + end - start)
   bytes.remove_range(0, skipped)
   bytes
-}
-
-// Returns none if the segment is free.
-pub fn read_index(volume: Volume, slot: Size) -> Index? {
-  require slot < volume.geometry.segment_count
-  claim if succeeds and result is some(index) {
-    1 <= index.runs.size <= max_runs(volume.payload_limit())
-  }
-
-  block = volume.geometry.index_block(slot)
-  payload = volume.read_record(block).payload
-  if payload.is_empty() { return none }
-  indexes.decode(payload) else fail Problem.damaged(block)
 }

@@ -18,7 +18,7 @@ pub spec data Tape {
 // agree with the tape. Writing them so that they do is only tested.
 pub spec fn Tape.is_stored(self, channel: Channel) -> Bool {
   @is_in_memory(channel)
-    and (every Channel.saved_index(_, _, segment) returned index {
+    and (every Channel.saved_index(_, _, segment, _) returned index {
       @is_listed(index, segment.slot, channel.frame_size)
     })
     and @is_read_back()

@@ -16,7 +16,10 @@ import ./time { Tick }
 const header_size = 16
 
 // The last character is the version of the format.
-const magic = "RECORDR1"
+const magic = "RECORDR2"
+
+// The first version had one index for each segment, and is otherwise the same.
+const first_magic = "RECORDR1"
 
 pub type Volume {
   pub readonly geometry: Geometry,
@@ -81,7 +84,7 @@ pub fn Volume.open() -> Volume {
 fn was_formatted(shape: Shape, first_block: [u8]) -> Bool {
   require first_block.size >= header_size
 
-  if first_block[header_size..].starts_with(magic) { return true }
+  if after_magic(first_block[header_size..]) is not none { return true }
   if shape.block_count < 2 { return false }
 
   var bytes = List.filled(shape.block_size, u8(0))
@@ -112,7 +115,7 @@ fn encode_superblock(shape: Shape, layout: Layout) -> List<u8> {
 }
 
 fn decode_superblock(payload: [u8]) -> (Shape, Layout)? {
-  fields = try payload.strip_prefix(magic)
+  fields = try after_magic(payload)
   block_size = try BlockSize.of(try fields.le32(0))
   block_count = try Size.of(try fields.le_i64(4))
   segment_blocks = try fields.le32(12)
@@ -125,6 +128,10 @@ fn decode_superblock(payload: [u8]) -> (Shape, Layout)? {
   }
 
   (Shape { block_size, block_count }, layout)
+}
+
+fn after_magic(payload: [u8]) -> [u8]? {
+  payload.strip_prefix(magic) else payload.strip_prefix(first_magic)
 }
 
 pub fn Volume.payload_limit(self) -> Size { @geometry.block_size - header_size }

@@ -1,7 +1,7 @@
 import recorder { ChannelId, Layout, Piece, Recorder, Span, Tick }
 import ../disk { SimulatedDisk }
 
-// A tiny disk, so that a few writes fill it. A segment holds 128 bytes, in at most three runs.
+// A tiny disk, so that a few writes fill it. A segment holds 128 bytes in three runs, or 64 in six.
 pub const layout = Layout { segment_blocks: 3, max_channels: 3, max_incidents: 3 }
 
 pub fn tiny_disk(segments: Size) -> SimulatedDisk { SimulatedDisk(64, 7 + 3 * segments) }

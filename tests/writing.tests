@@ -57,15 +57,15 @@ test "silence takes no space, however long it is" {
   expect recorder.free_segments() == 3
 }
 
-// This is the limit in README.md. If it changes, so does the first open question in NOTES.md.
-test "a segment of 64 blocks holds 339 bursts, however short they are" {
-  (burst, pause) = (each(20, 761), each(1, 1 << 40))
+test "a segment of 64 blocks holds 339 bursts beside 63 blocks of sound, and more beside less" {
+  (burst, count) = each((761, 339), (20, 8136), (1, 20_001))
+  pause = each(1, 1 << 40)
   with BlockDevice = SimulatedDisk(4096, 66) {
     var recorder = Recorder.format(Layout { max_channels: 1, max_incidents: 0 })
     tower = recorder.add_channel("tower", history: 1 << 62)
     recorder.advance_to(1 << 62)
-    for count in 0..339 { recorder.write(tower, count * (burst + pause), tone(burst)) }
-    expect recorder.write(tower, 339 * (burst + pause), tone(burst)) fails :full
+    for done in 0..count { recorder.write(tower, done * (burst + pause), tone(burst)) }
+    expect recorder.write(tower, count * (burst + pause), tone(burst)) fails :full
   }
 }
 
