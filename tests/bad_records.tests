@@ -1,6 +1,6 @@
 // Records that have a good checksum and bad contents, as a faulty program might leave.
 
-import recorder { Recorder }
+import recorder { Layout, Recorder }
 import ../core/volume { Volume }
 import ../disk { BlockDevice, SimulatedDisk }
 import ./helpers { layout, tiny_disk, tone }
@@ -18,6 +18,22 @@ fn used_disk() -> SimulatedDisk {
     for at in [10, 100, 200] { recorder.write(tower, at, tone(70)) }
     recorder.write(ground, 5, tone(10))
     _ = recorder.mark_incident("drill", 20, 30, [tower, ground])
+  }
+
+  disk
+}
+
+// Two segments of eight bursts each. Their indexes are in these blocks, in order of time.
+const chatter_indexes = [5, 4, 2, 9, 8, 6]
+
+fn chatter_disk() -> SimulatedDisk {
+  var disk = SimulatedDisk(64, 14)
+  with BlockDevice = edit disk {
+    var recorder = Recorder.format(Layout { segment_blocks: 4, max_channels: 1, max_incidents: 0 })
+    tower = recorder.add_channel("tower", 10)
+    recorder.advance_to(500)
+    for at in 0..160 by 10 { recorder.write(tower, at, tone(8)) }
+    recorder.sync()
   }
 
   disk
@@ -42,11 +58,10 @@ fn use_everything(edit recorder: Recorder) {
   recorder.sync()
 }
 
-test "a changed or shortened record is refused at the mount, or else the disk works" {
-  block = each(records)
+fn expect_refused_or_working(disk: SimulatedDisk, block: Size) {
   for at in 0..48 {
     for bits in [u8(0), 1, 2, 16, 128] {
-      with BlockDevice = used_disk() {
+      with BlockDevice = copy disk {
         rewrite(block, (edit payload) => {
           if bits == 0 { payload.truncate(at) } else if at < payload.size { payload[at] ^= bits }
         })
@@ -70,6 +85,34 @@ test "a changed or shortened record is refused at the mount, or else the disk wo
       }
     }
   }
+}
+
+test "a changed or shortened record is refused at the mount, or else the disk works" {
+  expect_refused_or_working(used_disk(), each(records))
+}
+
+test "so is any of a segment's several indexes" {
+  expect_refused_or_working(chatter_disk(), each(chatter_indexes))
+}
+
+test "a mount names a damaged index, wherever it is in its segment"
+    with BlockDevice = chatter_disk() {
+  block = each(chatter_indexes)
+  BlockDevice.damage(block * 64 + 30, 1)
+  expect Recorder.mount() fails :damaged(block)
+}
+
+test "an index in another's place is neither mounted nor played" with BlockDevice = chatter_disk() {
+  (number, other) = (each(0..3), each(0..6))
+  if number == other { return }
+
+  (recorder, block) = (Recorder.mount(), chatter_indexes[number])
+  misplaced = Volume.open().read_record(chatter_indexes[other]).payload
+  rewrite(block, (edit payload) => { payload = misplaced })
+  expect recorder.seek(recorder.channel_ids()[0], 30 * number) fails :damaged(block)
+
+  // Each of a segment's full indexes was once its latest, so a mount can't tell one in that place.
+  if number < 2 or other > 2 { expect Recorder.mount() fails :damaged(_) }
 }
 
 test "two segments can't hold the same time" with BlockDevice = used_disk() {

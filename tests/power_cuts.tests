@@ -4,7 +4,7 @@
 import random
 import recorder { Recorder }
 import ../disk { BlockDevice }
-import ./scenario { Hold, Setup, Step, any_setup, tiny }
+import ./scenario { Hold, Setup, Step, any_setup, chattering_setup, tiny }
 
 data Tape {
   // When the channel was added.
@@ -193,4 +193,23 @@ test "the power can fail again and again, on any disk" (setup_seed: Int, seed: I
   setup = any_setup(setup_seed)
   failures: List<Size> = List.filled_by(100, stop => rng.below(if stop == 0 { 10 } else { 30 }))
   expect survive(setup, setup.busy_day(seed, 100), failures, seed)
+}
+
+test "the power can fail at any request, when segments have many bursts" {
+  seed = each(0..6)
+  setup = chattering_setup(seed)
+  steps = setup.busy_day(seed, 70)
+  var requests = 0
+  while survive(setup, steps, [requests], requests) { requests += 1 }
+  expect requests > 50
+}
+
+test "the power can fail again and again, when segments have many bursts" (
+  setup_seed: Int,
+  seed: Int,
+) {
+  var rng = random.new(seed)
+  setup = chattering_setup(setup_seed)
+  failures: List<Size> = List.filled_by(150, stop => rng.below(if stop == 0 { 10 } else { 40 }))
+  expect survive(setup, setup.busy_day(seed, 150), failures, seed)
 }

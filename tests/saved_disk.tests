@@ -1,9 +1,9 @@
-// A disk in version 1 of the format, worked out from the comments in core/ and not by the recorder.
-// Every other test reads what the same code wrote, so it can't see the format change.
+// Disks in each version of the format, worked out from the comments in core/ and not by the
+// recorder. Every other test reads what the same code wrote, so it can't see the format change.
 
 import codec
 import crc
-import recorder { ChannelInfo, Incident, Recorder, Span }
+import recorder { ChannelInfo, Incident, Layout, Recorder, Span }
 import sha256
 import ../disk { BlockDevice, SimulatedDisk }
 import ./helpers { chatter, radio_disk, radio_frame, recycled, silence, sound, speak }
@@ -115,4 +115,46 @@ test "a first-format disk of short bursts keeps its incident, and takes more sou
   recorder.sync()
   recorder = Recorder.mount()
   expect recorder.play(radio, 0, 1002) == chatter(0, 1002) and recorder.incidents() == [incident]
+}
+
+test "a first-format disk isn't held to that format's limit on pauses"
+    with BlockDevice = radio_disk() {
+  put_first_version_chatter()
+  var recorder = Recorder.mount()
+  radio = recorder.channel_ids()[0]
+  for tick in 1000..48_000 by 2 { speak(edit recorder, radio, tick) }
+  recorder.advance_to(48_000)
+  recorder.sync()
+  expect Recorder.mount().play(radio, 0, 48_000) == chatter(0, 48_000)
+}
+
+const second_format_blocks: List<Text> = [
+  // The superblock and a channel
+  "a956e314200000000000000000000000 5245434f52445232 40000000 0600000000000000 04000000"
+    + " 01000000 00000000",
+  "7ec04d44210000000000000000000000 01000000 0000000000000000 0000000000000000"
+    + " 0000000000000000 746f776572",
+
+  // A segment's latest index, its sound, its second index and its first
+  "351e82ed180000006400000000000000 00000000 3d00000000000080 4600000000000000 01000000",
+  "61626364656667",
+  "8c644253300000006400000000000000 00000000 1f00000000000080 2800000000000000 01000000"
+    + " 3200000000000000 01000000 3c00000000000000 01000000",
+  "d09c7bc1300000006400000000000000 00000000 0000000000000000 0a00000000000000 01000000"
+    + " 1400000000000000 01000000 1e00000000000000 01000000",
+]
+
+test "a segment with three indexes is written in the second format"
+    with BlockDevice = SimulatedDisk(64, 6) {
+  var recorder = Recorder.format(Layout { segment_blocks: 4, max_channels: 1, max_incidents: 0 })
+  tower = recorder.add_channel("tower", 0)
+  recorder.advance_to(100)
+  for position, letter in "abcdefg".bytes { recorder.write(tower, 10 + 10 * position, [letter]) }
+  recorder.sync()
+
+  for block, hex in second_format_blocks {
+    var bytes = unhex(hex)
+    bytes.grow_to(64, 0)
+    expect BlockDevice.bytes.chunk(block, 64) == bytes
+  }
 }
