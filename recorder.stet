@@ -238,6 +238,13 @@ pub fn Recorder.write(edit self, id: ChannelId, at: Tick, sound: [u8]) fails Pro
 
   claim if fails :full { identical(self, old self) and BlockDevice.write never called }
 
+  // However many pauses the open segment has, sound that fits there takes no other.
+  claim if succeeds and (old self).demand(id, at, sound.size) is some(demand) {
+    if demand.span.ticks() <= (old @channels)[id.number].spare_frames(old @volume, at) {
+      @free_slots == old @free_slots and recycling.has_lost(@channels, old @channels, [])
+    }
+  }
+
   // The segments that go are the oldest that qualify, and it stops once it has room.
   claim if succeeds and (old self).demand(id, at, sound.size) is some(demand) {
     any victims: List<Victim> {
@@ -371,7 +378,8 @@ pub fn Recorder.play(self, id: ChannelId, start: Tick, end: Tick) -> List<Piece>
 
 // Returns what was on a channel at one moment, in at most two reads.
 pub fn Recorder.seek(self, id: ChannelId, moment: Tick) -> Content fails Problem uses BlockDevice {
-  claim BlockDevice.read.calls.size <= 2 and BlockDevice.write never called
+  claim BlockDevice.read.calls.size <= 2
+  claim BlockDevice.write never called
   claim if @can_play(id, moment, moment + 1) {
     succeeds or fails :disk_failed or fails :damaged(_)
   } else {

@@ -3,7 +3,7 @@
 //     frame size: u32 | history: u64 | start: u64 | recycled until: u64 | name
 
 import ../disk { BlockDevice }
-import ./directory { Boundary, read_index }
+import ./directory { Boundary, are_valid, is_valid, read_index }
 import ./index { Index, max_runs }
 import ./problem { Problem }
 import ./segment { FrameSize, OpenSegment }
@@ -35,6 +35,7 @@ pub type Channel {
 pub spec fn Channel.fits(self, volume: Volume) -> Bool {
   @record_fits(volume)
     and @recycled_until <= @timeline.end <= volume.now
+    and are_valid(@directories, volume.geometry)
     and (every segment: Segment {
       if @timeline.has(segment) { segment.slot < volume.geometry.segment_count }
     })
@@ -146,7 +147,7 @@ pub fn Channel.restore(
   segments: [Segment],
   take directories: Map<Size, List<Boundary>>,
 ) {
-  proved require @is_decoded(volume)
+  proved require @is_decoded(volume) and are_valid(directories, volume.geometry)
   proved require every segment in segments {
     segment.slot < volume.geometry.segment_count and segment.span.end <= volume.now
   }
@@ -189,11 +190,15 @@ pub fn Channel.directory_of(self, segment: Segment) -> [Boundary] {
 // damage, since it would play the wrong sound or hide some as silence.
 pub fn Channel.saved_index(self, volume: Volume, segment: Segment, number: Size) -> Index {
   require segment.slot < volume.geometry.segment_count
+  proved require is_valid(@directory_of(segment), volume.geometry)
+  claim succeeds or fails :disk_failed or fails :damaged(_)
   claim if succeeds {
     listed = @directory_of(segment)
     result.channel == @number
       and result.start == (listed.get(number - 1)?.tick else segment.span.start)
       and result.end() == (listed.get(number)?.tick else segment.span.end)
+      and result.first_frame == (listed.get(number - 1)?.frames else 0)
+      and (if listed.get(number) is some(boundary) { result.frames() == boundary.frames })
       and result.frames() * @frame_size <= volume.geometry.sound_size_with(listed.size)
       and 1 <= result.runs.size <= max_runs(volume.payload_limit())
   }
@@ -458,6 +463,17 @@ pub spec fn Channel.spare_frames(self, volume: Volume, moment: Tick) -> Int {
   is_unbroken = not open.index.runs.is_empty() and moment == open.index.end()
   bursts = open.bursts(volume) + if is_unbroken { 0 } else { 1 }
   max(volume.geometry.sound_beside(bursts) / @frame_size - open.index.frames(), 0)
+}
+
+// With 4 KiB blocks, 64 to a segment, and frames of up to 1,000 bytes, a segment that has no room
+// is at least 90% used, if each burst is counted as 16 bytes.
+pub proof fn a_full_segment_is_well_used(channel: Channel, volume: Volume, moment: Tick) {
+  require volume.geometry.block_size == 4096 and volume.geometry.layout.segment_blocks == 64
+  require channel.frame_size <= 1000 and channel.spare_frames(volume, moment) == 0
+  claim if channel.open is some(open) {
+    used = open.index.frames() * channel.frame_size + 16 * open.bursts(volume)
+    10 * used >= 9 * 64 * 4096
+  }
 }
 
 pub spec fn Channel.differs_only_in_holds(self, before: Channel) -> Bool {

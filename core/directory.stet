@@ -8,6 +8,7 @@
 // A segment's directory lists where each full index ends. It's kept in memory, so that a seek reads
 // just the one index that has its moment.
 
+import ./geometry { Geometry }
 import ./index { Heading, Index, max_runs }
 import ./problem { Problem }
 import ./time { Tick }
@@ -17,6 +18,16 @@ import ./index as indexes
 // Where one index ends and the next starts, in time and in the segment's sound.
 pub data Boundary { tick: Tick, frames: u32 }
 
+// Whether a segment has room for these full indexes, and no sound of theirs comes after the last's.
+pub spec fn is_valid(directory: [Boundary], geometry: Geometry) -> Bool {
+  geometry.has_room_for(directory.size)
+    and every boundary in directory { boundary.frames <= directory[directory.size - 1].frames }
+}
+
+pub spec fn are_valid(directories: Map<Size, List<Boundary>>, geometry: Geometry) -> Bool {
+  every _, directory in directories { is_valid(directory, geometry) }
+}
+
 // What a mount finds of a segment.
 pub data Found { start: Tick, directory: List<Boundary>, latest: Index }
 
@@ -25,7 +36,7 @@ pub data Found { start: Tick, directory: List<Boundary>, latest: Index }
 pub fn load(volume: Volume, slot: Size, payload: [u8]) -> Found {
   require slot < volume.geometry.segment_count
   claim if succeeds {
-    volume.geometry.has_room_for(result.directory.size) and result.start < result.latest.end()
+    is_valid(result.directory, volume.geometry) and result.start < result.latest.end()
   }
 
   damaged = Problem.damaged(volume.geometry.index_block(slot))
@@ -33,6 +44,7 @@ pub fn load(volume: Volume, slot: Size, payload: [u8]) -> Found {
   var directory = List<Boundary>(), start = heading.start
   while heading.follows_another and directory.last()?.tick != heading.start {
     decreases volume.geometry.layout.segment_blocks - directory.size
+    invariant is_valid(directory, volume.geometry) and start <= heading.start
 
     if not volume.geometry.has_room_for(directory.size + 1) { fail damaged }
     block = volume.geometry.full_index_block(slot, directory.size)
@@ -53,6 +65,7 @@ pub fn load(volume: Volume, slot: Size, payload: [u8]) -> Found {
 
 pub fn read_index(volume: Volume, block: Size, first_frame: u32) -> Index {
   require block < volume.geometry.block_count
+  claim succeeds or fails :disk_failed or fails :damaged(_)
   claim if succeeds {
     result.first_frame == first_frame and 1 <= result.runs.size <= max_runs(volume.payload_limit())
   }

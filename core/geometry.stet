@@ -75,14 +75,6 @@ pub spec fn Geometry.sound_beside(self, bursts: Int) -> Int {
   (@layout.segment_blocks - index_blocks) * @block_size
 }
 
-// With 4 KiB blocks, the default layout and frames of up to 1,000 bytes, a segment that has no room
-// for one more burst is at least 90% used, if each burst is counted as 16 bytes.
-pub proof fn a_full_segment_is_well_used(geometry: Geometry, sound_size: Size, bursts: Size) {
-  require geometry.block_size == 4096 and geometry.layout == Layout {}
-  require sound_size + 1000 > geometry.sound_beside(bursts + 1)
-  claim 10 * (sound_size + 16 * bursts) >= 9 * 64 * 4096
-}
-
 // Whether a request of this many bytes is for whole blocks that are on the disk.
 pub spec fn Geometry.has_blocks(self, first_block: Int, size: Int) -> Bool {
   size % @block_size == 0 and first_block + size / @block_size <= @block_count

@@ -45,6 +45,8 @@ pub fn load_segments(edit volume: Volume, edit channels: [Channel]) -> List<Size
   var full_indexes = List.filled(channels.size, Map<Size, List<Boundary>>())
   for slot in reverse 0..volume.geometry.segment_count {
     invariant are_decoded(channels, volume) and found.size == channels.size
+    invariant full_indexes.size == channels.size
+      and every each in full_indexes { directories.are_valid(each, volume.geometry) }
     invariant slots.are_distinct(free_slots)
       and every free in free_slots { slot <= free < volume.geometry.segment_count }
     invariant free_slots.size + found.sum(segments => segments.size)

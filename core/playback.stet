@@ -1,5 +1,6 @@
 // Turns a channel's segments back into sound, silence and recycled time.
 
+import ../disk { BlockDevice }
 import ./channel { Channel }
 import ./index { Index, Run }
 import ./segment { FrameSize, read_saved_sound }
@@ -17,6 +18,7 @@ pub data Piece { span: Span, content: Content }
 pub fn play_some(volume: Volume, channel: Channel, wanted: Span, edit pieces: List<Piece>) -> Tick {
   proved require channel.fits(volume) and reach(pieces, wanted.start)
   proved require slots.are_apart(channel.timeline, [])
+  claim BlockDevice.read.calls.size <= 2
   claim succeeds or fails :disk_failed or fails :damaged(_)
   claim if succeeds {
     wanted.start < result <= wanted.end
@@ -60,6 +62,7 @@ fn play_segment(
     and is_within(span, segment, channel)
     and reach(pieces, span.start)
   proved require slots.are_apart(channel.timeline, [])
+  claim BlockDevice.read.calls.size <= 2
   claim succeeds or fails :disk_failed or fails :damaged(_)
   claim if succeeds {
     span.start < result <= span.end
@@ -104,6 +107,7 @@ fn play_runs(
     index.frames() <= open.index.frames()
   }
 
+  claim BlockDevice.read.calls.size <= 1
   claim succeeds or fails :disk_failed
   claim if succeeds {
     extends(pieces, old pieces, span.start, span.end) and reach(pieces, span.end)

@@ -1,7 +1,7 @@
 // Writing sound into a segment, and reading it back.
 
 import ../disk { BlockDevice }
-import ./directory { Boundary }
+import ./directory { Boundary, is_valid }
 import ./index { Index, max_runs }
 import ./tape { Tape }
 import ./time { Span, Tick }
@@ -36,14 +36,29 @@ pub spec fn OpenSegment.fits(self, volume: Volume) -> Bool {
 spec fn OpenSegment.indexes_fit(self, volume: Volume) -> Bool {
   @slot < volume.geometry.segment_count
     and @index.runs.size <= max_runs(volume.payload_limit())
-    and volume.geometry.has_room_for(@directory.size)
+    and is_valid(@directory, volume.geometry)
+    and @index.first_frame == (@directory.last()?.frames else 0)
     and @index.frames() * @frame_size <= volume.geometry.sound_size_with(@directory.size)
     and (@directory.is_empty() or not @index.runs.is_empty())
-    and every boundary in @directory { boundary.frames <= @index.first_frame }
 }
 
 pub spec fn OpenSegment.bursts(self, volume: Volume) -> Int {
   @directory.size * max_runs(volume.payload_limit()) + @index.runs.size
+}
+
+// Whether its indexes list this span after all that they had, as a burst of its own after a pause.
+spec fn OpenSegment.has_added(self, before: OpenSegment, volume: Volume, span: Span) -> Bool {
+  is_new_burst = not before.index.is_continued_at(span.start)
+  @index.channel == before.index.channel
+    and @index.end() == span.end
+    and @index.frames() == before.index.frames() + span.ticks()
+    and not @index.runs.is_empty()
+    and @bursts(volume) == before.bursts(volume) + if is_new_burst { 1 } else { 0 }
+    and if @directory.last() is some(last) and @directory.size > before.directory.size {
+      @index.start == last.tick
+    } else {
+      @index.start == before.index.start and @directory == before.directory
+    }
 }
 
 // Whether the part of its sound that's in memory is the same as in `sound`.
@@ -69,12 +84,15 @@ pub fn OpenSegment.resume(
   frame_size: FrameSize,
 ) -> OpenSegment {
   proved require slot < volume.geometry.segment_count
-  proved require index.runs.size <= max_runs(volume.payload_limit())
-  proved require index.frames() * frame_size <= volume.geometry.sound_size()
+  proved require 1 <= index.runs.size <= max_runs(volume.payload_limit())
+  proved require is_valid(directory, volume.geometry)
+  proved require index.first_frame == (directory.last()?.frames else 0)
+  proved require index.frames() * frame_size <= volume.geometry.sound_size_with(directory.size)
   claim if succeeds {
     result.fits(volume)
       and result.slot == slot
       and result.index == old index
+      and result.directory == old directory
       and result.frame_size == frame_size
   }
 
@@ -101,16 +119,7 @@ pub fn OpenSegment.append(edit self, edit volume: Volume, span: Span, sound: [u8
   proved require @fits(volume) and span.start >= @index.end()
   proved require span.ticks() <= @room_at(volume, span.start)
   claim if succeeds { @fits(volume) } else { fails :disk_failed and volume.has_failed }
-  claim @index.channel == old @index.channel
-  claim (@directory == old @directory and @index.start == old @index.start)
-    or @directory.last()?.tick == @index.start
-  claim @index.end() == span.end and @index.frames() == old @index.frames() + span.ticks()
-  claim not @index.runs.is_empty()
-  claim if succeeds {
-    is_new_burst = not (old @index).is_continued_at(span.start)
-    @bursts(volume) == (old self).bursts(volume) + if is_new_burst { 1 } else { 0 }
-  }
-
+  claim @has_added(old self, volume, span)
   claim before BlockDevice.write(block, bytes) {
     (old volume.geometry).stays_in(block, bytes.size, old @slot)
   }
@@ -142,6 +151,14 @@ pub fn OpenSegment.append(edit self, edit volume: Volume, span: Span, sound: [u8
 
 // A full index goes to the disk like sound, and is synced with it before the latest is saved.
 fn OpenSegment.add_to_index(edit self, edit volume: Volume, span: Span) {
+  proved require @fits(volume) and span.start >= @index.end()
+  proved require span.ticks() <= @room_at(volume, span.start)
+  claim @indexes_fit(volume) and @has_added(old self, volume, span)
+  claim if fails { fails :disk_failed and volume.has_failed }
+  claim before BlockDevice.write(block, bytes) {
+    (old volume.geometry).stays_in(block, bytes.size, old @slot)
+  }
+
   if not @needs_new_index(volume, span.start) { return @index.add(span) }
 
   block = volume.geometry.full_index_block(@slot, @directory.size)
