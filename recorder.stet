@@ -109,8 +109,7 @@ pub fn Recorder.format(layout: Layout = Layout {}, now: Tick = 0) -> Recorder fa
   }
 }
 
-// Opens a formatted disk, however its last use ended. It reads every index, and no more
-// sound than a block for each channel.
+// Opens a formatted disk, however its last use ended. It reads every block of index.
 pub fn Recorder.mount() -> Recorder fails Problem uses BlockDevice {
   var volume = Volume.open()
   var channels = mount.load_channels(edit volume)
@@ -335,8 +334,8 @@ fn Recorder.make_room(edit self, writer: Size, span: Span) -> List<Victim> {
 }
 
 // Returns what was on a channel from `start` up to `end`, as pieces that cover that time in order.
-// Neighboring pieces are never of the same kind. It makes at most two reads for each index,
-// and a segment has one of those for each blockful of bursts.
+// Neighboring pieces are never of the same kind. It makes at most two reads for each block of
+// index, and a segment has one of those for each blockful of bursts.
 pub fn Recorder.play(self, id: ChannelId, start: Tick, end: Tick) -> List<Piece> fails Problem
     uses BlockDevice {
   claim BlockDevice.write never called

@@ -181,6 +181,7 @@ pub fn Channel.restore(
   }
 }
 
+// Where the segment's full indexes end. It's empty unless the segment has had many pauses.
 pub fn Channel.directory_of(self, segment: Segment) -> [Boundary] {
   if @open is some(open) and open.slot == segment.slot { return open.directory }
   if @directories.get(segment.slot) is some(directory) { directory } else { [] }
