@@ -37,6 +37,12 @@ pub fn radio_frame(tick: Tick) -> List<u8> {
   frame
 }
 
+pub fn radio_frames(start: Tick, end: Tick) -> List<u8> {
+  var frames = List<u8>()
+  for tick in start..end { frames.append(radio_frame(tick)) }
+  frames
+}
+
 // Moves the clock up, and writes one frame.
 pub fn speak(edit recorder: Recorder, radio: ChannelId, tick: Tick) {
   recorder.advance_to(tick + 1)

@@ -3,10 +3,10 @@
 
 import codec
 import crc
-import recorder { ChannelInfo, Incident, Layout, Recorder, Span }
+import recorder { ChannelInfo, Incident, Layout, Piece, Recorder, Span }
 import sha256
 import ../disk { BlockDevice, SimulatedDisk }
-import ./helpers { chatter, radio_disk, radio_frame, recycled, silence, sound, speak }
+import ./helpers { chatter, radio_frame, radio_frames, recycled, silence, sound, speak }
 
 // Each block goes on with zeros. A record's checksum, size and clock come before the first space.
 const blocks: List<Text> = [
@@ -38,13 +38,18 @@ fn unhex(hex: Str) -> List<u8> {
   codec.from_hex(hex.replace(" ", "")) else panic("it's in hex")
 }
 
-test "a disk in the first format still mounts and plays" with BlockDevice = SimulatedDisk(64, 11) {
-  for block, hex in blocks {
-    var bytes = unhex(hex)
-    bytes.grow_to(64, 0)
-    expect BlockDevice.write(block, bytes) is :done
-  }
+fn small_block(hex: Str) -> List<u8> {
+  var bytes = unhex(hex)
+  bytes.grow_to(64, 0)
+  bytes
+}
 
+fn put_blocks(hexes: [Text]) {
+  for block, hex in hexes { expect BlockDevice.write(block, small_block(hex)) is :done }
+}
+
+test "a disk in the first format still mounts and plays" with BlockDevice = SimulatedDisk(64, 11) {
+  put_blocks(blocks)
   recorder = Recorder.mount()
   [tower, ground] = recorder.channel_ids() else panic("the disk has two channels")
   expect (recorder.now(), recorder.segment_count(), recorder.free_segments()) == (1300, 3, 1)
@@ -59,6 +64,15 @@ test "a disk in the first format still mounts and plays" with BlockDevice = Simu
     == [silence(1000, 1010), sound(1010, "aabb", 2), silence(1012, 1040), sound(1040, "cc", 2)]
   expect recorder.play(ground, 1005, 1300)
     == [recycled(1005, 1020), silence(1020, 1100), sound(1100, "xyz"), silence(1103, 1300)]
+}
+
+// The first two versions give this four segments in the default layout.
+fn older_disk() -> SimulatedDisk { SimulatedDisk(4096, 1537) }
+
+fn put_older_format(magic: Str) {
+  for block in 1..1281 { put_record(block, 0, []) }
+  for block in 1281..1537 by 64 { put_record(block, 0, []) }
+  put_record(0, 0, concat([magic, unhex("00100000 0106000000000000 40000000 00010000 00040000")]))
 }
 
 fn put(block: Size, take bytes: List<u8>) {
@@ -86,9 +100,7 @@ fn put_chatter(block: Size, now: u64, start: Size, end: Size) {
 
 // What the first version wrote for every even tick before 1,000, and an incident from 600 to 800.
 fn put_first_version_chatter() {
-  for block in 1..1281 { put_record(block, 0, []) }
-  for block in 1281..1537 by 64 { put_record(block, 0, []) }
-  put_record(0, 0, unhex("5245434f52445231 00100000 0106000000000000 40000000 00010000 00040000"))
+  put_older_format("RECORDR1")
   put_record(1, 0, concat([unhex("14000000 0000000000000040"), [0; 16], "radio"]))
   put_record(257, 999, concat([unhex("5802000000000000 2003000000000000 01"), [0; 31], "squelch"]))
   put_chatter(1281, 679, 0, 678)
@@ -96,7 +108,7 @@ fn put_first_version_chatter() {
 }
 
 test "a first-format disk of short bursts keeps its incident, and takes more sound"
-    with BlockDevice = radio_disk() {
+    with BlockDevice = older_disk() {
   put_first_version_chatter()
 
   // This is the hash of the disk that the first version itself wrote.
@@ -118,7 +130,7 @@ test "a first-format disk of short bursts keeps its incident, and takes more sou
 }
 
 test "a first-format disk isn't held to that format's limit on pauses"
-    with BlockDevice = radio_disk() {
+    with BlockDevice = older_disk() {
   put_first_version_chatter()
   var recorder = Recorder.mount()
   radio = recorder.channel_ids()[0]
@@ -126,6 +138,38 @@ test "a first-format disk isn't held to that format's limit on pauses"
   recorder.advance_to(48_000)
   recorder.sync()
   expect Recorder.mount().play(radio, 0, 48_000) == chatter(0, 48_000)
+}
+
+test "a second-format disk plays as it did, keeps its incident, and takes more sound"
+    with BlockDevice = older_disk() {
+  put_older_format("RECORDR2")
+  for number, name in ["tower", "guard"] {
+    put_record(1 + number, 0, concat([unhex("14000000 0000000000000040"), [0; 16], name]))
+  }
+
+  times = unhex("6400000000000000 c800000000000000")
+  put_record(257, 1000, concat([times, [1], [0; 31], "go-around"]))
+  put_record(1281, 1000, concat([[0; 20], u32(500).le_bytes()]))
+  put(1282, radio_frames(0, 500))
+
+  // This is the hash of the disk that the second version itself wrote.
+  expect codec.hex(sha256.sha256(BlockDevice.bytes))
+    == "7be2c3a66a7853180aa3d995d07fb20e127893981927cf39bf4ccc74b7b870a9"
+
+  var recorder = Recorder.mount()
+  tower = recorder.channel_ids()[0]
+  incident = Incident { name: "go-around", span: Span { start: 100, end: 200 }, channels: [tower] }
+  expect recorder.incidents() == [incident] and recorder.segment_count() == 4
+  played = [sound(0, radio_frames(0, 500), 20), silence(500, 1000)]
+  expect recorder.play(tower, 0, 1000) == played
+
+  speak(edit recorder, tower, 2000)
+  recorder.sync()
+  recorder = Recorder.mount()
+  expect recorder.incidents() == [incident] and recorder.segment_count() == 4
+  expect recorder.play(tower, 0, 1000) == played
+  expect recorder.play(tower, 1000, 2001)
+    == [silence(1000, 2000), sound(2000, radio_frame(2000), 20)]
 }
 
 const second_format_blocks: List<Text> = [
@@ -153,8 +197,18 @@ test "a segment with three indexes is written in the second format"
   recorder.sync()
 
   for block, hex in second_format_blocks {
-    var bytes = unhex(hex)
-    bytes.grow_to(64, 0)
-    expect BlockDevice.bytes.chunk(block, 64) == bytes
+    expect BlockDevice.bytes.chunk(block, 64) == small_block(hex)
   }
+}
+
+test "a second-format segment with three indexes plays" with BlockDevice = SimulatedDisk(64, 6) {
+  put_blocks(second_format_blocks)
+  recorder = Recorder.mount()
+  var expected: List<Piece> = [silence(0, 10)]
+  for position, letter in "abcdefg".bytes {
+    at = 10 + 10 * position
+    expected.extend([sound(at, [letter]), silence(at + 1, at + 10)])
+  }
+
+  expect recorder.play(recorder.channel_ids()[0], 0, 80) == expected
 }
