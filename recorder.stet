@@ -141,6 +141,9 @@ pub fn Recorder.segment_count(self) -> Size { @volume.geometry.segment_count }
 // How many segments hold no sound. On a disk that has been running a while, it's usually 0.
 pub fn Recorder.free_segments(self) -> Size { @free_slots.size }
 
+// It's false for a disk in an older format, where time that was missed plays as silence.
+pub fn Recorder.keeps_missed_time(self) -> Bool { @volume.geometry.keeps_missed_time }
+
 // Adds a channel that starts now. Its latest `history` ticks will never be recycled.
 pub fn Recorder.add_channel(
   edit self,

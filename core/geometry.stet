@@ -1,9 +1,11 @@
 // Where everything is on the disk:
 //
-//     superblock | a block for each channel | a block for each incident | segments
+//     superblock | a block for each channel | a block for each incident | segments | missed time
 //
 // A segment's first block has its latest index. Its sound comes next, and any full indexes go
 // backward from its last block. Nothing ever moves.
+//
+// Missed time has the disk's last blocks, one for each channel. Older formats have none.
 
 import ../disk { BlockSize, Shape }
 import ./problem { Problem }
@@ -11,7 +13,7 @@ import ./problem { Problem }
 pub const superblock = 0
 pub const min_block_size = 64
 
-// What's chosen when a disk is formatted. Each channel and each incident reserves one block.
+// What's chosen when a disk is formatted. Each channel reserves two blocks, and each incident one.
 pub data Layout {
   // This includes the blocks that index the segment's sound.
   segment_blocks: u32 = 64,
@@ -24,15 +26,17 @@ pub type Geometry {
   pub readonly block_size: BlockSize,
   pub readonly block_count: Size,
   pub readonly segment_count: Size,
+  pub readonly keeps_missed_time: Bool,
 }
   claim @block_size >= min_block_size and 8 * (@block_size - 33) >= @layout.max_channels
   claim @block_size * @layout.segment_blocks < 1 << 32
 
-  // Every segment is on the disk.
+  // Every segment is on the disk, and comes before the missed time.
   claim @segment_count >= 1
-  claim first_segment_block(@layout) + @segment_count * @layout.segment_blocks <= @block_count
+  claim first_segment_block(@layout) + @segment_count * @layout.segment_blocks
+    <= @block_count - missed_blocks(@layout, @keeps_missed_time)
 
-pub fn Geometry.new(shape: Shape, layout: Layout) -> Geometry {
+pub fn Geometry.new(shape: Shape, layout: Layout, keeps_missed_time: Bool = true) -> Geometry {
   claim if succeeds {
     result.layout == layout and result.block_size == shape.block_size
   }
@@ -42,10 +46,17 @@ pub fn Geometry.new(shape: Shape, layout: Layout) -> Geometry {
   if shape.block_size < needed { fail Problem.blocks_too_small }
   if i128(shape.block_size) * layout.segment_blocks >= 1 << 32 { fail Problem.segments_too_large }
 
-  segment_count = (shape.block_count - first_segment_block(layout)) / Int(layout.segment_blocks)
+  reserved = first_segment_block(layout) + missed_blocks(layout, keeps_missed_time)
+  segment_count = (shape.block_count - reserved) / Int(layout.segment_blocks)
   if segment_count < 1 { fail Problem.disk_too_small }
 
-  Geometry { layout, block_size: shape.block_size, block_count: shape.block_count, segment_count }
+  Geometry {
+    layout,
+    block_size: shape.block_size,
+    block_count: shape.block_count,
+    segment_count,
+    keeps_missed_time,
+  }
 }
 
 // How many bytes of sound fit in a segment that needs just one index.
@@ -115,6 +126,15 @@ pub fn Geometry.incident_block(self, number: Size) -> Size {
   1 + Int(@layout.max_channels) + number
 }
 
+// How many channels have a block for their missed time.
+pub fn Geometry.missed_blocks(self) -> Size { missed_blocks(@layout, @keeps_missed_time) }
+
+pub fn Geometry.missed_block(self, number: Size) -> Size {
+  require number < @missed_blocks()
+
+  @block_count - @missed_blocks() + number
+}
+
 pub fn Geometry.index_block(self, slot: Size) -> Size {
   require slot < @segment_count
 
@@ -136,6 +156,10 @@ pub fn Geometry.sound_block(self, slot: Size, offset: Size) -> Size {
 
 fn first_segment_block(layout: Layout) -> Size {
   1 + Int(layout.max_channels) + Int(layout.max_incidents)
+}
+
+fn missed_blocks(layout: Layout, keeps_missed_time: Bool) -> Size {
+  if keeps_missed_time { layout.max_channels } else { 0 }
 }
 
 // A segment's sound can't land on any record, or in another segment.

@@ -5,7 +5,7 @@ import ./geometry { Layout }
 // Each segment has room for 192 bytes of sound in three runs, or 128 bytes in six.
 const layout = Layout { segment_blocks: 4, max_channels: 1, max_incidents: 0 }
 
-with BlockDevice = SimulatedDisk(64, 10)
+with BlockDevice = SimulatedDisk(64, 11)
 
 fn counting(start: Size, end: Size) -> List<u8> { List.filled_by(end - start, i => u8(start + i)) }
 

@@ -16,9 +16,12 @@ import ./time { Tick }
 const header_size = 16
 
 // The last character is the version of the format.
-const magic = "RECORDR2"
+const magic = "RECORDR3"
 
-// The first version had one index for each segment, and is otherwise the same.
+// The second version had no missed time. A disk stays in it until it's formatted again.
+const second_magic = "RECORDR2"
+
+// The first version had one index for each segment, and is otherwise the same as the second.
 const first_magic = "RECORDR1"
 
 pub type Volume {
@@ -34,6 +37,8 @@ pub type Volume {
   has_unsynced_writes: Bool = true,
 }
 
+data Superblock { shape: Shape, layout: Layout, keeps_missed_time: Bool }
+
 pub data Record { now: Tick, payload: List<u8> }
 
 // Makes an empty volume. If it's interrupted, the disk is left as it was, or isn't formatted.
@@ -45,6 +50,10 @@ pub fn Volume.format(layout: Layout, now: Tick) -> Volume {
 
   for block in superblock + 1..geometry.index_block(0) { volume.write_record(block, []) }
   for slot in 0..geometry.segment_count { volume.write_record(geometry.index_block(slot), []) }
+  for number in 0..geometry.missed_blocks() {
+    volume.write_record(geometry.missed_block(number), [])
+  }
+
   volume.sync()
 
   volume.write_superblock()
@@ -66,12 +75,12 @@ pub fn Volume.open() -> Volume {
 
   // An interrupted format leaves it empty.
   if record.payload.is_empty() { fail Problem.not_formatted }
-  (formatted_shape, layout) =
-    decode_superblock(record.payload) else fail Problem.damaged(superblock)
+  saved = decode_superblock(record.payload) else fail Problem.damaged(superblock)
 
   // On a disk that had been cut short, the missing segments would pass for recycled time.
-  if shape != formatted_shape { fail Problem.wrong_size }
-  var volume = Volume { geometry: Geometry.new(shape, layout), now: record.now }
+  if shape != saved.shape { fail Problem.wrong_size }
+  geometry = Geometry.new(shape, saved.layout, saved.keeps_missed_time)
+  var volume = Volume { geometry, now: record.now }
 
   // The last program may have left writes in the disk's cache. They have to be safe before
   // anything is built on them.
@@ -99,13 +108,20 @@ pub fn Volume.write_clock(edit self) {
 
 fn Volume.write_superblock(edit self) {
   shape = Shape { block_size: @geometry.block_size, block_count: @geometry.block_count }
-  @write_record(superblock, encode_superblock(shape, @geometry.layout))
+  saved = Superblock {
+    shape,
+    layout: @geometry.layout,
+    keeps_missed_time: @geometry.keeps_missed_time,
+  }
+
+  @write_record(superblock, encode_superblock(saved))
 }
 
-fn encode_superblock(shape: Shape, layout: Layout) -> List<u8> {
-  claim decode_superblock(result) == (shape, layout)
+fn encode_superblock(saved: Superblock) -> List<u8> {
+  claim decode_superblock(result) == saved
 
-  var payload = copy magic.bytes
+  (shape, layout) = (saved.shape, saved.layout)
+  var payload = if saved.keeps_missed_time { copy magic.bytes } else { copy second_magic.bytes }
   payload.put_le32(u32(shape.block_size))
   payload.put_le64(u64(shape.block_count))
   payload.put_le32(layout.segment_blocks)
@@ -114,7 +130,7 @@ fn encode_superblock(shape: Shape, layout: Layout) -> List<u8> {
   payload
 }
 
-fn decode_superblock(payload: [u8]) -> (Shape, Layout)? {
+fn decode_superblock(payload: [u8]) -> Superblock? {
   fields = try after_magic(payload)
   block_size = try BlockSize.of(try fields.le32(0))
   block_count = try Size.of(try fields.le_i64(4))
@@ -127,11 +143,14 @@ fn decode_superblock(payload: [u8]) -> (Shape, Layout)? {
     max_incidents: try fields.le32(20),
   }
 
-  (Shape { block_size, block_count }, layout)
+  shape = Shape { block_size, block_count }
+  Superblock { shape, layout, keeps_missed_time: payload.starts_with(magic) }
 }
 
 fn after_magic(payload: [u8]) -> [u8]? {
-  payload.strip_prefix(magic) else payload.strip_prefix(first_magic)
+  payload.strip_prefix(magic)
+    else payload.strip_prefix(second_magic)
+    else payload.strip_prefix(first_magic)
 }
 
 pub fn Volume.payload_limit(self) -> Size { @geometry.block_size - header_size }

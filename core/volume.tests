@@ -2,7 +2,7 @@ import ../disk { Shape, SimulatedDisk }
 
 const layout = Layout { segment_blocks: 3, max_channels: 2, max_incidents: 1 }
 
-with BlockDevice = SimulatedDisk(64, 11)
+with BlockDevice = SimulatedDisk(64, 13)
 
 test "a formatted disk opens with its layout and its clock" {
   expect Volume.open() fails :not_formatted
@@ -10,13 +10,13 @@ test "a formatted disk opens with its layout and its clock" {
   volume = Volume.open()
   expect volume.geometry.layout == layout and volume.geometry.segment_count == 2
   expect volume.now == 77
-  for block in [1, 2, 3, 4, 7] { expect volume.read_record(block).payload.is_empty() }
+  for block in [1, 2, 3, 4, 7, 11, 12] { expect volume.read_record(block).payload.is_empty() }
 }
 
 test "a disk that has changed size isn't opened" {
   _ = Volume.format(layout, 0)
   BlockDevice.shape.answer_next(
-    each(Shape { block_size: 64, block_count: 8 }, Shape { block_size: 128, block_count: 11 })
+    each(Shape { block_size: 64, block_count: 8 }, Shape { block_size: 128, block_count: 13 })
   )
   expect Volume.open() fails :wrong_size
 }
@@ -27,8 +27,9 @@ test "a layout has to suit the disk" {
     Shape { block_size: 64, block_count: 9999 },
     Layout { max_channels: 249 },
   ) fails :blocks_too_small
-  expect Geometry.new(Shape { block_size: 64, block_count: 6 }, layout) fails :disk_too_small
-  expect Geometry.new(Shape { block_size: 64, block_count: 7 }, layout).segment_count == 1
+  expect Geometry.new(Shape { block_size: 64, block_count: 8 }, layout) fails :disk_too_small
+  expect Geometry.new(Shape { block_size: 64, block_count: 9 }, layout).segment_count == 1
+  expect Geometry.new(Shape { block_size: 64, block_count: 7 }, layout, false).segment_count == 1
   expect Geometry.new(
     Shape { block_size: 1 << 31, block_count: 7 },
     layout,
@@ -61,7 +62,7 @@ test "an interrupted format leaves the old volume, no volume or the new one" {
   first.write_record(1, "tower")
   first.sync()
 
-  BlockDevice.fail_after(each(0..10))
+  BlockDevice.fail_after(each(0..12))
   expect Volume.format(layout, 2) fails :disk_failed
   BlockDevice.cut_power(each(0..8))
 
@@ -70,7 +71,7 @@ test "an interrupted format leaves the old volume, no volume or the new one" {
 }
 
 test "an interrupted first format doesn't look like damage" {
-  BlockDevice.fail_after(each(0..9))
+  BlockDevice.fail_after(each(0..11))
   expect Volume.format(layout, 0) fails :disk_failed
   BlockDevice.cut_power(each(0..8))
   expect Volume.open() fails :not_formatted

@@ -53,7 +53,7 @@ fn main() {
     8192
   }
 
-  var disk = SimulatedDisk(4096, 2 + 2 * Int(segment_blocks)), start = Clock.monotonic()
+  var disk = SimulatedDisk(4096, 3 + 2 * Int(segment_blocks)), start = Clock.monotonic()
   end = with BlockDevice = edit disk { record(segment_blocks) }
   Console.print("recorded {end / 2} bursts: {Clock.monotonic() - start}")
   if end / 2 * 14 < disk.bytes.size { fail Mismatch { what: "a burst took more than 14 bytes" } }

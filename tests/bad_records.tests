@@ -27,7 +27,7 @@ fn used_disk() -> SimulatedDisk {
 const chatter_indexes = [5, 4, 2, 9, 8, 6]
 
 fn chatter_disk() -> SimulatedDisk {
-  var disk = SimulatedDisk(64, 14)
+  var disk = SimulatedDisk(64, 15)
   with BlockDevice = edit disk {
     var recorder = Recorder.format(Layout { segment_blocks: 4, max_channels: 1, max_incidents: 0 })
     tower = recorder.add_channel("tower", 10)

@@ -24,7 +24,7 @@ test "a disk of the size that the README gives refuses no write" (seed: Int) {
   (history, incident) = (1 + rng.below(1500), 1 + rng.below(500))
   segments = plan.segments_for(history) + plan.segments_for(incident)
 
-  with BlockDevice = SimulatedDisk(block_size, 3 + segments * segment_blocks) {
+  with BlockDevice = SimulatedDisk(block_size, 4 + segments * segment_blocks) {
     var recorder = Recorder.format(Layout {
       segment_blocks: u32(segment_blocks),
       max_channels: 1,

@@ -4,7 +4,7 @@ import ../disk { SimulatedDisk }
 // A tiny disk, so that a few writes fill it. A segment holds 128 bytes in three runs, or 64 in six.
 pub const layout = Layout { segment_blocks: 3, max_channels: 3, max_incidents: 3 }
 
-pub fn tiny_disk(segments: Size) -> SimulatedDisk { SimulatedDisk(64, 7 + 3 * segments) }
+pub fn tiny_disk(segments: Size) -> SimulatedDisk { SimulatedDisk(64, 10 + 3 * segments) }
 
 // The whole blocks that this much sound takes, and those that index its bursts.
 pub fn blocks_for(block_size: Size, sound_size: Size, bursts: Size) -> Int {
@@ -26,7 +26,7 @@ pub fn recycled(start: Tick, end: Tick) -> Piece {
 }
 
 // The disk on which pauses were found to waste space. The default layout gives it four segments.
-pub fn radio_disk() -> SimulatedDisk { SimulatedDisk(4096, 1537) }
+pub fn radio_disk() -> SimulatedDisk { SimulatedDisk(4096, 1793) }
 
 // A radio's 20-byte frame, which is different at every tick.
 pub fn radio_frame(tick: Tick) -> List<u8> {

@@ -12,7 +12,7 @@ const long_times = [(1 << 32) + 5, 0x0102_0304_0506, 0x1122_3344_5566_7788]
 
 test "an incident on any channel is still held after a mount" {
   number = each(0, 7, 8, 63, 64, 255, 256, 299)
-  with BlockDevice = SimulatedDisk(128, 306) {
+  with BlockDevice = SimulatedDisk(128, 606) {
     var recorder =
       Recorder.format(Layout { segment_blocks: 2, max_channels: 300, max_incidents: 1 })
     ids = List.filled_by(300, position => recorder.add_channel("{position}", 0))
@@ -138,7 +138,7 @@ fn describe(recorder: Recorder) -> Text {
 }
 
 test "a recorder that's mounted after every step acts like one that never is" (seed: Int) {
-  var steady_disk = SimulatedDisk(64, 45)
+  var steady_disk = SimulatedDisk(64, 61)
   var steady = with BlockDevice = edit steady_disk {
     var recorder = Recorder.format(Layout { segment_blocks: 2, max_channels: 16, max_incidents: 4 })
     for number in 0..10 { _ = recorder.add_channel("{number}", 1 << (6 * number), 20) }

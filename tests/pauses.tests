@@ -171,7 +171,7 @@ test "a segment only closes when the next frame and its index won't fit, in any 
     (64 + rng.below(1 << rng.below(11)), 2 + rng.below(1 << rng.below(9)))
   frame_size = 1 + rng.below(min(1 << rng.below(12), block_size * (segment_blocks - 1)))
   layout = Layout { segment_blocks: u32(segment_blocks), max_channels: 1, max_incidents: 0 }
-  with BlockDevice = SimulatedDisk(block_size, 2 + 2 * segment_blocks) {
+  with BlockDevice = SimulatedDisk(block_size, 3 + 2 * segment_blocks) {
     for segment in fill_segments(layout, frame_size, edit rng) {
       bursts = segment.bursts + if segment.is_at_pause { 1 } else { 0 }
       expect blocks_for(block_size, segment.sound_size + frame_size, bursts) > segment_blocks

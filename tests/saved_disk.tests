@@ -5,6 +5,7 @@ import codec
 import crc
 import recorder { ChannelInfo, Incident, Layout, Piece, Recorder, Span }
 import sha256
+import ../core/volume { Volume }
 import ../disk { BlockDevice, SimulatedDisk }
 import ./helpers { chatter, radio_frame, radio_frames, recycled, silence, sound, speak }
 
@@ -188,9 +189,14 @@ const second_format_blocks: List<Text> = [
     + " 1400000000000000 01000000 1e00000000000000 01000000",
 ]
 
-test "a segment with three indexes is written in the second format"
+test "a second-format disk is still written in that format"
     with BlockDevice = SimulatedDisk(64, 6) {
-  var recorder = Recorder.format(Layout { segment_blocks: 4, max_channels: 1, max_incidents: 0 })
+  put_blocks(second_format_blocks[..1])
+  var volume = Volume.open()
+  for block in [1, 2] { volume.write_record(block, []) }
+
+  var recorder = Recorder.mount()
+  expect not recorder.keeps_missed_time()
   tower = recorder.add_channel("tower", 0)
   recorder.advance_to(100)
   for position, letter in "abcdefg".bytes { recorder.write(tower, 10 + 10 * position, [letter]) }
@@ -211,4 +217,12 @@ test "a second-format segment with three indexes plays" with BlockDevice = Simul
   }
 
   expect recorder.play(recorder.channel_ids()[0], 0, 80) == expected
+}
+
+test "a format gives an older disk its blocks for missed time" with BlockDevice = older_disk() {
+  put_older_format(each("RECORDR1", "RECORDR2"))
+  expect not Recorder.mount().keeps_missed_time()
+
+  _ = Recorder.format(Layout { max_channels: 100 })
+  expect Recorder.mount().keeps_missed_time() and Recorder.mount().segment_count() == 4
 }

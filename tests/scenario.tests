@@ -77,7 +77,7 @@ pub fn chattering_setup(seed: Int) -> Setup {
 }
 
 pub fn Setup.new_disk(self) -> SimulatedDisk {
-  tables = 1 + Int(@layout.max_channels) + @layout.max_incidents
+  tables = 1 + 2 * Int(@layout.max_channels) + @layout.max_incidents
   SimulatedDisk(@block_size, tables + @segment_count * @layout.segment_blocks + @spare_blocks)
 }
 

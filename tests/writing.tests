@@ -60,7 +60,7 @@ test "silence takes no space, however long it is" {
 test "a segment of 64 blocks holds 339 bursts beside 63 blocks of sound, and more beside less" {
   (burst, count) = each((761, 339), (20, 8136), (1, 20_001))
   pause = each(1, 1 << 40)
-  with BlockDevice = SimulatedDisk(4096, 66) {
+  with BlockDevice = SimulatedDisk(4096, 67) {
     var recorder = Recorder.format(Layout { max_channels: 1, max_incidents: 0 })
     tower = recorder.add_channel("tower", history: 1 << 62)
     recorder.advance_to(1 << 62)
