@@ -323,7 +323,7 @@ pub spec fn Timeline.keeps_protected(self, before: Timeline, now: Tick) -> Bool 
   }
 }
 
-spec fn Timeline.is_held(self, span: Span) -> Bool {
+pub spec fn Timeline.is_held(self, span: Span) -> Bool {
   any hold in @holds { hold.start < span.end and span.start < hold.end }
 }
 
