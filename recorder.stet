@@ -336,6 +336,36 @@ fn Recorder.make_room(edit self, writer: Size, span: Span) -> List<Victim> {
   victims
 }
 
+// Says that a channel wasn't being heard from `start` up to `end`, as when a radio's link is down.
+// Like sound, it has to be in order and not ahead of the clock, and a sync makes it safe.
+pub fn Recorder.report_missed(edit self, id: ChannelId, start: Tick, end: Tick) fails Problem {
+  claim succeeds
+    == (not old @volume.has_failed
+      and (old @channels).get(id.number) is some(channel)
+      and channel.timeline.end <= start <= end <= old @volume.now)
+
+  claim if succeeds and start < end {
+    @has_only_missed(old self, id.number, Span { start, end })
+  } else {
+    identical(self, old self)
+  }
+
+  @check_health()
+  position = @position_of(id)
+  if end < start { fail Problem.backward }
+  if start < @channels[position].timeline.end { fail Problem.out_of_order }
+  if end > @volume.now { fail Problem.in_the_future }
+  if Span.of(start, end) is some(span) { @note_missed(position, span) }
+}
+
+fn Recorder.note_missed(edit self, position: Size, span: Span) {
+  proved require position < @channels.size and not @volume.has_failed
+  claim @has_only_missed(old self, position, span)
+
+  @channels[position].note_missed(@volume, span)
+  proof slots.keeping_segments(@volume, old @channels, @channels, @free_slots)
+}
+
 // Returns what was on a channel from `start` up to `end`, as pieces that cover that time in order.
 // Neighboring pieces are never of the same kind. It makes at most two reads for each block of
 // index, and a segment has one of those for each blockful of bursts.
@@ -594,6 +624,17 @@ spec fn Recorder.accepts(self, id: ChannelId, at: Tick, size: Int) -> Bool {
     and size % channel.frame_size == 0
     and at >= channel.timeline.end
     and at + size / channel.frame_size <= @volume.now
+}
+
+// Whether the only change is that this channel has missed the span.
+spec fn Recorder.has_only_missed(self, before: Recorder, position: Int, span: Span) -> Bool {
+  identical(@volume, before.volume)
+    and (@incident_table, @free_slots) == (before.incident_table, before.free_slots)
+    and @channels.size == before.channels.size
+    and every i, channel in @channels {
+      was = before.channels[i]
+      if i == position { channel.has_noted(was, @volume, span) } else { identical(channel, was) }
+    }
 }
 
 // Whether this time is between the channel's start and the clock.

@@ -5,6 +5,7 @@
 import ../disk { BlockDevice }
 import ./directory { Boundary, are_valid, is_valid, read_index }
 import ./index { Index, max_runs }
+import ./missed { Missed, max_stretches }
 import ./problem { Problem }
 import ./segment { FrameSize, OpenSegment }
 import ./slots
@@ -22,6 +23,7 @@ pub type Channel {
   // The clock when the channel was added.
   pub readonly start: Tick,
   pub timeline: Timeline,
+  pub readonly missed: Missed = Missed.new(),
 
   // The channel's recording reached at least this far, even if no segment is left to show it.
   recycled_until: Tick,
@@ -36,6 +38,7 @@ pub spec fn Channel.fits(self, volume: Volume) -> Bool {
   @record_fits(volume)
     and @recycled_until <= @timeline.end <= volume.now
     and are_valid(@directories, volume.geometry)
+    and @missed.stretches.size <= max_stretches(volume.payload_limit())
     and (every segment: Segment {
       if @timeline.has(segment) { segment.slot < volume.geometry.segment_count }
     })
@@ -121,6 +124,7 @@ fn Channel.encode(self) -> List<u8> {
 pub spec fn Channel.is_decoded(self, volume: Volume) -> Bool {
   @record_fits(volume)
     and @open is none
+    and @missed.stretches.is_empty()
     and @timeline.end == @start
     and @timeline.segment_count() == 0
     and every segment: Segment { not @timeline.has(segment) }
@@ -244,6 +248,25 @@ pub fn sync_all(edit volume: Volume, edit channels: [Channel]) {
 
   volume.write_clock()
   volume.sync()
+}
+
+// It does nothing on a disk in an older format, which has nowhere to save it.
+pub fn Channel.note_missed(edit self, volume: Volume, span: Span) {
+  proved require @fits(volume)
+  claim @fits(volume) and @has_noted(old self, volume, span)
+
+  if not volume.geometry.keeps_missed_time { return }
+  @missed.note(span, @timeline, max_stretches(volume.payload_limit()))
+}
+
+// Whether the only change is that it has missed this span, if the disk keeps missed time.
+pub spec fn Channel.has_noted(self, before: Channel, volume: Volume, span: Span) -> Bool {
+  identical(self, Channel { ..before, missed: @missed })
+    and if volume.geometry.keeps_missed_time {
+      @missed.has_noted(before.missed, span, @timeline, (volume.geometry.block_size - 16) / 16)
+    } else {
+      identical(@missed, before.missed)
+    }
 }
 
 pub fn Channel.frames_per_segment(self, volume: Volume) -> Size {

@@ -6,9 +6,16 @@
 import ./time { Span, Tick }
 import ./timeline { Timeline }
 
+const stretch_size = 16
+
 pub type Missed { pub readonly stretches: List<Span> = [] }
   // They're in order, and never touch.
   claim are_apart(@stretches)
+
+pub fn Missed.new() -> Missed { Missed {} }
+
+// How many stretches fit in a record of this many bytes.
+pub fn max_stretches(size: Size) -> Size { size / stretch_size }
 
 // Adds a stretch. If that makes more than `limit` that count, two of them are joined.
 pub fn Missed.note(edit self, span: Span, timeline: Timeline, limit: Size) {

@@ -7,7 +7,7 @@ fn noted(
   limit: Size,
   timeline: Timeline = Timeline.new(0, 0),
 ) -> List<Span> {
-  var missed = Missed {}
+  var missed = Missed.new()
   for span in spans(pairs) { missed.note(span, timeline, limit) }
   missed.stretches
 }

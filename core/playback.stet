@@ -1,4 +1,4 @@
-// Turns a channel's segments back into sound, silence and recycled time.
+// Turns a channel's segments back into sound, silence, missed time and recycled time.
 
 import ../disk { BlockDevice }
 import ./channel { Channel }
@@ -10,7 +10,7 @@ import ./time { Span, Tick }
 import ./timeline { Segment }
 import ./volume { Volume }
 
-pub type Content = sound(List<u8>) | silence | recycled
+pub type Content = sound(List<u8>) | silence | missed | recycled
 pub data Piece { span: Span, content: Content }
 
 // Plays the start of `wanted`, as far as one index or one gap between segments goes, and returns
@@ -44,7 +44,7 @@ pub fn play_some(volume: Volume, channel: Channel, wanted: Span, edit pieces: Li
       span.end
     }
     :after_last_sound => {
-      add_piece(edit pieces, wanted, :silence)
+      add_pause(edit pieces, channel, wanted)
       wanted.end
     }
   }
@@ -125,7 +125,7 @@ fn play_runs(
 
   frame_size = channel.frame_size
   runs = index.runs_during(span)
-  first = runs.first() else return add_piece(edit pieces, span, :silence)
+  first = runs.first() else return add_pause(edit pieces, channel, span)
   last = runs[runs.size - 1]
   first_frame = first.offset + (max(span.start, first.span.start) - first.span.start)
   end_frame = last.offset + (min(span.end, last.span.end) - last.span.start)
@@ -159,7 +159,7 @@ fn play_runs(
     heard = Span { start: max(at, run.span.start), end: min(span.end, run.span.end) }
     if at < heard.start {
       prove every other in index.runs { other.span.end <= at or other.span.start >= heard.start }
-      add_piece(edit pieces, Span { start: at, end: heard.start }, :silence)
+      add_pause(edit pieces, channel, Span { start: at, end: heard.start })
     }
 
     size = heard.ticks() * frame_size
@@ -181,7 +181,7 @@ fn play_runs(
 
   if at < span.end {
     prove every other in index.runs { other.span.end <= at or other.span.start >= span.end }
-    add_piece(edit pieces, Span { start: at, end: span.end }, :silence)
+    add_pause(edit pieces, channel, Span { start: at, end: span.end })
   }
 }
 
@@ -199,7 +199,40 @@ inline fn read_sound(
   read_saved_sound(volume, segment.slot, start, end)
 }
 
-// Only sound needs joining. An index ends with sound, and a gap ends at a segment or at silence.
+// Time with no sound is missed where the channel has a stretch, and is silence elsewhere.
+fn add_pause(edit pieces: List<Piece>, channel: Channel, span: Span) {
+  proved require reach(pieces, span.start)
+  spec is_kept = every tick in span.start..span.end { not channel.timeline.is_recycled(tick) }
+  claim extends(pieces, old pieces, span.start, span.end) and reach(pieces, span.end)
+  claim if is_kept and are_labeled(old pieces, channel) { are_labeled(pieces, channel) }
+  claim every tape: Tape {
+    if tape.plays_as(old pieces, channel.frame_size) and tape.is_quiet(span) {
+      tape.plays_as(pieces, channel.frame_size)
+    }
+  }
+
+  stretches = channel.missed.during(span)
+  var at = span.start
+  for done, stretch in stretches {
+    invariant at == if done == 0 { span.start } else { min(span.end, stretches[done - 1].end) }
+    invariant extends(pieces, old pieces, span.start, at) and reach(pieces, at)
+    invariant if is_kept and are_labeled(old pieces, channel) { are_labeled(pieces, channel) }
+    invariant every tape: Tape {
+      if tape.plays_as(old pieces, channel.frame_size) and tape.is_quiet(span) {
+        tape.plays_as(pieces, channel.frame_size)
+      }
+    }
+
+    part = Span { start: max(at, stretch.start), end: min(span.end, stretch.end) }
+    if Span.of(at, part.start) is some(quiet) { add_piece(edit pieces, quiet, :silence) }
+    add_piece(edit pieces, part, :missed)
+    at = part.end
+  }
+
+  if Span.of(at, span.end) is some(quiet) { add_piece(edit pieces, quiet, :silence) }
+}
+
+// Only sound needs joining. An index ends with sound, and a gap ends at a segment or at a pause.
 fn add_piece(edit pieces: List<Piece>, span: Span, take content: Content) {
   proved require reach(pieces, span.start)
   claim extends(pieces, old pieces, span.start, span.end) and reach(pieces, span.end)
@@ -259,10 +292,14 @@ pub spec fn are_labeled(pieces: [Piece], channel: Channel) -> Bool {
   every piece in pieces { is_labeled(piece, channel) }
 }
 
-// Whether it's :recycled just if each of its ticks is, and any sound has a frame for each tick.
+// Whether it's :recycled just if each of its ticks is, a pause is :missed just if each of its ticks
+// is in a stretch, and any sound has a frame for each tick.
 pub spec fn is_labeled(piece: Piece, channel: Channel) -> Bool {
   (every tick in piece.span.start..piece.span.end {
     channel.timeline.is_recycled(tick) == (piece.content is :recycled)
+      and if piece.content is :silence | :missed {
+        channel.missed.has(tick) == (piece.content is :missed)
+      }
   }) and if piece.content is :sound(bytes) { bytes.size == piece.span.ticks() * channel.frame_size }
 }
 

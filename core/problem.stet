@@ -21,6 +21,7 @@ pub type Problem =
   | partial_frame
   | out_of_order
   | in_the_future
+  | backward
   | full
   | not_recorded
 
@@ -45,8 +46,9 @@ pub Problem is Shown {
       :no_such_incident => "no incident has that name"
       :clock_went_back => "the clock can't go back"
       :partial_frame => "the sound isn't a whole number of frames"
-      :out_of_order => "the sound starts before the channel's recording ends"
-      :in_the_future => "the sound ends after the recorder's clock"
+      :out_of_order => "the sound or the report starts before the channel's recording ends"
+      :in_the_future => "the sound or the report ends after the recorder's clock"
+      :backward => "the report ends before it starts"
       :full => "the disk is full of incidents and guaranteed history"
       :not_recorded => "that isn't a stretch of time between the channel's start and the clock"
     }

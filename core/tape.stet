@@ -4,6 +4,7 @@ import ./channel { Channel }
 import ./index { Index, Run }
 import ./playback { Piece }
 import ./segment { read_saved_sound }
+import ./time { Span }
 
 pub spec data Tape {
   // The ticks that had sound. The frame for each is at `tick * frame_size` in `frames`.
@@ -53,16 +54,20 @@ pub spec fn Tape.is_packed(self, run: Run, sound: [u8], frame_size: Int) -> Bool
     and appears_at(@frames, sound[start..end], run.span.start * frame_size)
 }
 
+pub spec fn Tape.is_quiet(self, span: Span) -> Bool {
+  every tick in span.start..span.end { not @heard.has(tick) }
+}
+
 pub spec fn Tape.plays_as(self, pieces: [Piece], frame_size: Int) -> Bool {
   every piece in pieces { @has_piece(piece, frame_size) }
 }
 
-// Whether silence has no tick that was heard, and sound has the frames that were heard at its
-// ticks.
+// Whether silence and missed time have no tick that was heard, and sound has the frames that were
+// heard at its ticks.
 pub spec fn Tape.has_piece(self, piece: Piece, frame_size: Int) -> Bool {
   match piece.content {
     :recycled => true
-    :silence => every tick in piece.span.start..piece.span.end { not @heard.has(tick) }
+    :silence | :missed => @is_quiet(piece.span)
     :sound(bytes) => (every tick in piece.span.start..piece.span.end { @heard.has(tick) })
       and bytes.size == piece.span.ticks() * frame_size
       and appears_at(@frames, bytes, piece.span.start * frame_size)

@@ -11,6 +11,8 @@ pub fn Span.ticks(self) -> Tick { @end - @start }
 pub fn Span.overlaps(self, other: Span) -> Bool { @start < other.end and other.start < @end }
 
 // Returns none if there's no time between them.
-pub fn Span.of(start: Tick, end: Tick) -> Span? { if start < end { Span { start, end } } else { none } }
+pub fn Span.of(start: Tick, end: Tick) -> Span? {
+  if start < end { Span { start, end } } else { none }
+}
 
 pub spec fn Span.has(self, tick: Int) -> Bool { @start <= tick < @end }

@@ -58,6 +58,7 @@ fn describe(content: Content) -> Text {
   match content {
     :sound(bytes) => "{bytes.size} bytes of sound"
     :silence => "silence"
+    :missed => "missed"
     :recycled => "recycled"
   }
 }

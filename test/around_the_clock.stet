@@ -58,6 +58,7 @@ fn check_moment(recorder: Recorder, channel: Int, id: ChannelId, moment: Int) {
   is_right = match recorder.seek(id, moment) {
     :sound(bytes) => is_talking(channel, moment) and bytes == [level(channel, moment)]
     :silence => not is_talking(channel, moment)
+    :missed => false
     :recycled => moment < recorder.now() - history and not is_in_incident(moment)
   }
 

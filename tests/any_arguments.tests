@@ -10,6 +10,7 @@ type Call =
   | add_channel((Text, Tick, FrameSize))
   | channel_info(ChannelId)
   | write((ChannelId, Tick, List<u8>))
+  | report_missed((ChannelId, Tick, Tick))
   | play((ChannelId, Tick, Tick))
   | seek((ChannelId, Tick))
   | mark_incident((Text, Tick, Tick, List<ChannelId>))
@@ -34,6 +35,7 @@ fn make(edit recorder: Recorder, call: Call) {
     :add_channel((name, history, frame_size)) => _ = recorder.add_channel(name, history, frame_size)
     :channel_info(id) => _ = recorder.channel_info(id)
     :write((id, at, bytes)) => recorder.write(id, at, bytes)
+    :report_missed((id, start, end)) => recorder.report_missed(id, start, end)
     :play((id, start, end)) => _ = recorder.play(id, start, end)
     :seek((id, moment)) => _ = recorder.seek(id, moment)
     :mark_incident((name, start, end, ids)) => _ = recorder.mark_incident(name, start, end, ids)

@@ -21,6 +21,10 @@ pub fn silence(start: Tick, end: Tick) -> Piece {
   Piece { span: Span { start, end }, content: :silence }
 }
 
+pub fn missed(start: Tick, end: Tick) -> Piece {
+  Piece { span: Span { start, end }, content: :missed }
+}
+
 pub fn recycled(start: Tick, end: Tick) -> Piece {
   Piece { span: Span { start, end }, content: :recycled }
 }

@@ -170,6 +170,7 @@ fn kind(content: Content) -> Str {
   match content {
     :sound(_) => "sound"
     :silence => "silence"
+    :missed => "missed"
     :recycled => "recycled"
   }
 }

@@ -1,0 +1,66 @@
+// Time when the recorder can't vouch that a channel was quiet.
+
+import recorder { ChannelId, Piece, Recorder, Tick }
+import ../disk { BlockDevice }
+import ./helpers { missed, radio_disk, radio_frames, recycled, silence, sound }
+
+const always = 1 << 62
+
+with BlockDevice = radio_disk()
+
+// Returns the recorder, tower and guard.
+fn new_tower(tower_history: Tick = always) -> (Recorder, ChannelId, ChannelId) {
+  var recorder = Recorder.format()
+  tower = recorder.add_channel("tower", tower_history, frame_size: 20)
+  guard = recorder.add_channel("guard", always, frame_size: 20)
+  (recorder, tower, guard)
+}
+
+fn talk(edit recorder: Recorder, radio: ChannelId, start: Tick, end: Tick) {
+  recorder.write(radio, start, radio_frames(start, end))
+}
+
+fn speech(start: Tick, end: Tick) -> Piece { sound(start, radio_frames(start, end), 20) }
+
+test "reported time plays as missed, until it's recycled as silence would be" {
+  var (recorder, tower, _) = new_tower(0)
+  recorder.advance_to(100_000)
+  recorder.report_missed(tower, 100, 200)
+  recorder.report_missed(tower, 200, 250)
+  talk(edit recorder, tower, 300, 51_908)
+  expect recorder.report_missed(tower, 51_907, 52_000) fails :out_of_order
+  expect recorder.report_missed(tower, 99_000, 100_001) fails :in_the_future
+  expect recorder.play(tower, 0, 300) == [silence(0, 100), missed(100, 250), silence(250, 300)]
+
+  talk(edit recorder, tower, 51_908, 51_909)
+  expect recorder.play(tower, 0, 100_000)
+    == [recycled(0, 13_202), speech(13_202, 51_909), silence(51_909, 100_000)]
+}
+
+test "an empty report does nothing, a backward one fails, and a full disk stops neither" {
+  var (recorder, tower, guard) = new_tower()
+  recorder.advance_to(60_000)
+  talk(edit recorder, tower, 0, 51_608)
+  recorder.report_missed(guard, 10, 10)
+  expect recorder.report_missed(guard, 21, 20) fails :backward
+  recorder.report_missed(guard, 59_000, 60_000)
+  expect recorder.play(guard, 0, 60_000) == [silence(0, 59_000), missed(59_000, 60_000)]
+}
+
+test "sound that's written over missed time plays as sound" {
+  var (recorder, tower, _) = new_tower()
+  recorder.advance_to(100)
+  recorder.report_missed(tower, 10, 50)
+  expect recorder.channel_info(tower).end == 0
+
+  talk(edit recorder, tower, 5, 20)
+  talk(edit recorder, tower, 30, 40)
+  expect recorder.play(tower, 0, 100) == [
+    silence(0, 5),
+    speech(5, 20),
+    missed(20, 30),
+    speech(30, 40),
+    missed(40, 50),
+    silence(50, 100),
+  ]
+}
