@@ -75,6 +75,7 @@ And these follow from how the package works:
 - A channel can't be removed, and its history can't be changed.
 - An incident covers the channels that it named, and not any that are added later. If it's marked
   after part of it was recycled, the rest is kept, and the caller is told.
+- If a damaged index hides whether missed time was filled, a mark is still taken, as partly missed.
 - Marking an incident syncs the recorder. Adding a channel or releasing an incident doesn't.
 - Two channels can't share a name, and nor can two incidents. A name has to fit in its block.
 - After the disk fails a write or a sync, recording, playback and every change to the disk fail with

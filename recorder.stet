@@ -12,6 +12,7 @@ import ./core/channel { Channel, all_fit, sync_all }
 import ./core/geometry
 import ./core/incident { SavedIncident, check_name, holds_match, is_rising, is_valid_table }
 import ./core/mount
+import ./core/pauses
 import ./core/playback
 import ./core/problem
 import ./core/recycling { Demand, Victim, keeps_protected }
@@ -47,8 +48,9 @@ pub data ChannelInfo {
 
 pub data Incident { name: Text, span: Span, channels: List<ChannelId> }
 
-// Whether an incident was marked in time to keep all of it.
-pub type Marked = whole | partly_recycled
+// Whether the recorder has all of an incident so far. One that's partly recycled may be partly
+// missed too.
+pub type Marked = whole | partly_missed | partly_recycled
 
 // What one channel carried during an incident.
 pub data Track { channel: ChannelId, pieces: List<Piece> }
@@ -444,6 +446,24 @@ pub fn Recorder.seek(self, id: ChannelId, moment: Tick) -> Content fails Problem
   pieces.remove(0).content
 }
 
+// Returns the spans of the pieces that `play` would call missed. It reads indexes, but no sound.
+pub fn Recorder.missed(self, id: ChannelId, start: Tick, end: Tick) -> List<Span> fails Problem
+    uses BlockDevice {
+  claim BlockDevice.write never called and segment.read_saved_sound never called
+  claim if @can_play(id, start, end) {
+    succeeds or fails :disk_failed or fails :damaged(_)
+  } else {
+    fails
+  }
+
+  @check_health()
+  channel = @channels[@position_of(id)]
+  if not channel.start <= start <= end <= @volume.now { fail Problem.not_recorded }
+
+  span = Span.of(start, end) else return []
+  pauses.missed_during(@volume, channel, span)
+}
+
 // Keeps the time from `start` up to `end` on these channels, until the incident is released. It may
 // end in the future, and overlap others. If some of it's already gone, the rest is still kept.
 pub fn Recorder.mark_incident(
@@ -469,7 +489,7 @@ pub fn Recorder.mark_incident(
     }
   }
 
-  // It's :whole exactly if none of it has been recycled.
+  // It's :partly_recycled exactly if some of it has been recycled.
   claim if succeeds {
     (result is :partly_recycled) == any id in channels {
       channel = @channels[id.number]
@@ -504,6 +524,9 @@ pub fn Recorder.mark_incident(
     channels: numbers_of(channels),
   }
 
+  // This may read the disk, so it comes before anything changes.
+  is_missed = @has_missed_any(channels, incident.span)
+
   // The sound goes first, so that a saved incident never lacks what had been recorded of it.
   @sync()
   incident.save(edit @volume)
@@ -513,7 +536,22 @@ pub fn Recorder.mark_incident(
   prove @incident_table == (old @incident_table).with_item_at(number, @incident_table[number])
 
   is_late = channels.any(id => @channels[id.number].has_recycled_any(@volume, incident.span))
-  if is_late { :partly_recycled } else { :whole }
+  if is_late { :partly_recycled } else if is_missed { :partly_missed } else { :whole }
+}
+
+// A damaged index mustn't stop a mark. It's only read for time in a stretch, and then nothing shows
+// that the time was filled.
+fn Recorder.has_missed_any(self, ids: [ChannelId], span: Span) -> Bool {
+  proved require not @volume.has_failed and every id in ids { id.number < @channels.size }
+  claim succeeds or fails :disk_failed
+
+  for id in ids {
+    if (pauses.has_missed_any(@volume, @channels[id.number], span) catch :damaged(_) { true }) {
+      return true
+    }
+  }
+
+  false
 }
 
 fn numbers_of(ids: [ChannelId]) -> List<u32> {

@@ -223,7 +223,7 @@ fn add_pause(edit pieces: List<Piece>, channel: Channel, span: Span) {
       }
     }
 
-    part = Span { start: max(at, stretch.start), end: min(span.end, stretch.end) }
+    part = stretch.within(span)
     if Span.of(at, part.start) is some(quiet) { add_piece(edit pieces, quiet, :silence) }
     add_piece(edit pieces, part, :missed)
     at = part.end

@@ -15,4 +15,11 @@ pub fn Span.of(start: Tick, end: Tick) -> Span? {
   if start < end { Span { start, end } } else { none }
 }
 
+// The part of it that's in the other.
+pub fn Span.within(self, other: Span) -> Span {
+  proved require @overlaps(other)
+
+  Span { start: max(@start, other.start), end: min(@end, other.end) }
+}
+
 pub spec fn Span.has(self, tick: Int) -> Bool { @start <= tick < @end }

@@ -13,6 +13,7 @@ type Call =
   | report_missed((ChannelId, Tick, Tick))
   | play((ChannelId, Tick, Tick))
   | seek((ChannelId, Tick))
+  | missed((ChannelId, Tick, Tick))
   | mark_incident((Text, Tick, Tick, List<ChannelId>))
   | play_incident(Text)
   | release_incident(Text)
@@ -38,6 +39,7 @@ fn make(edit recorder: Recorder, call: Call) {
     :report_missed((id, start, end)) => recorder.report_missed(id, start, end)
     :play((id, start, end)) => _ = recorder.play(id, start, end)
     :seek((id, moment)) => _ = recorder.seek(id, moment)
+    :missed((id, start, end)) => _ = recorder.missed(id, start, end)
     :mark_incident((name, start, end, ids)) => _ = recorder.mark_incident(name, start, end, ids)
     :play_incident(name) => _ = recorder.play_incident(name)
     :release_incident(name) => recorder.release_incident(name)
@@ -57,13 +59,15 @@ test "no call panics or blames a good disk, whatever its arguments" (calls: List
   expect Recorder.mount().incidents() == recorder.incidents()
 }
 
-test "just the time from a channel's start to the clock can be played" {
+test "just the time from a channel's start to the clock can be played or listed" {
   recorder = used_recorder()
   edges = [0, 1, 2, 3, 499, 500, 501, 1 << 62]
   (tower, start, end) = (recorder.channel_ids()[0], each(edges), each(edges))
   if 2 <= start <= end <= 500 {
     expect recorder.play(tower, start, end).sum(piece => piece.span.ticks()) == end - start
+    expect recorder.missed(tower, start, end).is_empty()
   } else {
     expect recorder.play(tower, start, end) fails :not_recorded
+    expect recorder.missed(tower, start, end) fails :not_recorded
   }
 }

@@ -1,6 +1,6 @@
 // Time when the recorder can't vouch that a channel was quiet.
 
-import recorder { ChannelId, Piece, Recorder, Tick }
+import recorder { ChannelId, Piece, Recorder, Span, Tick }
 import ../disk { BlockDevice }
 import ./helpers { missed, radio_disk, radio_frames, recycled, silence, sound }
 
@@ -22,6 +22,11 @@ fn talk(edit recorder: Recorder, radio: ChannelId, start: Tick, end: Tick) {
 
 fn speech(start: Tick, end: Tick) -> Piece { sound(start, radio_frames(start, end), 20) }
 
+fn listed(recorder: Recorder, radio: ChannelId) -> List<(Tick, Tick)> {
+  recorder.missed(radio, recorder.channel_info(radio).start, recorder.now())
+    .map(span => (span.start, span.end))
+}
+
 test "reported time plays as missed, until it's recycled as silence would be" {
   var (recorder, tower, _) = new_tower(0)
   recorder.advance_to(100_000)
@@ -31,10 +36,12 @@ test "reported time plays as missed, until it's recycled as silence would be" {
   expect recorder.report_missed(tower, 51_907, 52_000) fails :out_of_order
   expect recorder.report_missed(tower, 99_000, 100_001) fails :in_the_future
   expect recorder.play(tower, 0, 300) == [silence(0, 100), missed(100, 250), silence(250, 300)]
+  expect listed(recorder, tower) == [(100, 250)]
 
   talk(edit recorder, tower, 51_908, 51_909)
   expect recorder.play(tower, 0, 100_000)
     == [recycled(0, 13_202), speech(13_202, 51_909), silence(51_909, 100_000)]
+  expect listed(recorder, tower).is_empty()
 }
 
 test "an empty report does nothing, a backward one fails, and a full disk stops neither" {
@@ -63,4 +70,47 @@ test "sound that's written over missed time plays as sound" {
     missed(40, 50),
     silence(50, 100),
   ]
+}
+
+test "the list is cut to the time that's asked for, and reads no sound" {
+  var (recorder, tower, _) = new_tower()
+  recorder.advance_to(60_000)
+  recorder.report_missed(tower, 0, 60_000)
+  talk(edit recorder, tower, 100, 51_708)
+
+  // Three of the four segments are closed.
+  before = BlockDevice.counts.reads
+  expect recorder.missed(tower, 50, 52_000)
+    == [Span { start: 50, end: 100 }, Span { start: 51_708, end: 52_000 }]
+  expect BlockDevice.counts.reads - before == 3
+}
+
+test "a mark is partly missed just if some of its time so far plays that way" {
+  var (recorder, tower, guard) = new_tower()
+  recorder.advance_to(30_000)
+  recorder.report_missed(guard, 100, 29_000)
+  talk(edit recorder, guard, 200, 28_000)
+
+  expect recorder.mark_incident("first tick", 0, 101, [tower, guard]) == :partly_missed
+  expect recorder.mark_incident("last tick", 28_999, 99_000, [guard]) == :partly_missed
+  expect recorder.mark_incident("after the sound", 200, 28_001, [guard]) == :partly_missed
+  expect recorder.mark_incident("before", 0, 100, [guard]) == :whole
+  expect recorder.mark_incident("filled", 200, 28_000, [guard]) == :whole
+  expect recorder.mark_incident("after", 29_000, 99_000, [guard]) == :whole
+  expect recorder.mark_incident("elsewhere", 0, 99_000, [tower]) == :whole
+  expect recorder.play_incident("first tick")[1].pieces == [silence(0, 100), missed(100, 101)]
+}
+
+test "a damaged index doesn't stop a mark, and a failed read leaves it unmarked" {
+  var (recorder, tower, _) = new_tower()
+  recorder.advance_to(30_000)
+  recorder.report_missed(tower, 0, 30_000)
+  talk(edit recorder, tower, 100, 20_000)
+
+  BlockDevice.read.answer_next(:failed)
+  expect recorder.mark_incident("drill", 100, 200, [tower]) fails :disk_failed
+  expect recorder.incidents().is_empty()
+
+  BlockDevice.damage(1281 * 4096 + 30, 1)
+  expect recorder.mark_incident("drill", 100, 200, [tower]) == :partly_missed
 }

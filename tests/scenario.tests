@@ -140,7 +140,8 @@ pub fn Setup.is_protected(self, holds: Map<Text, Hold>, now: Int, channel: Int, 
     or holds.any((_, hold) => hold.channels.has(channel) and hold.start <= tick < hold.end)
 }
 
-// Plays a channel, checks that the pieces fit together, and returns what each tick had.
+// Plays a channel, checks that the pieces fit together and that its list of missed time agrees, and
+// returns what each tick had.
 pub fn Setup.play_ticks(
   self,
   recorder: Recorder,
@@ -148,7 +149,11 @@ pub fn Setup.play_ticks(
   start: Int,
   end: Int,
 ) -> List<Content> {
-  pieces = recorder.play(recorder.channel_ids()[channel], @epoch + start, @epoch + end)
+  id = recorder.channel_ids()[channel]
+  pieces = recorder.play(id, @epoch + start, @epoch + end)
+  expect recorder.missed(id, @epoch + start, @epoch + end)
+    == pieces.filter(piece => piece.content is :missed).map(piece => piece.span)
+
   var ticks = List<Content>()
   for position, piece in pieces {
     expect piece.span.start == @epoch + start + ticks.size

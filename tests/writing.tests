@@ -110,6 +110,7 @@ test "after a failed write or sync, every call that uses the disk needs a mount"
   expect recorder.report_missed(tower, 5, 10) fails :needs_mount
   expect recorder.play(tower, 0, 10) fails :needs_mount
   expect recorder.seek(tower, 0) fails :needs_mount
+  expect recorder.missed(tower, 0, 10) fails :needs_mount
   expect recorder.mark_incident("late", 0, 5, [tower]) fails :needs_mount
   expect recorder.play_incident("drill") fails :needs_mount
   expect recorder.release_incident("drill") fails :needs_mount
