@@ -356,6 +356,8 @@ pub fn Channel.append(
     fails :disk_failed and volume.has_failed
   }
 
+  claim if succeeds { @missed.has_filled(old @missed, span) }
+
   // It only writes to its open segment, and to slots that were free.
   claim before BlockDevice.write(block, bytes) {
     not (old volume.geometry).touches_incidents(block, bytes.size) and every slot: Size {
@@ -388,6 +390,8 @@ pub fn Channel.append(
     rest = sound[(at - span.start) * @frame_size..]
     at = @append_some(edit volume, edit free_slots, Span { start: at, end: span.end }, rest)
   }
+
+  @missed.fill(span)
 }
 
 // Appends as much as one segment takes, and returns where it stopped.

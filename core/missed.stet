@@ -8,7 +8,12 @@ import ./timeline { Timeline }
 
 const stretch_size = 16
 
-pub type Missed { pub readonly stretches: List<Span> = [] }
+pub type Missed {
+  pub readonly stretches: List<Span> = [],
+
+  // The latest unbroken sound since the mount, however many writes it took.
+  pub readonly burst: Span? = none,
+}
   // They're in order, and never touch.
   claim are_apart(@stretches)
 
@@ -91,6 +96,26 @@ fn Missed.gap_to_close(self, timeline: Timeline) -> Span {
   gaps.min_by(gap => (timeline.holds.any(hold => hold.overlaps(gap)), gap.ticks())) else never
 }
 
+// Takes new sound off the ends of the stretches, so that one that's wholly filled is dropped. Sound
+// in the middle of one leaves it as it is, since splitting it could force others to be joined.
+pub fn Missed.fill(edit self, span: Span) {
+  claim @stretches.size <= old @stretches.size
+  claim @has_filled(old self, span)
+
+  start = if @burst is some(last) and last.end == span.start { last.start } else { span.start }
+  burst = Span { start, end: span.end }
+  @burst = burst
+  if (@stretches.last()?.end else 0) <= span.start { return }
+
+  @stretches = @stretches.filter_map(stretch => unfilled_part(stretch, burst))
+}
+
+fn unfilled_part(stretch: Span, sound: Span) -> Span? {
+  if sound.start <= stretch.start { return Span.of(max(stretch.start, sound.end), stretch.end) }
+  if sound.end >= stretch.end { return Span.of(stretch.start, min(stretch.end, sound.start)) }
+  stretch
+}
+
 // The stretches that share a tick with the span.
 pub fn Missed.during(self, span: Span) -> [Span] {
   claim are_apart(result)
@@ -122,6 +147,19 @@ pub spec fn Missed.has_noted(
     } else {
       not @has(tick) or before.stretches.size >= limit
     }
+  }
+}
+
+// Whether it has gained no time, and has only lost time in the burst that ends with this sound.
+pub spec fn Missed.has_filled(self, before: Missed, sound: Span) -> Bool {
+  start = if before.burst is some(last) and last.end == sound.start {
+    last.start
+  } else {
+    sound.start
+  }
+
+  (@burst is some(burst) and burst.start == start and burst.end == sound.end) and every tick: Int {
+    @has(tick) == before.has(tick) or (before.has(tick) and start <= tick < sound.end)
   }
 }
 

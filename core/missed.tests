@@ -43,3 +43,17 @@ test "a stretch that's wholly recycled doesn't count, and one that's partly recy
   expect noted([(0, 10), (15, 16), (18, 19)], 2, timeline) == spans([(15, 16), (18, 19)])
   expect noted([(0, 11), (15, 16), (18, 19)], 2, timeline) == spans([(10, 11), (15, 19)])
 }
+
+fn after_filling(sounds: [(Tick, Tick)]) -> List<Span> {
+  var missed = Missed.new()
+  for span in spans([(10, 20), (30, 40)]) { missed.note(span, Timeline.new(0, 0), 2) }
+  for span in spans(sounds) { missed.fill(span) }
+  missed.stretches
+}
+
+test "sound shortens a stretch at either end, and drops one that it fills" {
+  expect after_filling([(15, 35)]) == spans([(10, 15), (35, 40)])
+  expect after_filling([(10, 15), (15, 20)]) == spans([(30, 40)])
+  expect after_filling([(12, 13), (14, 17), (17, 20)]) == spans([(10, 14), (30, 40)])
+  expect after_filling([(0, 10), (20, 30), (31, 39)]) == spans([(10, 20), (30, 40)])
+}

@@ -114,3 +114,26 @@ test "a damaged index doesn't stop a mark, and a failed read leaves it unmarked"
   BlockDevice.damage(1281 * 4096 + 30, 1)
   expect recorder.mark_incident("drill", 100, 200, [tower]) == :partly_missed
 }
+
+test "stretches that were filled don't count toward the limit" {
+  var (recorder, tower, _) = new_tower()
+  recorder.advance_to(20_000)
+  for start in [0, 2] { recorder.report_missed(tower, start, start + 1) }
+  for start in 100..10_000 by 10 {
+    recorder.report_missed(tower, start, start + 2)
+    for tick in start..start + 2 { talk(edit recorder, tower, tick, tick + 1) }
+  }
+
+  expect listed(recorder, tower) == [(0, 1), (2, 3)]
+}
+
+test "a stretch that's filled with many bursts still counts as one" {
+  var (recorder, tower, _) = new_tower()
+  recorder.advance_to(20_000)
+  for (start, end) in [(0, 1), (2, 10_000)] { recorder.report_missed(tower, start, end) }
+  for tick in 100..10_000 by 10 { talk(edit recorder, tower, tick, tick + 1) }
+  recorder.report_missed(tower, 10_001, 10_002)
+
+  expect listed(recorder, tower).size == 993
+  expect recorder.seek(tower, each(1, 10_000)) == :silence
+}
