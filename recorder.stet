@@ -117,11 +117,13 @@ pub fn Recorder.mount() -> Recorder fails Problem uses BlockDevice {
   var channels = mount.load_channels(edit volume)
   free_slots = mount.load_segments(edit volume, edit channels)
   incident_table = mount.load_incidents(edit volume, edit channels)
+  mount.load_missed(edit volume, edit channels)
   Recorder { volume, channels, incident_table, free_slots }
 }
 
-// Makes all the sound so far, and the clock, safe from a power cut. Call it as often as you can't
-// afford to lose more, and before you drop the recorder. Other changes are safe once they return.
+// Makes the sound and the missed time so far, and the clock, safe from a power cut. Call it as
+// often as you can't afford to lose more, and before you drop the recorder. Other changes are safe
+// once they return.
 pub fn Recorder.sync(edit self) fails Problem uses BlockDevice {
   @check_health()
   sync_all(edit @volume, edit @channels)

@@ -38,7 +38,7 @@ pub spec fn Channel.fits(self, volume: Volume) -> Bool {
   @record_fits(volume)
     and @recycled_until <= @timeline.end <= volume.now
     and are_valid(@directories, volume.geometry)
-    and @missed.stretches.size <= max_stretches(volume.payload_limit())
+    and @missed.fits(volume)
     and (every segment: Segment {
       if @timeline.has(segment) { segment.slot < volume.geometry.segment_count }
     })
@@ -124,7 +124,7 @@ fn Channel.encode(self) -> List<u8> {
 pub spec fn Channel.is_decoded(self, volume: Volume) -> Bool {
   @record_fits(volume)
     and @open is none
-    and @missed.stretches.is_empty()
+    and @missed.fits(volume)
     and @timeline.end == @start
     and @timeline.segment_count() == 0
     and every segment: Segment { not @timeline.has(segment) }
@@ -228,13 +228,14 @@ pub fn Channel.saved_index(self, volume: Volume, segment: Segment, number: Size)
   fail Problem.damaged(block)
 }
 
-// Saves what every channel has recorded, and the clock.
+// Saves what every channel has recorded and missed, and the clock.
 pub fn sync_all(edit volume: Volume, edit channels: [Channel]) {
   proved require all_fit(channels, volume)
   claim if succeeds { all_fit(channels, volume) } else { fails :disk_failed and volume.has_failed }
   claim slots.used_count(channels) == slots.used_count(old channels)
   claim every position, channel in channels {
-    identical(channel.timeline, (old channels)[position].timeline)
+    was = (old channels)[position]
+    identical(channel.timeline, was.timeline) and channel.missed.stretches == was.missed.stretches
   }
 
   for channel in channels {
@@ -244,6 +245,12 @@ pub fn sync_all(edit volume: Volume, edit channels: [Channel]) {
   volume.sync()
   for edit channel in channels {
     if edit channel.open is some(open) { open.write_index(edit volume) }
+  }
+
+  // Sound that filled a stretch has to be safe before the stretch goes, or both could be lost.
+  if channels.any(channel => not channel.missed.is_saved) {
+    volume.sync()
+    for edit channel in channels { channel.missed.write(edit volume, channel.number) }
   }
 
   volume.write_clock()
@@ -261,7 +268,7 @@ pub fn Channel.note_missed(edit self, volume: Volume, span: Span) {
 
 // Whether the only change is that it has missed this span, if the disk keeps missed time.
 pub spec fn Channel.has_noted(self, before: Channel, volume: Volume, span: Span) -> Bool {
-  identical(self, Channel { ..before, missed: @missed })
+  @differs_only_in_missed(before)
     and if volume.geometry.keeps_missed_time {
       @missed.has_noted(before.missed, span, @timeline, (volume.geometry.block_size - 16) / 16)
     } else {
@@ -508,6 +515,10 @@ pub spec fn Channel.differs_only_in_holds(self, before: Channel) -> Bool {
   identical(self, Channel { ..before, timeline: @timeline })
     and @timeline.has_segments_of(before.timeline)
     and @timeline.history == before.timeline.history
+}
+
+pub spec fn Channel.differs_only_in_missed(self, before: Channel) -> Bool {
+  identical(self, Channel { ..before, missed: @missed })
 }
 
 pub spec fn holds_nothing(channels: [Channel]) -> Bool {

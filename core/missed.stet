@@ -2,9 +2,14 @@
 //
 // A stretch may have sound or recycled time inside it, which plays as it would anywhere else. So
 // this only says which of a channel's pauses are missed, and it can never hide sound.
+//
+// Each channel has a record of its stretches:
+//
+//     for each stretch, start: u64 | end: u64
 
 import ./time { Span, Tick }
 import ./timeline { Timeline }
+import ./volume { Volume }
 
 const stretch_size = 16
 
@@ -13,9 +18,16 @@ pub type Missed {
 
   // The latest unbroken sound since the mount, however many writes it took.
   pub readonly burst: Span? = none,
+  pub readonly is_saved: Bool = true,
 }
   // They're in order, and never touch.
   claim are_apart(@stretches)
+
+// Whether it can be saved on this disk.
+pub spec fn Missed.fits(self, volume: Volume) -> Bool {
+  @stretches.size <= max_stretches(volume.payload_limit())
+    and (volume.geometry.keeps_missed_time or (@stretches.is_empty() and @is_saved))
+}
 
 pub fn Missed.new() -> Missed { Missed {} }
 
@@ -28,6 +40,7 @@ pub fn Missed.note(edit self, span: Span, timeline: Timeline, limit: Size) {
   claim @stretches.size <= limit
   claim @has_noted(old self, span, timeline, limit)
 
+  @is_saved = false
   @add(span)
   if @stretches.size > limit { @drop_recycled(timeline) }
   if @stretches.size > limit { @add(@gap_to_close(timeline)) }
@@ -100,6 +113,7 @@ fn Missed.gap_to_close(self, timeline: Timeline) -> Span {
 // in the middle of one leaves it as it is, since splitting it could force others to be joined.
 pub fn Missed.fill(edit self, span: Span) {
   claim @stretches.size <= old @stretches.size
+  claim if (old @stretches).is_empty() { @is_saved == old @is_saved }
   claim @has_filled(old self, span)
 
   start = if @burst is some(last) and last.end == span.start { last.start } else { span.start }
@@ -107,7 +121,8 @@ pub fn Missed.fill(edit self, span: Span) {
   @burst = burst
   if (@stretches.last()?.end else 0) <= span.start { return }
 
-  @stretches = @stretches.filter_map(stretch => unfilled_part(stretch, burst))
+  unfilled = @stretches.filter_map(stretch => unfilled_part(stretch, burst))
+  if unfilled != @stretches { (@stretches, @is_saved) = (unfilled, false) }
 }
 
 fn unfilled_part(stretch: Span, sound: Span) -> Span? {
@@ -126,6 +141,63 @@ pub fn Missed.during(self, span: Span) -> [Span] {
 
   later = @stretches[@stretches.partition_point(stretch => stretch.end <= span.start)..]
   later[..later.partition_point(stretch => stretch.start < span.end)]
+}
+
+// Writes the record of the channel with this number, unless the disk has it already.
+pub fn Missed.write(edit self, edit volume: Volume, number: u32) {
+  proved require @fits(volume) and number < volume.geometry.layout.max_channels
+  claim @stretches == old @stretches and if succeeds { @is_saved }
+
+  if @is_saved { return }
+  volume.write_record(volume.geometry.missed_block(number), encode(@stretches))
+  @is_saved = true
+}
+
+fn encode(stretches: [Span]) -> List<u8> {
+  claim result.size == stretch_size * stretches.size
+  claim is_encoding(result, stretches)
+
+  var payload = List<u8>()
+  for done, stretch in stretches {
+    invariant is_encoding(payload, stretches[..done])
+
+    payload.put_le64(u64(stretch.start))
+    payload.put_le64(u64(stretch.end))
+  }
+
+  payload
+}
+
+// Returns none if the record makes no sense.
+pub fn decode(payload: [u8]) -> List<Span>? {
+  claim every saved: List<Span> {
+    if is_encoding(payload, saved) { result == saved }
+  }
+
+  if payload.size % stretch_size != 0 { return none }
+  var stretches = List<Span>()
+  for position in 0..payload.size / stretch_size {
+    invariant stretches.size == position and every saved: List<Span> {
+      if is_encoding(payload, saved) { stretches.is_prefix_of(saved) }
+    }
+
+    start = try Tick.of(payload.load_le64(stretch_size * position))
+    end = try Tick.of(payload.load_le64(stretch_size * position + 8))
+    stretches.push(try Span.of(start, end))
+  }
+
+  stretches
+}
+
+proof fn stretches_read_back(missed: Missed) {
+  claim decode(encode(missed.stretches)) == missed.stretches
+}
+
+spec fn is_encoding(payload: [u8], stretches: [Span]) -> Bool {
+  payload.size == stretch_size * stretches.size and every i, stretch in stretches {
+    payload.load_le64(stretch_size * i) == stretch.start
+      and payload.load_le64(stretch_size * i + 8) == stretch.end
+  }
 }
 
 pub spec fn Missed.has(self, tick: Int) -> Bool {

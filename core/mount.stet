@@ -4,6 +4,8 @@
 import ./channel { Channel, all_fit, holds_nothing }
 import ./directory { Boundary, Found }
 import ./incident { SavedIncident, holds_match, is_valid_table }
+import ./missed
+import ./pauses
 import ./problem { Problem }
 import ./slots
 import ./time { Span }
@@ -138,6 +140,43 @@ pub fn load_incidents(edit volume: Volume, edit channels: [Channel]) -> List<Sav
   }
 
   incidents
+}
+
+// Gives each channel the time that it had missed.
+pub fn load_missed(edit volume: Volume, edit channels: [Channel]) {
+  proved require all_fit(channels, volume)
+  proved require every channel in channels { slots.are_apart(channel.timeline, []) }
+  claim if succeeds {
+    all_fit(channels, volume) and differ_only_in_missed(channels, old channels)
+  }
+
+  for number in 0..volume.geometry.missed_blocks() {
+    invariant all_fit(channels, volume) and differ_only_in_missed(channels, old channels)
+
+    block = volume.geometry.missed_block(number)
+    stretches = missed.decode(volume.recover_record(block)) else fail Problem.damaged(block)
+    for stretch in stretches {
+      invariant all_fit(channels, volume) and differ_only_in_missed(channels, old channels)
+
+      edit channel = channels.get(number) else fail Problem.damaged(block)
+      if stretch.start < channel.start or stretch.end > volume.now { fail Problem.damaged(block) }
+      note_unfilled(volume, edit channel, stretch)
+    }
+  }
+}
+
+// Sound can reach the disk between syncs, so some may have filled the stretch since it was saved.
+fn note_unfilled(volume: Volume, edit channel: Channel, stretch: Span) {
+  proved require channel.fits(volume) and slots.are_apart(channel.timeline, [])
+  claim channel.fits(volume) and channel.differs_only_in_missed(old channel)
+
+  start = pauses.first_during(volume, channel, stretch) else return
+  channel.note_missed(volume, Span { start, end: stretch.end })
+}
+
+spec fn differ_only_in_missed(after: [Channel], before: [Channel]) -> Bool {
+  after.size == before.size
+    and every position, channel in after { channel.differs_only_in_missed(before[position]) }
 }
 
 spec fn are_decoded(channels: [Channel], volume: Volume) -> Bool {

@@ -5,8 +5,8 @@ import ../core/volume { Volume }
 import ../disk { BlockDevice, SimulatedDisk }
 import ./helpers { layout, tiny_disk, tone }
 
-// The superblock, two channels, an incident and three indexes are in these blocks.
-const records = [0, 1, 2, 4, 7, 10, 13]
+// The superblock, two channels, an incident, three indexes and missed time are in these blocks.
+const records = [0, 1, 2, 4, 7, 10, 13, 19]
 
 fn used_disk() -> SimulatedDisk {
   var disk = tiny_disk(4)
@@ -15,6 +15,7 @@ fn used_disk() -> SimulatedDisk {
     tower = recorder.add_channel("tower", 10)
     ground = recorder.add_channel("ground", 0, frame_size: 2)
     recorder.advance_to(500)
+    for at in [5, 150, 400] { recorder.report_missed(tower, at, at + 30) }
     for at in [10, 100, 200] { recorder.write(tower, at, tone(70)) }
     recorder.write(ground, 5, tone(10))
     _ = recorder.mark_incident("drill", 20, 30, [tower, ground])

@@ -11,6 +11,7 @@ fn used_disk(setup: Setup) -> SimulatedDisk {
   with BlockDevice = edit disk {
     var recorder = setup.new_recorder()
     recorder.advance_to(setup.epoch + 10)
+    recorder.report_missed(recorder.channel_ids()[0], setup.epoch + 1, setup.epoch + 8)
     setup.write(edit recorder, 0, 3, 4)
     _ = setup.mark(edit recorder, "0", Hold { start: 2, end: 5, channels: [0] })
   }
@@ -18,12 +19,13 @@ fn used_disk(setup: Setup) -> SimulatedDisk {
   disk
 }
 
-// The blocks of the superblock, the channels, the incidents and the indexes, whether or not they're
-// in use.
+// The blocks of the superblock, the channels, the incidents, the indexes and the missed time,
+// whether or not they're in use.
 fn record_blocks(setup: Setup) -> List<Int> {
   tables = 1 + Int(setup.layout.max_channels) + setup.layout.max_incidents
   List.filled_by(tables, block => block)
     + List.filled_by(setup.segment_count, slot => tables + slot * setup.layout.segment_blocks)
+    + List.filled_by(setup.layout.max_channels, number => setup.block_count() - 1 - number)
 }
 
 fn contents(recorder: Recorder) -> (List<Incident>, List<List<Piece>>) {

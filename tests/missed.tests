@@ -137,3 +137,58 @@ test "a stretch that's filled with many bursts still counts as one" {
   expect listed(recorder, tower).size == 993
   expect recorder.seek(tower, each(1, 10_000)) == :silence
 }
+
+test "past the limit, no reported tick is lost, and an incident's silence is spared" {
+  var (recorder, _, guard) = new_tower()
+  recorder.advance_to(100_000)
+  _ = recorder.mark_incident("quiet", 10, 11, [guard])
+  var given: List<(Tick, Tick)> = [(0, 10), (11, 20)]
+  for tick in 1000..31_000 by 3 { given.push((tick, tick + 1)) }
+  for done, (start, end) in given {
+    if done is 100 | 255 { expect listed(recorder, guard) == given[..done] }
+    recorder.report_missed(guard, start, end)
+  }
+
+  if each(false, true) {
+    recorder.sync()
+    recorder = Recorder.mount()
+  }
+
+  for (start, end) in given {
+    expect recorder.play(guard, start, end) == [missed(start, end)]
+  }
+
+  for (start, end) in [(10, 11), (20, 1000), (30_998, 100_000)] {
+    expect recorder.play(guard, start, end) == [silence(start, end)]
+  }
+
+  expect listed(recorder, guard).size == 255 and recorder.free_segments() == 4
+}
+
+test "missed time that's being filled is missed or sound, whenever the power fails" {
+  var (recorder, tower, _) = new_tower()
+  recorder.advance_to(1000)
+  recorder.report_missed(tower, 100, 200)
+  recorder.sync()
+  talk(edit recorder, tower, 100, 200)
+
+  BlockDevice.fail_after(each(0..6))
+  expect recorder.sync() fails :disk_failed
+  BlockDevice.cut_power(each(0..8))
+  pieces = Recorder.mount().play(tower, 100, 200)
+  expect pieces == [missed(100, 200)] or pieces == [speech(100, 200)]
+}
+
+test "a stretch doesn't count if the sound that filled it outlived a power cut without a sync" {
+  var (recorder, tower, _) = new_tower()
+  recorder.advance_to(50_000)
+  for tick in 0..510 by 2 { recorder.report_missed(tower, tick, tick + 1) }
+  recorder.sync()
+
+  // The first two segments close, and the first one's index is synced as the second closes.
+  talk(edit recorder, tower, 4, 30_000)
+  BlockDevice.cut_power(0)
+  recorder = Recorder.mount()
+  recorder.report_missed(tower, 40_000, 40_001)
+  expect listed(recorder, tower) == [(0, 1), (2, 3), (40_000, 40_001)]
+}

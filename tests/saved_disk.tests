@@ -219,9 +219,14 @@ test "a second-format segment with three indexes plays" with BlockDevice = Simul
   expect recorder.play(recorder.channel_ids()[0], 0, 80) == expected
 }
 
-test "a format gives an older disk its blocks for missed time" with BlockDevice = older_disk() {
+test "an older disk has no missed time until it's formatted" with BlockDevice = older_disk() {
   put_older_format(each("RECORDR1", "RECORDR2"))
-  expect not Recorder.mount().keeps_missed_time()
+  var older = Recorder.mount()
+  tower = older.add_channel("tower", 0)
+  older.advance_to(10)
+  older.report_missed(tower, 0, 10)
+  older.sync()
+  expect older.play(tower, 0, 10) == [silence(0, 10)] and not Recorder.mount().keeps_missed_time()
 
   _ = Recorder.format(Layout { max_channels: 100 })
   expect Recorder.mount().keeps_missed_time() and Recorder.mount().segment_count() == 4

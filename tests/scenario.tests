@@ -76,10 +76,12 @@ pub fn chattering_setup(seed: Int) -> Setup {
   setup
 }
 
-pub fn Setup.new_disk(self) -> SimulatedDisk {
+pub fn Setup.block_count(self) -> Int {
   tables = 1 + 2 * Int(@layout.max_channels) + @layout.max_incidents
-  SimulatedDisk(@block_size, tables + @segment_count * @layout.segment_blocks + @spare_blocks)
+  tables + @segment_count * @layout.segment_blocks + @spare_blocks
 }
+
+pub fn Setup.new_disk(self) -> SimulatedDisk { SimulatedDisk(@block_size, @block_count()) }
 
 pub fn Setup.new_recorder(self) -> Recorder {
   var recorder = Recorder.format(@layout, @epoch)
