@@ -7,6 +7,9 @@ import ./scenario { Hold, Setup, Step, any_setup, chattering_setup, tiny }
 
 data PlainSegment { channel: Int, start: Int, end: Int, frames: Int = 0, runs: Int = 0 }
 
+// Its ticks are missed, unless they have sound or are recycled.
+data Stretch { start: Int, end: Int }
+
 data Model {
   setup: Setup,
   now: Int = 0,
@@ -17,11 +20,79 @@ data Model {
   // sound.
   starts: List<Int> = [],
   tapes: List<List<Content>> = [],
+
+  // For each channel, the ticks that are in stretches, and where its latest unbroken sound began,
+  // if that's since the mount.
+  missed: List<Set<Int>> = [],
+  burst_starts: List<Int> = [],
 }
 
 fn Model.add_channel(edit self) {
   @starts.push(@now)
   @tapes.push(List.filled(@now, Content.silence))
+  @missed.push(Set())
+  @burst_starts.push(@now)
+}
+
+fn Model.stretches(self, channel: Int) -> List<Stretch> {
+  var stretches = List<Stretch>()
+  for tick in @missed[channel].keys().sorted() {
+    if stretches.last()?.end != tick { stretches.push(Stretch { start: tick, end: tick }) }
+    stretches[stretches.size - 1].end += 1
+  }
+
+  stretches
+}
+
+// Takes ticks off the start of each stretch, for as long as they play as something that's gone.
+fn Model.trim_starts(edit self, channel: Int, is_gone: fn(Content) -> Bool) {
+  for stretch in @stretches(channel) {
+    for tick in stretch.start..stretch.end {
+      if not is_gone(@content(channel, tick)) { break }
+      @missed[channel].swap_remove(tick)
+    }
+  }
+}
+
+fn Model.miss(edit self, channel: Int, start: Int, end: Int) {
+  for tick in start..end { @missed[channel].add(tick) }
+  if @stretches(channel).size <= @setup.stretch_limit() { return }
+
+  @trim_starts(channel, content => content is :recycled)
+  stretches = @stretches(channel)
+  if stretches.size <= @setup.stretch_limit() { return }
+
+  gaps = List.filled_by(stretches.size - 1, i => Stretch {
+    start: stretches[i].end,
+    end: stretches[i + 1].start,
+  })
+
+  unheld = gaps.filter(gap => not @holds.any((_, hold) => {
+    hold.channels.has(channel) and hold.start < gap.end and gap.start < hold.end
+  }))
+
+  candidates = if unheld.is_empty() { gaps } else { unheld }
+  gap = candidates.sorted_by(each => (each.end - each.start, each.start))[0]
+  for tick in gap.start..gap.end { @missed[channel].add(tick) }
+}
+
+// The latest burst shortens any stretch that starts or ends in it.
+fn Model.fill(edit self, channel: Int) {
+  (start, end) = (@burst_starts[channel], @tapes[channel].size)
+  for stretch in @stretches(channel) {
+    if start <= stretch.start or stretch.end <= end {
+      for tick in max(start, stretch.start)..min(end, stretch.end) {
+        @missed[channel].swap_remove(tick)
+      }
+    }
+  }
+}
+
+fn Model.mount(edit self) {
+  for channel in 0..@tapes.size {
+    @trim_starts(channel, content => content is not :missed)
+    @burst_starts[channel] = @tapes[channel].size
+  }
 }
 
 // Adds as many segments as it takes, whether or not the disk has them.
@@ -40,6 +111,7 @@ fn Model.add_frame(edit self, channel: Int, tick: Int) {
   if segment.frames == 0 or tick > end { segment.runs += 1 }
   segment.frames += 1
   segment.end = tick + 1
+  if tick > end { @burst_starts[channel] = tick }
   @tapes[channel].grow_to(tick, :silence)
   @tapes[channel].push(:sound(@setup.frame(channel, tick)))
 }
@@ -67,13 +139,23 @@ fn Model.after_write(self, channel: Int, start: Int, end: Int) -> Model? {
   }
 }
 
+fn Model.content(self, channel: Int, tick: Int) -> Content {
+  content = @tapes[channel].get(tick) else Content.silence
+  if content is :silence and @missed[channel].has(tick) { :missed } else { content }
+}
+
 fn Model.ticks(self, channel: Int, start: Int, end: Int) -> List<Content> {
-  List.filled_by(end - start, i => @tapes[channel].get(start + i) else Content.silence)
+  List.filled_by(end - start, i => @content(channel, start + i))
+}
+
+fn advance(edit recorder: Recorder, edit model: Model, now: Int) {
+  model.now = now
+  recorder.advance_to(model.setup.epoch + now)
 }
 
 fn take_step(setup: Setup, edit recorder: Recorder, edit model: Model, step: Step) {
   match step {
-    :speak(speech) if setup.channel_of(speech) >= model.tapes.size => {
+    :speak(speech) | :report(speech) if setup.channel_of(speech) >= model.tapes.size => {
       setup.add_channel(edit recorder, model.tapes.size)
       model.add_channel()
     }
@@ -82,25 +164,38 @@ fn take_step(setup: Setup, edit recorder: Recorder, edit model: Model, step: Ste
       channel = setup.channel_of(speech)
       start = max(model.tapes[channel].size, model.now - 12) + speech.pause
       end = start + speech.ticks
-      model.now = max(model.now, end)
-      recorder.advance_to(setup.epoch + model.now)
+      advance(edit recorder, edit model, max(model.now, end))
 
       if model.after_write(channel, start, end) is some(after) {
         setup.write(edit recorder, channel, start, end)
         model = after
+        if start < end { model.fill(channel) }
       } else {
         expect setup.write(edit recorder, channel, start, end) fails :full
       }
     }
-    :wait(ticks) => {
-      model.now += ticks
-      recorder.advance_to(setup.epoch + model.now)
+    :report(speech) => {
+      channel = setup.channel_of(speech)
+      start = max(model.tapes[channel].size, model.now - 30) + speech.pause
+      end = start + speech.ticks
+      if end > model.now { advance(edit recorder, edit model, end) }
+      setup.report(edit recorder, channel, start, end)
+      model.miss(channel, start, end)
     }
+    :wait(ticks) => advance(edit recorder, edit model, model.now + ticks)
     :mark(mark) => if not model.holds.has(setup.name_of(mark.name)) {
       (name, hold) = (setup.name_of(mark.name), mark.hold(model.now, model.tapes.size))
       marked = setup.mark(edit recorder, name, hold)
-      is_late = hold.channels.any(each => model.ticks(each, hold.start, hold.end).has(:recycled))
-      expect marked == if is_late { :partly_recycled } else { :whole }
+      ticks = hold.channels.flat_map(each => model.ticks(each, hold.start, hold.end))
+      expect marked
+        == if ticks.has(:recycled) {
+          :partly_recycled
+        } else if ticks.has(:missed) {
+          :partly_missed
+        } else {
+          :whole
+        }
+
       model.holds[name] = hold
     }
     :release(name) => if model.holds.swap_remove(setup.name_of(name)) is not none {
@@ -140,6 +235,7 @@ fn expect_agreement(setup: Setup, steps: [Step]) {
     if step is :restart(seed) {
       disk.cut_power(seed)
       recorder = with BlockDevice = edit disk { Recorder.mount() }
+      model.mount()
     }
 
     with BlockDevice = edit disk { expect_same_playback(setup, recorder, model, count) }

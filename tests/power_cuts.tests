@@ -55,6 +55,7 @@ fn take_step(setup: Setup, edit recorder: Recorder, edit witness: Witness, step:
       recorder.advance_to(setup.epoch + max(now, end))
       setup.write(edit recorder, channel, start, end) catch :full { was_heard.truncate(before) }
     }
+    :report(_) => {}
     :wait(ticks) | :restart(ticks) => recorder.advance_to(recorder.now() + ticks)
     :mark(mark) => if not witness.holds.has(setup.name_of(mark.name)) {
       (name, hold) = (setup.name_of(mark.name), mark.hold(now, witness.tapes.size))

@@ -101,7 +101,14 @@ pub data Speech { channel: Few, pause: Few, ticks: Few }
 // It starts three ticks before the clock for each of `ago`, and has a channel for each bit.
 pub data Mark { name: Few, ago: Few, ticks: Few, channel_bits: u16 }
 
-pub type Step = speak(Speech) | wait(Few) | mark(Mark) | release(Few) | sync | restart(Few)
+pub type Step =
+  | speak(Speech)
+  | report(Speech)
+  | wait(Few)
+  | mark(Mark)
+  | release(Few)
+  | sync
+  | restart(Few)
 
 pub fn Setup.channel_of(self, speech: Speech) -> Int { speech.channel % @radios.size }
 
@@ -118,6 +125,13 @@ pub fn Setup.write(self, edit recorder: Recorder, channel: Int, start: Int, end:
   for tick in start..end { sound.append(@frame(channel, tick)) }
   recorder.write(recorder.channel_ids()[channel], @epoch + start, sound)
 }
+
+pub fn Setup.report(self, edit recorder: Recorder, channel: Int, start: Int, end: Int) {
+  recorder.report_missed(recorder.channel_ids()[channel], @epoch + start, @epoch + end)
+}
+
+// How many stretches of missed time a channel keeps, as README.md gives it.
+pub fn Setup.stretch_limit(self) -> Int { (@block_size - 16) / 16 }
 
 pub data Hold { start: Int, end: Int, channels: List<Int> }
 
@@ -184,7 +198,7 @@ fn kind(content: Content) -> Str {
 
 // Generated lists are short, so these make the long runs that wrap around the disk many times.
 pub fn Setup.busy_day(self, seed: Int, count: Size) -> List<Step> {
-  var rng = random.new(seed), steps = List<Step>()
+  var rng = random.new(seed), links = random.new(~seed), steps = List<Step>()
   for _ in 0..count {
     (channel, few, other) = (rng.below(@radios.size), rng.below(20), rng.below(20))
     steps.push(match rng.below(20) {
@@ -198,6 +212,10 @@ pub fn Setup.busy_day(self, seed: Int, count: Size) -> List<Step> {
       17 => :sync
       else => :restart(few)
     })
+
+    if links.below(6) == 0 {
+      steps.push(:report(Speech { channel, pause: links.below(20), ticks: links.below(6) }))
+    }
   }
 
   steps
