@@ -8,7 +8,7 @@ pub module
 must only panic explicitly
 must terminate
 
-import ./core/channel { Channel, all_fit, sync_all }
+import ./core/channel { Channel, all_fit, recorded_ticks, sync_all }
 import ./core/geometry
 import ./core/incident { SavedIncident, check_name, holds_match, is_rising, is_valid_table }
 import ./core/mount
@@ -61,6 +61,9 @@ pub unique type Recorder {
   channels: List<Channel> = [],
   incident_table: List<SavedIncident?>,
   free_slots: List<Size>,
+
+  // Whether the clock hasn't been set since a mount.
+  is_down: Bool = false,
 }
   claim @channels.size <= @volume.geometry.layout.max_channels
   claim @incident_table.size == @volume.geometry.layout.max_incidents
@@ -112,13 +115,22 @@ pub fn Recorder.format(layout: Layout = Layout {}, now: Tick = 0) -> Recorder fa
 }
 
 // Opens a formatted disk, however its last use ended. It reads every block of index.
+//
+// Every channel has missed the time from the last sync up to where `advance_to` first sets the
+// clock.
 pub fn Recorder.mount() -> Recorder fails Problem uses BlockDevice {
   var volume = Volume.open()
   var channels = mount.load_channels(edit volume)
   free_slots = mount.load_segments(edit volume, edit channels)
   incident_table = mount.load_incidents(edit volume, edit channels)
   mount.load_missed(edit volume, edit channels)
-  Recorder { volume, channels, incident_table, free_slots }
+  was_torn = volume.discard_torn_sync(recorded_ticks(channels))
+  mount.note_downtime(volume, edit channels)
+
+  // New sound could make up the ticks that a torn sync lost, and it would then look finished.
+  var recorder = Recorder { volume, channels, incident_table, free_slots, is_down: true }
+  if was_torn { recorder.sync() }
+  recorder
 }
 
 // Makes the sound and the missed time so far, and the clock, safe from a power cut. Call it as
@@ -131,13 +143,21 @@ pub fn Recorder.sync(edit self) fails Problem uses BlockDevice {
 
 pub fn Recorder.now(self) -> Tick { @volume.now }
 
-// Moves the clock, which guaranteed history is measured from. It can never be moved back.
+// Moves the clock, which guaranteed history is measured from. It can never be moved back. The first
+// call after a mount ends the downtime, so the time that it skips is missed on every channel.
 pub fn Recorder.advance_to(edit self, now: Tick) fails Problem {
   claim fails == (now < old @volume.now)
   claim @volume.now == if succeeds { now } else { old @volume.now }
 
   if now < @volume.now { fail Problem.clock_went_back }
+  skipped = Span.of(@volume.now, now)
   @volume.now = now
+  if not @is_down { return }
+
+  @is_down = false
+  if skipped is some(span) and not @volume.has_failed {
+    for position in 0..@channels.size { @note_missed(position, span) }
+  }
 }
 
 pub fn Recorder.segment_count(self) -> Size { @volume.geometry.segment_count }
@@ -669,7 +689,8 @@ spec fn Recorder.accepts(self, id: ChannelId, at: Tick, size: Int) -> Bool {
 // Whether the only change is that this channel has missed the span.
 spec fn Recorder.has_only_missed(self, before: Recorder, position: Int, span: Span) -> Bool {
   identical(@volume, before.volume)
-    and (@incident_table, @free_slots) == (before.incident_table, before.free_slots)
+    and (@incident_table, @free_slots, @is_down)
+      == (before.incident_table, before.free_slots, before.is_down)
     and @channels.size == before.channels.size
     and every i, channel in @channels {
       was = before.channels[i]

@@ -247,14 +247,27 @@ pub fn sync_all(edit volume: Volume, edit channels: [Channel]) {
     if edit channel.open is some(open) { open.write_index(edit volume) }
   }
 
-  // Sound that filled a stretch has to be safe before the stretch goes, or both could be lost.
+  // Sound that filled a stretch has to be safe before the stretch goes, or both could be lost. And
+  // a new stretch has to be safe before the clock vouches for its time.
   if channels.any(channel => not channel.missed.is_saved) {
     volume.sync()
     for edit channel in channels { channel.missed.write(edit volume, channel.number) }
+    volume.sync()
   }
 
-  volume.write_clock()
+  volume.write_clock(recorded_ticks(channels))
   volume.sync()
+}
+
+// The time from each channel's start to the end of its sound, added up, or none if that overflows.
+// Recycling doesn't lower it.
+pub fn recorded_ticks(channels: [Channel]) -> u64? {
+  var total = u64(0)
+  for channel in channels {
+    total = try total.checked_add(try u64.of(channel.timeline.end - channel.start))
+  }
+
+  total
 }
 
 // It does nothing on a disk in an older format, which has nowhere to save it.

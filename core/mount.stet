@@ -165,7 +165,23 @@ pub fn load_missed(edit volume: Volume, edit channels: [Channel]) {
   }
 }
 
-// Sound can reach the disk between syncs, so some may have filled the stretch since it was saved.
+// Whatever was offered or refused since the last sync may have been lost, so no pause after it can
+// be trusted.
+pub fn note_downtime(volume: Volume, edit channels: [Channel]) {
+  proved require all_fit(channels, volume)
+  proved require every channel in channels { slots.are_apart(channel.timeline, []) }
+  claim if succeeds {
+    all_fit(channels, volume) and differ_only_in_missed(channels, old channels)
+  }
+
+  if not volume.geometry.keeps_missed_time { return }
+  for edit channel in channels {
+    downtime = Span.of(max(volume.last_sync, channel.start), volume.now) else continue
+    note_unfilled(volume, edit channel, downtime)
+  }
+}
+
+// Sound can reach the disk between syncs, so some may already fill the stretch.
 fn note_unfilled(volume: Volume, edit channel: Channel, stretch: Span) {
   proved require channel.fits(volume) and slots.are_apart(channel.timeline, [])
   claim channel.fits(volume) and channel.differs_only_in_missed(old channel)

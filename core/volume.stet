@@ -6,6 +6,10 @@
 //     CRC-32C: u32 | size of the payload: u32 | the clock when it was written: u64 | payload
 //
 // Numbers are little-endian. An empty payload marks a channel, incident or segment as unused.
+//
+// The superblock's clock is that of the sync that wrote it, and its payload is:
+//
+//     magic | block size: u32 | blocks: u64 | the layout: 3 u32s | previous sync: u64 | ticks: u64
 
 import crc
 import ../disk { BlockDevice, BlockSize, Shape }
@@ -30,21 +34,31 @@ pub type Volume {
   // Every record carries this, so whatever survives a power cut brings along a clock that was
   // late enough to allow it.
   pub now: Tick,
-  last_written_now: Tick? = none,
+
+  // The clock at the last sync, which is where downtime starts after a mount.
+  pub readonly last_sync: Tick,
+  checkpoint: Checkpoint?,
 
   // After a failed write, nobody knows what the disk holds.
   pub readonly has_failed: Bool = false,
   has_unsynced_writes: Bool = true,
 }
 
-data Superblock { shape: Shape, layout: Layout, keeps_missed_time: Bool }
+// A sync sends the superblock along with the indexes, to save waiting for the disk a third time. So
+// a power cut can keep it and lose one of them. A mount can tell, because the channels then have
+// fewer ticks than this in all, and it goes back to the sync before.
+data Checkpoint { previous_sync: Tick, recorded_ticks: u64 }
+
+// Older formats have no checkpoint.
+data Superblock { shape: Shape, layout: Layout, checkpoint: Checkpoint? }
 
 pub data Record { now: Tick, payload: List<u8> }
 
 // Makes an empty volume. If it's interrupted, the disk is left as it was, or isn't formatted.
 pub fn Volume.format(layout: Layout, now: Tick) -> Volume {
   geometry = Geometry.new(BlockDevice.shape(), layout)
-  var volume = Volume { geometry, now }
+  checkpoint = Checkpoint { previous_sync: now, recorded_ticks: 0 }
+  var volume = Volume { geometry, now, last_sync: now, checkpoint }
   volume.write_record(superblock, [])
   volume.sync()
 
@@ -79,8 +93,13 @@ pub fn Volume.open() -> Volume {
 
   // On a disk that had been cut short, the missing segments would pass for recycled time.
   if shape != saved.shape { fail Problem.wrong_size }
-  geometry = Geometry.new(shape, saved.layout, saved.keeps_missed_time)
-  var volume = Volume { geometry, now: record.now }
+  geometry = Geometry.new(shape, saved.layout, keeps_missed_time: saved.checkpoint is not none)
+  var volume = Volume {
+    geometry,
+    now: record.now,
+    last_sync: record.now,
+    checkpoint: saved.checkpoint,
+  }
 
   // The last program may have left writes in the disk's cache. They have to be safe before
   // anything is built on them.
@@ -101,19 +120,33 @@ fn was_formatted(shape: Shape, first_block: [u8]) -> Bool {
   decode_record(superblock + 1, bytes) is not none
 }
 
-// Writes the clock, unless some record already has it.
-pub fn Volume.write_clock(edit self) {
-  if @last_written_now != @now { @write_superblock() }
+// Writes the clock as that of the last sync. It's given how many ticks the channels have recorded,
+// or none if that's too many to count.
+pub fn Volume.write_clock(edit self, recorded_ticks: u64?) {
+  if @last_sync == @now { return }
+
+  // With no count for a mount to check, the indexes have to be safe first.
+  if recorded_ticks is none { @sync() }
+  if @checkpoint is not none {
+    @checkpoint = Checkpoint { previous_sync: @last_sync, recorded_ticks: recorded_ticks else 0 }
+  }
+
+  @last_sync = @now
+  @write_superblock()
+}
+
+// Forgets the last sync if a mount found fewer ticks than it was saving, and returns whether it
+// did.
+pub fn Volume.discard_torn_sync(edit self, recorded_ticks: u64?) -> Bool {
+  checkpoint = @checkpoint else return false
+  is_torn = recorded_ticks is some(found) and found < checkpoint.recorded_ticks
+  if is_torn { @last_sync = checkpoint.previous_sync }
+  is_torn
 }
 
 fn Volume.write_superblock(edit self) {
   shape = Shape { block_size: @geometry.block_size, block_count: @geometry.block_count }
-  saved = Superblock {
-    shape,
-    layout: @geometry.layout,
-    keeps_missed_time: @geometry.keeps_missed_time,
-  }
-
+  saved = Superblock { shape, layout: @geometry.layout, checkpoint: @checkpoint }
   @write_record(superblock, encode_superblock(saved))
 }
 
@@ -121,12 +154,17 @@ fn encode_superblock(saved: Superblock) -> List<u8> {
   claim decode_superblock(result) == saved
 
   (shape, layout) = (saved.shape, saved.layout)
-  var payload = if saved.keeps_missed_time { copy magic.bytes } else { copy second_magic.bytes }
+  var payload = if saved.checkpoint is none { copy second_magic.bytes } else { copy magic.bytes }
   payload.put_le32(u32(shape.block_size))
   payload.put_le64(u64(shape.block_count))
   payload.put_le32(layout.segment_blocks)
   payload.put_le32(layout.max_channels)
   payload.put_le32(layout.max_incidents)
+  if saved.checkpoint is some(checkpoint) {
+    payload.put_le64(u64(checkpoint.previous_sync))
+    payload.put_le64(checkpoint.recorded_ticks)
+  }
+
   payload
 }
 
@@ -144,7 +182,14 @@ fn decode_superblock(payload: [u8]) -> Superblock? {
   }
 
   shape = Shape { block_size, block_count }
-  Superblock { shape, layout, keeps_missed_time: payload.starts_with(magic) }
+  if not payload.starts_with(magic) { return Superblock { shape, layout, checkpoint: none } }
+
+  checkpoint = Checkpoint {
+    previous_sync: try Tick.of(try fields.le_i64(24)),
+    recorded_ticks: try fields.le64(32),
+  }
+
+  Superblock { shape, layout, checkpoint }
 }
 
 fn after_magic(payload: [u8]) -> [u8]? {
@@ -160,7 +205,6 @@ pub fn Volume.write_record(edit self, block: Size, payload: [u8]) {
   claim if succeeds { @has_failed == old @has_failed } else { fails :disk_failed and @has_failed }
 
   @write_blocks(block, encode_record(block, @geometry.block_size, @now, payload))
-  @last_written_now = @now
 }
 
 pub fn Volume.read_record(self, block: Size) -> Record {

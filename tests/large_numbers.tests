@@ -147,6 +147,7 @@ test "a recorder that's mounted after every step acts like one that never is" (s
 
   var restarted_disk = copy steady_disk, rng = random.new(seed)
   var restarted = with BlockDevice = edit restarted_disk { Recorder.mount() }
+  restarted.advance_to(0)
   for _ in 0..60 {
     step = rng.below(1 << 62)
     expected = with BlockDevice = edit steady_disk {
@@ -157,6 +158,7 @@ test "a recorder that's mounted after every step acts like one that never is" (s
       was_refused = take_long_step(edit restarted, step)
       restarted.sync()
       restarted = Recorder.mount()
+      restarted.advance_to(restarted.now())
       expect (was_refused, describe(restarted)) == expected
     }
   }

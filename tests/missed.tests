@@ -192,3 +192,86 @@ test "a stretch doesn't count if the sound that filled it outlived a power cut w
   recorder.report_missed(tower, 40_000, 40_001)
   expect listed(recorder, tower) == [(0, 1), (2, 3), (40_000, 40_001)]
 }
+
+test "the time from the last sync to the first setting of the clock is missed on every channel" {
+  var (recorder, tower, guard) = new_tower()
+  recorder.advance_to(3000)
+  talk(edit recorder, tower, 0, 2000)
+  recorder.sync()
+  recorder.advance_to(3100)
+  talk(edit recorder, tower, 3000, 3100)
+
+  BlockDevice.cut_power(each(0..4))
+  recorder = Recorder.mount()
+  expect recorder.advance_to(2999) fails :clock_went_back
+  recorder.advance_to(183_000)
+  recorder.advance_to(186_000)
+  talk(edit recorder, tower, 184_000, 186_000)
+  expect recorder.play(tower, 0, 186_000) == [
+    speech(0, 2000),
+    silence(2000, 3000),
+    missed(3000, 183_000),
+    silence(183_000, 184_000),
+    speech(184_000, 186_000),
+  ]
+
+  expect recorder.play(guard, 0, 186_000)
+    == [silence(0, 3000), missed(3000, 183_000), silence(183_000, 186_000)]
+}
+
+test "downtime ends even if the clock doesn't move, and outlasts syncs and mounts until it's set" {
+  var (recorder, tower, guard) = new_tower()
+  recorder.advance_to(1000)
+  recorder.sync()
+  recorder = Recorder.mount()
+  recorder.advance_to(1000)
+  recorder.advance_to(2000)
+  expect listed(recorder, tower).is_empty() and listed(recorder, guard).is_empty()
+
+  for _ in 0..2 {
+    recorder.sync()
+    recorder = Recorder.mount()
+  }
+
+  recorder.advance_to(5000)
+  apron = recorder.add_channel("apron", always, frame_size: 20)
+  recorder.advance_to(6000)
+  for radio in [tower, guard] { expect listed(recorder, radio) == [(2000, 5000)] }
+  expect listed(recorder, apron).is_empty() and recorder.free_segments() == 4
+}
+
+test "a clock that was saved without a sync vouches for nothing" {
+  var (recorder, tower, _) = new_tower()
+  recorder.advance_to(100)
+  recorder.sync()
+  recorder.advance_to(200)
+  apron = recorder.add_channel("apron", always)
+
+  recorder = Recorder.mount()
+  expect recorder.now() == 200 and listed(recorder, tower) == [(100, 200)]
+  ground = recorder.add_channel("ground", always)
+  recorder.advance_to(300)
+  expect listed(recorder, tower) == [(100, 300)]
+  for radio in [apron, ground] { expect listed(recorder, radio) == [(200, 300)] }
+}
+
+test "a sync that lost an index doesn't count, even after more sound and another power cut" {
+  var (recorder, tower, guard) = new_tower()
+  recorder.advance_to(100)
+  for radio in [tower, guard] { talk(edit recorder, radio, 10, 20) }
+
+  // It writes two blocks of sound, syncs, and writes two indexes and the superblock.
+  BlockDevice.fail_after(6)
+  expect recorder.sync() fails :disk_failed
+  BlockDevice.cut_power(each(0..24))
+  recorder = Recorder.mount()
+  recorder.advance_to(30_000)
+  talk(edit recorder, tower, 100, 30_000)
+
+  BlockDevice.cut_power(0)
+  recorder = Recorder.mount()
+  for radio in [tower, guard] {
+    expect recorder.play(radio, 10, 20) == [speech(10, 20)]
+      or recorder.play(radio, 10, 20) == [missed(10, 20)]
+  }
+}

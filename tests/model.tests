@@ -13,6 +13,7 @@ data Stretch { start: Int, end: Int }
 data Model {
   setup: Setup,
   now: Int = 0,
+  is_down: Bool = false,
   segments: List<PlainSegment> = [],
   holds: Map<Text, Hold> = Map(),
 
@@ -89,6 +90,7 @@ fn Model.fill(edit self, channel: Int) {
 }
 
 fn Model.mount(edit self) {
+  @is_down = true
   for channel in 0..@tapes.size {
     @trim_starts(channel, content => content is not :missed)
     @burst_starts[channel] = @tapes[channel].size
@@ -149,7 +151,11 @@ fn Model.ticks(self, channel: Int, start: Int, end: Int) -> List<Content> {
 }
 
 fn advance(edit recorder: Recorder, edit model: Model, now: Int) {
-  model.now = now
+  if model.is_down {
+    for channel in 0..model.tapes.size { model.miss(channel, model.now, now) }
+  }
+
+  (model.now, model.is_down) = (now, false)
   recorder.advance_to(model.setup.epoch + now)
 }
 

@@ -1,6 +1,6 @@
 import recorder { Recorder }
 import ../disk { BlockDevice }
-import ./helpers { layout, recycled, silence, sound, tiny_disk, tone }
+import ./helpers { layout, missed, recycled, silence, sound, tiny_disk, tone }
 
 with BlockDevice = tiny_disk(3)
 
@@ -35,7 +35,7 @@ test "a channel whose segments have all been recycled still knows it after a mou
 
   BlockDevice.cut_power(each(0..4))
   recorder = Recorder.mount()
-  expect recorder.play(tower, 0, 1000) == [recycled(0, 15), silence(15, 1000)]
+  expect recorder.play(tower, 0, 1000) == [recycled(0, 15), missed(15, 1000)]
 }
 
 test "a sync with nothing new to save leaves the disk alone" {

@@ -3,7 +3,9 @@
 import random
 import recorder { ChannelId, Content, Layout, Piece, Recorder, Tick, Track }
 import ../disk { BlockDevice, SimulatedDisk }
-import ./helpers { blocks_for, chatter, radio_disk, radio_frame, silence, sound, speak, tone }
+import ./helpers {
+  blocks_for, chatter, missed, radio_disk, radio_frame, silence, sound, speak, tone,
+}
 
 const always = 1 << 62
 
@@ -102,6 +104,17 @@ fn chatter_on(edit recorder: Recorder, radio: ChannelId) -> Tick? {
   none
 }
 
+// How a frame at every even tick before `end` plays, with downtime from `synced` to 520,000.
+fn interrupted_chatter(end: Tick, synced: Tick) -> List<Piece> {
+  var pieces = chatter(499_998, end - 1) + [sound(end - 1, radio_frame(end - 1), 20)]
+  for edit piece in pieces {
+    if piece.content is :silence and piece.span.start >= synced { piece.content = :missed }
+  }
+
+  if end < synced { pieces.push(silence(end, synced)) }
+  pieces + [missed(max(end, synced), 520_000)]
+}
+
 test "the power can fail at any request while short bursts go into recycled segments" {
   set_time_limit(120s)
   var used_disk = radio_disk(), requests = 0
@@ -116,6 +129,8 @@ test "the power can fail at any request while short bursts go into recycled segm
       var recorder = Recorder.mount()
       BlockDevice.fail_after(requests)
       synced_end = chatter_on(edit recorder, radio) else break
+      was_syncing = (recorder.now() - 499_999) % 600 == 0
+      stopped_at = recorder.now()
       BlockDevice.cut_power(requests)
 
       recorder = Recorder.mount()
@@ -123,9 +138,11 @@ test "the power can fail at any request while short bursts go into recycled segm
       end = recorder.channel_info(radio).end
       expect end >= synced_end
       expect recorder.play_incident("squelch")[0].pieces == chatter(1000, 2000)
-      expect recorder.play(radio, 499_998, 520_000)
-        == chatter(499_998, end - 1)
-          + [sound(end - 1, radio_frame(end - 1), 20), silence(end, 520_000)]
+
+      // A sync that was cut short counts if all of it reached the disk.
+      pieces = recorder.play(radio, 499_998, 520_000)
+      expect pieces == interrupted_chatter(end, max(synced_end, 500_000))
+        or (was_syncing and end == stopped_at and pieces == interrupted_chatter(end, end))
     }
 
     requests += 1

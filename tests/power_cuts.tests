@@ -2,9 +2,9 @@
 // knows nothing about segments, or about which one should be recycled.
 
 import random
-import recorder { Recorder }
+import recorder { Problem, Recorder }
 import ../disk { BlockDevice }
-import ./scenario { Hold, Setup, Step, any_setup, chattering_setup, tiny }
+import ./scenario { Hold, Setup, Step, any_setup, chattering_setup, roomy_setup, tiny }
 
 data Tape {
   // When the channel was added.
@@ -14,6 +14,28 @@ data Tape {
   was_heard: List<Bool> = [],
   synced_ticks: Size = 0,
   recycled: Set<Int> = Set(),
+
+  // The ticks that must never play as silence. Those that were dated before the last sync only join
+  // them at the next.
+  never_silent: Set<Int> = Set(),
+  late: Set<Int> = Set(),
+
+  // The ticks that have a reason to play as missed, and how many stretches they came in.
+  doubted: Set<Int> = Set(),
+  stretch_count: Int = 0,
+}
+
+fn Tape.doubt(edit self, start: Int, end: Int) {
+  for tick in start..end { @doubted.add(tick) }
+  if start < end { @stretch_count += 1 }
+}
+
+// Past its limit, a channel may also give up the silence between two stretches.
+fn Tape.may_miss(self, setup: Setup, tick: Int) -> Bool {
+  @doubted.has(tick)
+    or (@stretch_count > setup.stretch_limit()
+      and @doubted.any(other => other < tick)
+      and @doubted.any(other => other > tick))
 }
 
 // What the user knows.
@@ -21,6 +43,11 @@ data Witness {
   tapes: List<Tape>,
   holds: Map<Text, Hold> = Map(),
   synced_now: Int = 0,
+
+  // The clock at the last sync that finished, and at the last that was started.
+  finished_sync: Int = 0,
+  started_sync: Int = 0,
+  is_down: Bool = false,
 
   // An incident that was being marked or released when the disk stopped may or may not be there.
   undecided: (Text, Hold)? = none,
@@ -34,10 +61,34 @@ fn Witness.note_sync(edit self, now: Int) {
   for edit tape in @tapes { tape.synced_ticks = tape.was_heard.size }
 }
 
+fn Witness.sync_by(edit self, now: Int, sync: fn() fails Problem) {
+  @started_sync = now
+  sync()
+  @finished_sync = now
+  @note_sync(now)
+  for edit tape in @tapes { tape.never_silent.add_all(replace(edit tape.late, Set())) }
+}
+
+fn Witness.miss(edit self, channel: Int, start: Int, end: Int) {
+  edit tape = @tapes[channel]
+  tape.doubt(start, end)
+  for tick in start..end {
+    if tick < @started_sync { tape.late.add(tick) } else { tape.never_silent.add(tick) }
+  }
+}
+
+fn advance(setup: Setup, edit recorder: Recorder, edit witness: Witness, to: Int) {
+  if replace(edit witness.is_down, false) {
+    for channel in 0..witness.tapes.size { witness.miss(channel, recorder.now() - setup.epoch, to) }
+  }
+
+  recorder.advance_to(setup.epoch + to)
+}
+
 fn take_step(setup: Setup, edit recorder: Recorder, edit witness: Witness, step: Step) {
   now = recorder.now() - setup.epoch
   match step {
-    :speak(speech) if setup.channel_of(speech) >= witness.tapes.size => {
+    :speak(speech) | :report(speech) if setup.channel_of(speech) >= witness.tapes.size => {
       tape = Tape { start: now, was_heard: List.filled(now, false), synced_ticks: now }
       witness.undecided_tape = tape
       setup.add_channel(edit recorder, witness.tapes.size)
@@ -52,33 +103,42 @@ fn take_step(setup: Setup, edit recorder: Recorder, edit witness: Witness, step:
       was_heard.grow_to(start, false)
       was_heard.grow_to(end, true)
 
-      recorder.advance_to(setup.epoch + max(now, end))
-      setup.write(edit recorder, channel, start, end) catch :full { was_heard.truncate(before) }
+      advance(setup, edit recorder, edit witness, max(now, end))
+      edit tape = witness.tapes[channel]
+      for tick in max(start, witness.started_sync)..end { tape.never_silent.add(tick) }
+      setup.write(edit recorder, channel, start, end) catch :full {
+        tape.was_heard.truncate(before)
+        tape.never_silent.retain(tick => not start <= tick < end)
+      }
     }
-    :report(_) => {}
-    :wait(ticks) | :restart(ticks) => recorder.advance_to(recorder.now() + ticks)
+    :report(speech) => {
+      channel = setup.channel_of(speech)
+      start = max(witness.tapes[channel].was_heard.size, now - 30) + speech.pause
+      end = start + speech.ticks
+      if end > now { advance(setup, edit recorder, edit witness, end) }
+      setup.report(edit recorder, channel, start, end)
+      witness.miss(channel, start, end)
+    }
+    :wait(ticks) | :restart(ticks) => advance(setup, edit recorder, edit witness, now + ticks)
     :mark(mark) => if not witness.holds.has(setup.name_of(mark.name)) {
       (name, hold) = (setup.name_of(mark.name), mark.hold(now, witness.tapes.size))
       witness.undecided = (name, hold)
-      _ = setup.mark(edit recorder, name, hold)
+      witness.sync_by(now, () => { _ = setup.mark(edit recorder, name, hold) })
       witness.holds[name] = hold
-      witness.note_sync(now)
     }
     :release(name) => if witness.holds.swap_remove(setup.name_of(name)) is some(hold) {
       witness.undecided = (setup.name_of(name), hold)
       recorder.release_incident(setup.name_of(name))
     }
-    :sync => {
-      recorder.sync()
-      witness.note_sync(now)
-    }
+    :sync => witness.sync_by(now, () => recorder.sync())
   }
 
   witness.undecided_tape = none
   witness.undecided = none
 }
 
-// A channel may lose its latest sound, but only since the last sync, and with no holes.
+// A channel may lose its latest sound, but only since the last sync, and with no holes. What it
+// loses is missed, unless it was dated before that sync.
 fn Witness.accept_losses(edit self, setup: Setup, recorder: Recorder) {
   (now, ids) = (recorder.now() - setup.epoch, recorder.channel_ids())
   if @undecided_tape.take() is some(tape) and ids.size > @tapes.size { @tapes.push(tape) }
@@ -91,7 +151,16 @@ fn Witness.accept_losses(edit self, setup: Setup, recorder: Recorder) {
     end = info.end - setup.epoch
     expect tape.synced_ticks <= end <= min(tape.was_heard.size, now)
     tape.was_heard.truncate(end)
+
+    // The time after the clock is going to happen again.
+    tape.never_silent.retain(tick => tick < now)
+    tape.doubted.retain(tick => tick < now)
+    tape.late = Set()
+    tape.doubt(max(@finished_sync, tape.start), now)
+    for tick in max(@started_sync, tape.start)..now { tape.never_silent.add(tick) }
   }
+
+  (@started_sync, @is_down) = (min(@started_sync, now), true)
 
   if @undecided.take() is some((name, hold)) {
     if recorder.incidents().any(incident => incident.name == name) { @holds[name] = hold }
@@ -121,8 +190,10 @@ fn Witness.expect_no_harm(edit self, setup: Setup, recorder: Recorder) {
         if tape.recycled.add(tick) { expect not setup.is_protected(@holds, now, channel, tick) }
       } else if tape.was_heard.get(tick) == true {
         expect content == :sound(setup.frame(channel, tick))
+      } else if content is :missed {
+        expect tape.may_miss(setup, tick)
       } else {
-        expect content == :silence
+        expect content == :silence and not tape.never_silent.has(tick)
       }
     }
   }
@@ -213,4 +284,14 @@ test "the power can fail again and again, when segments have many bursts" (
   setup = chattering_setup(setup_seed)
   failures: List<Size> = List.filled_by(150, stop => rng.below(if stop == 0 { 10 } else { 40 }))
   expect survive(setup, setup.busy_day(seed, 150), failures, seed)
+}
+
+test "the power can fail again and again, when stretches are seldom joined" (
+  setup_seed: Int,
+  seed: Int,
+) {
+  var rng = random.new(seed)
+  setup = roomy_setup(setup_seed)
+  failures: List<Size> = List.filled_by(60, stop => rng.below(if stop == 0 { 10 } else { 40 }))
+  expect survive(setup, setup.busy_day(seed, 60), failures, seed)
 }

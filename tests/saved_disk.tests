@@ -202,8 +202,10 @@ test "a second-format disk is still written in that format"
   for position, letter in "abcdefg".bytes { recorder.write(tower, 10 + 10 * position, [letter]) }
   recorder.sync()
 
-  for block, hex in second_format_blocks {
-    expect BlockDevice.bytes.chunk(block, 64) == small_block(hex)
+  // The superblock now has the clock of the sync, and so another checksum.
+  expect BlockDevice.bytes[16..64] == small_block(second_format_blocks[0])[16..]
+  for block in 1..second_format_blocks.size {
+    expect BlockDevice.bytes.chunk(block, 64) == small_block(second_format_blocks[block])
   }
 }
 

@@ -76,6 +76,14 @@ pub fn chattering_setup(seed: Int) -> Setup {
   setup
 }
 
+// Its blocks are large enough that a channel seldom reaches its limit of stretches.
+pub fn roomy_setup(seed: Int) -> Setup {
+  var setup = any_setup(seed)
+  setup.block_size *= 8
+  for edit radio in setup.radios { radio.frame_size *= 8 }
+  setup
+}
+
 pub fn Setup.block_count(self) -> Int {
   tables = 1 + 2 * Int(@layout.max_channels) + @layout.max_incidents
   tables + @segment_count * @layout.segment_blocks + @spare_blocks

@@ -98,8 +98,8 @@ test "after a failed write or sync, every call that uses the disk needs a mount"
   recorder.advance_to(10)
   recorder.write(tower, 0, tone(5))
 
-  // It writes the sound, syncs, writes the index and syncs again.
-  BlockDevice.fail_after(each(0..4))
+  // It writes the sound, syncs, writes the index and the clock, and syncs again.
+  BlockDevice.fail_after(each(0..5))
   expect recorder.sync() fails :disk_failed
   BlockDevice.repair()
 
