@@ -215,7 +215,8 @@ pub fn Recorder.channel_info(self, id: ChannelId) -> ChannelInfo fails Problem {
 // becomes silence. The sound has to have ended by the recorder's clock.
 //
 // On a full disk, this recycles the oldest segments that are neither held by an incident nor within
-// guaranteed history. If too few qualify, it fails with :full and changes nothing.
+// guaranteed history. If too few qualify, it fails with :full. The sound's time is then missed,
+// and nothing else changes.
 pub fn Recorder.write(edit self, id: ChannelId, at: Tick, sound: [u8]) fails Problem
     uses BlockDevice {
   claim keeps_protected(@channels, old @channels, old @volume.now)
@@ -262,7 +263,11 @@ pub fn Recorder.write(edit self, id: ChannelId, at: Tick, sound: [u8]) fails Pro
     (old self).demand(id, at, sound.size) is some(demand) and demand.cannot_be_met()
   }
 
-  claim if fails :full { identical(self, old self) and BlockDevice.write never called }
+  claim if fails :full {
+    BlockDevice.write never called
+      and (old self).demand(id, at, sound.size) is some(demand)
+      and @has_only_missed(old self, id.number, demand.span)
+  }
 
   // However many pauses the open segment has, sound that fits there takes no other.
   claim if succeeds and (old self).demand(id, at, sound.size) is some(demand) {
@@ -351,10 +356,14 @@ fn Recorder.make_room(edit self, writer: Size, span: Span) -> List<Victim> {
   }
 
   claim keeps_protected(@channels, old @channels, old @volume.now)
-  claim if fails :full { identical(self, old self) and BlockDevice.write never called }
+  claim if fails :full {
+    @has_only_missed(old self, writer, span) and BlockDevice.write never called
+  }
 
-  victims = recycling.choose_victims(@volume, @channels, @free_slots.size, writer, span)
-    else fail Problem.full
+  victims = recycling.choose_victims(@volume, @channels, @free_slots.size, writer, span) else {
+    @note_missed(writer, span)
+    fail Problem.full
+  }
 
   recycling.recycle_all(edit @volume, edit @channels, edit @free_slots, victims)
   victims

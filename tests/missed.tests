@@ -2,7 +2,7 @@
 
 import recorder { ChannelId, Piece, Recorder, Span, Tick }
 import ../disk { BlockDevice }
-import ./helpers { missed, radio_disk, radio_frames, recycled, silence, sound }
+import ./helpers { missed, radio_disk, radio_frame, radio_frames, recycled, silence, sound }
 
 const always = 1 << 62
 
@@ -274,4 +274,122 @@ test "a sync that lost an index doesn't count, even after more sound and another
     expect recorder.play(radio, 10, 20) == [speech(10, 20)]
       or recorder.play(radio, 10, 20) == [missed(10, 20)]
   }
+}
+
+test "a write that's refused as full is missed, and writes nothing" {
+  var (recorder, tower, guard) = new_tower()
+  recorder.advance_to(60_000)
+  talk(edit recorder, tower, 0, 51_608)
+  before = BlockDevice.counts
+  for start in [52_000, 53_000] {
+    expect talk(edit recorder, guard, start, start + 100) fails :full
+  }
+
+  expect BlockDevice.counts == before
+
+  played = [
+    silence(0, 52_000),
+    missed(52_000, 52_100),
+    silence(52_100, 53_000),
+    missed(53_000, 53_100),
+    silence(53_100, 60_000),
+  ]
+
+  expect recorder.play(guard, 0, 60_000) == played
+  expect listed(recorder, guard) == [(52_000, 52_100), (53_000, 53_100)]
+  expect listed(recorder, tower).is_empty()
+  expect recorder.seek(guard, 52_099) == :missed and recorder.seek(guard, 52_100) == :silence
+  expect recorder.mark_incident("first call", 51_000, 52_001, [guard]) == :partly_missed
+  expect recorder.mark_incident("between", 52_100, 53_000, [guard]) == :whole
+
+  BlockDevice.cut_power(each(0..4))
+  expect Recorder.mount().play(guard, 0, 60_000) == played
+}
+
+test "a write that's refused for the caller's mistake notes nothing" {
+  var (recorder, tower, _) = new_tower()
+  recorder.advance_to(60_000)
+  talk(edit recorder, tower, 0, 51_608)
+  expect recorder.write(tower, 52_000, List.filled(21, u8(1))) fails :partial_frame
+  expect talk(edit recorder, tower, 51_607, 52_000) fails :out_of_order
+  expect talk(edit recorder, tower, 59_000, 60_001) fails :in_the_future
+  expect listed(recorder, tower).is_empty()
+}
+
+test "a refused write can be retried in part, and the rest stays missed" {
+  var (recorder, tower, guard) = new_tower(0)
+  recorder.advance_to(60_000)
+  talk(edit recorder, tower, 0, 51_608)
+  _ = recorder.mark_incident("stuck microphone", 0, 51_608, [tower])
+  expect talk(edit recorder, guard, 52_000, 52_100) fails :full
+
+  recorder.release_incident("stuck microphone")
+  talk(edit recorder, guard, 52_020, 52_050)
+  expect recorder.play(guard, 52_000, 52_100)
+    == [missed(52_000, 52_020), speech(52_020, 52_050), missed(52_050, 52_100)]
+  expect recorder.mark_incident("retried", 52_020, 52_050, [guard]) == :whole
+  expect recorder.mark_incident("all", 0, 60_000, [tower, guard]) == :partly_recycled
+  expect recorder.play(tower, 0, 12_903) == [recycled(0, 12_902), speech(12_902, 12_903)]
+}
+
+// Both radios speak at every even tick. Returns the clock at the last sync that finished, or none
+// if the disk never stopped.
+fn chatter_until_stopped(edit recorder: Recorder) -> Tick? {
+  var synced = 0
+  for tick in 0..40_000 by 2 {
+    recorder.advance_to(tick + 1)
+    for radio in recorder.channel_ids() {
+      is_taken = {
+        talk(edit recorder, radio, tick, tick + 1)
+        true
+      } catch problem {
+        if problem is :disk_failed { return synced }
+        expect problem is :full
+        false
+      }
+
+      expect is_taken == (tick < 32_544)
+    }
+
+    if (tick + 2) % 300 == 0 {
+      recorder.sync() catch :disk_failed { return synced }
+      synced = tick + 1
+    }
+  }
+
+  none
+}
+
+fn expect_no_call_is_silent(recorder: Recorder, radio: ChannelId, synced: Tick) {
+  for piece in recorder.play(radio, 0, 40_000) {
+    Span { start, end } = piece.span
+    match piece.content {
+      :sound(bytes) => expect start % 2 == 0 and end == start + 1 and bytes == radio_frame(start)
+      :silence => expect start % 2 == 1 and end == start + 1
+      :missed => expect start >= min(synced, 32_544)
+      :recycled => expect false
+    }
+  }
+}
+
+test "no call plays as silence on a disk that fills, whenever the power fails" {
+  set_time_limit(120s)
+  (part, parts) = (each(0..8), 8)
+  var requests = part
+  loop {
+    with BlockDevice = radio_disk() {
+      var (recorder, _, _) = new_tower()
+      BlockDevice.fail_after(requests)
+      synced = chatter_until_stopped(edit recorder) else break
+      BlockDevice.cut_power(requests)
+
+      recorder = Recorder.mount()
+      recorder.advance_to(40_000)
+      for radio in recorder.channel_ids() { expect_no_call_is_silent(recorder, radio, synced) }
+    }
+
+    requests += parts
+  }
+
+  expect requests > 1000
 }

@@ -178,6 +178,7 @@ fn take_step(setup: Setup, edit recorder: Recorder, edit model: Model, step: Ste
         if start < end { model.fill(channel) }
       } else {
         expect setup.write(edit recorder, channel, start, end) fails :full
+        model.miss(channel, start, end)
       }
     }
     :report(speech) => {

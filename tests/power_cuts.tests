@@ -108,7 +108,7 @@ fn take_step(setup: Setup, edit recorder: Recorder, edit witness: Witness, step:
       for tick in max(start, witness.started_sync)..end { tape.never_silent.add(tick) }
       setup.write(edit recorder, channel, start, end) catch :full {
         tape.was_heard.truncate(before)
-        tape.never_silent.retain(tick => not start <= tick < end)
+        witness.miss(channel, start, end)
       }
     }
     :report(speech) => {

@@ -42,7 +42,7 @@ test "guaranteed history outlasts newer sound on another channel" {
   expect recorder.seek(ground, 100) == :recycled
 }
 
-test "a refused write changes nothing, and is taken once enough history has expired" {
+test "a refused write changes no sound, and is taken once enough history has expired" {
   var recorder = Recorder.format(layout)
   tower = recorder.add_channel("tower", history: 1000)
   recorder.advance_to(1255)
