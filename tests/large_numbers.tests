@@ -3,7 +3,7 @@
 import random
 import recorder { ChannelId, Incident, Layout, Recorder, Span, Tick }
 import ../disk { BlockDevice, SimulatedDisk }
-import ./helpers { layout, recycled, silence, sound, tiny_disk, tone }
+import ./helpers { layout, missed, recycled, silence, sound, tiny_disk, tone }
 
 const last_tick = 1 << 62
 
@@ -88,6 +88,35 @@ test "large frames, long runs and far slots are mounted"
   expect recorder.free_segments() == 1
   expect recorder.seek(video, 269) == :sound(tone(200_000, 13))
   expect recorder.play(tower, 0, 200_005) == [silence(0, 5), sound(5, tone(200_000))]
+}
+
+test "a sync is all or nothing when the channels' ticks are too many to add up"
+    with BlockDevice = SimulatedDisk(64, 21) {
+  var recorder = Recorder.format(Layout { segment_blocks: 2, max_channels: 5, max_incidents: 0 })
+  ids = List.filled_by(5, number => recorder.add_channel("{number}", 0))
+  recorder.advance_to(last_tick)
+  for id in ids { recorder.write(id, last_tick - 1, tone(1)) }
+
+  BlockDevice.fail_after(each(6..14))
+  expect recorder.sync() fails :disk_failed
+  BlockDevice.cut_power(each(0..16))
+  recorder = Recorder.mount()
+  if recorder.now() == 0 { recorder.advance_to(last_tick) }
+  for id in ids {
+    expect recorder.seek(id, last_tick - 1) is :sound(_) | :missed
+  }
+}
+
+test "a long stretch is still missed after a mount" with BlockDevice = tiny_disk(1) {
+  (start, length) = (each(long_times), each(long_times))
+  end = start + length
+  var recorder = Recorder.format(layout)
+  tower = recorder.add_channel("tower", 0)
+  recorder.advance_to(last_tick)
+  recorder.report_missed(tower, start, end)
+  recorder.sync()
+  expect Recorder.mount().play(tower, 0, last_tick)
+    == [silence(0, start), missed(start, end), silence(end, last_tick)]
 }
 
 // A length of time that's as likely to have any number of bits as any other.

@@ -49,6 +49,19 @@ test "a sync with nothing new to save leaves the disk alone" {
   expect BlockDevice.counts == before
 }
 
+test "with nothing missed, a sync waits for the disk twice, and a mount after it writes nothing" {
+  var recorder = Recorder.format(layout)
+  ids = ["tower", "ground"].map(name => recorder.add_channel(name, 0))
+  recorder.advance_to(10)
+  for id in ids { recorder.write(id, 0, tone(5)) }
+  before = BlockDevice.counts
+  recorder.sync()
+  expect BlockDevice.counts.syncs - before.syncs == 2
+
+  _ = Recorder.mount()
+  expect BlockDevice.counts.writes - before.writes == 2 * ids.size + 1
+}
+
 test "a mount names a damaged record, and doesn't guess what it held" {
   var recorder = Recorder.format(layout)
   tower = recorder.add_channel("tower", 0)

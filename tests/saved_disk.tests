@@ -7,7 +7,7 @@ import recorder { ChannelInfo, Incident, Layout, Piece, Recorder, Span }
 import sha256
 import ../core/volume { Volume }
 import ../disk { BlockDevice, SimulatedDisk }
-import ./helpers { chatter, radio_frame, radio_frames, recycled, silence, sound, speak }
+import ./helpers { chatter, missed, radio_frame, radio_frames, recycled, silence, sound, speak }
 
 // Each block goes on with zeros. A record's checksum, size and clock come before the first space.
 const blocks: List<Text> = [
@@ -232,4 +232,42 @@ test "an older disk has no missed time until it's formatted" with BlockDevice = 
 
   _ = Recorder.format(Layout { max_channels: 100 })
   expect Recorder.mount().keeps_missed_time() and Recorder.mount().segment_count() == 4
+}
+
+const third_format_blocks: List<Text> = [
+  // The superblock and a channel
+  "1d0bfd2f300000006400000000000000 5245434f52445233 40000000 0500000000000000"
+    + " 02000000 01000000 00000000 0500000000000000 1c00000000000000",
+  "040c62db210000000500000000000000 01000000 0000000000000000 0500000000000000"
+    + " 0500000000000000 746f776572",
+
+  // A segment, and two stretches of missed time
+  "de525e88180000006400000000000000 00000000 0500000000000000 1e00000000000000 03000000",
+  "616263",
+  "357b353c200000006400000000000000 0a00000000000000 1400000000000000 1900000000000000"
+    + " 2800000000000000",
+]
+
+test "missed time is written in the third format, and mounts"
+    with BlockDevice = SimulatedDisk(64, 5) {
+  var recorder = Recorder.format(Layout { segment_blocks: 2, max_channels: 1, max_incidents: 0 }, 5)
+  tower = recorder.add_channel("tower", 0)
+  recorder.advance_to(100)
+  recorder.report_missed(tower, 10, 20)
+  recorder.report_missed(tower, 25, 40)
+  recorder.write(tower, 30, "abc")
+  recorder.sync()
+
+  for block, hex in third_format_blocks {
+    expect BlockDevice.bytes.chunk(block, 64) == small_block(hex)
+  }
+
+  expect Recorder.mount().play(tower, 10, 100) == [
+    missed(10, 20),
+    silence(20, 25),
+    missed(25, 30),
+    sound(30, "abc"),
+    missed(33, 40),
+    silence(40, 100),
+  ]
 }
