@@ -20,9 +20,9 @@ const radios: List<Radio> = [
   Radio { name: "emergency", history: 24 * hour, percent_busy: 50, opens: 9, closes: 10 },
 ]
 
-fn record_a_day(edit recorder: Recorder, ids: [ChannelId]) {
-  var rng = random.new(7)
-  for at in 0..24 * hour by minute {
+fn record(edit recorder: Recorder, edit rng: random.Rng, until: Int) {
+  ids = recorder.channel_ids()
+  for at in recorder.now()..until by minute {
     recorder.advance_to(at + minute)
     for position, radio in radios {
       is_open = radio.opens * hour <= at < radio.closes * hour
@@ -31,9 +31,14 @@ fn record_a_day(edit recorder: Recorder, ids: [ChannelId]) {
       }
     }
 
+    // The emergency radio's link was down for the last 40 minutes.
+    if at + minute == 3 * hour { recorder.report_missed(ids[3], 140 * minute, 3 * hour) }
+
     if at == 10 * hour {
-      if recorder.mark_incident("bird strike", 9 * hour, 10 * hour, ids) is :partly_recycled {
-        Console.print("Some of the incident was already gone.")
+      match recorder.mark_incident("bird strike", 9 * hour, 10 * hour, ids) {
+        :whole => {}
+        :partly_missed => Console.print("Some of the incident was missed.")
+        :partly_recycled => Console.print("Some of the incident was already gone.")
       }
     }
 
@@ -48,7 +53,10 @@ fn chart(recorder: Recorder, id: ChannelId) -> Text {
     pieces = recorder.play(id, at, at + 20 * minute)
     has_sound = pieces.any(piece => piece.content is :sound(_))
     has_recycled = pieces.any(piece => piece.content is :recycled)
-    line.add(if has_sound { "#" } else if has_recycled { "x" } else { "." })
+    has_missed = pieces.any(piece => piece.content is :missed)
+    line.add(
+      if has_sound { "#" } else if has_missed { "?" } else if has_recycled { "x" } else { "." }
+    )
   }
 
   line
@@ -63,21 +71,39 @@ fn describe(content: Content) -> Text {
   }
 }
 
+fn time_of_day(tick: Int) -> Text {
+  "{(tick / hour).zero_pad(2)}:{(tick % hour / minute).zero_pad(2)}"
+}
+
 fn main() {
-  var disk = SimulatedDisk(4096, 2500)
+  var disk = SimulatedDisk(4096, 2508), rng = random.new(7)
   with BlockDevice = edit disk {
     var recorder = Recorder.format(Layout { segment_blocks: 16, max_channels: 8, max_incidents: 8 })
-    ids = radios.map(radio => recorder.add_channel(radio.name, radio.history, frame_size))
-    record_a_day(edit recorder, ids)
+    for radio in radios {
+      _ = recorder.add_channel(radio.name, radio.history, frame_size)
+    }
+
+    record(edit recorder, edit rng, until: 20 * hour)
   }
 
+  // The power is off for an hour.
   disk.cut_power(1)
   with BlockDevice = edit disk {
-    recorder = Recorder.mount()
-    Console.print("After a day and a power cut (# sound, . silence, x recycled):")
+    var recorder = Recorder.mount()
+    recorder.advance_to(21 * hour)
+    record(edit recorder, edit rng, until: 24 * hour)
+
+    Console.print("A day with a power cut (# sound, . silence, ? missed, x recycled):")
     Console.print("          00:00             06:00             12:00             18:00")
     for id in recorder.channel_ids() {
       Console.print("{recorder.channel_info(id).name.pad_end(10)}{chart(recorder, id)}")
+    }
+
+    Console.print("\nMissed time:")
+    for id in recorder.channel_ids() {
+      spans = recorder.missed(id, 0, recorder.now())
+        .map(span => "{time_of_day(span.start)} to {time_of_day(span.end)}")
+      Console.print("{recorder.channel_info(id).name.pad_end(10)}{spans.join(", ")}")
     }
 
     Console.print("\nThe bird strike, from 09:00 to 10:00:")
