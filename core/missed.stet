@@ -106,7 +106,9 @@ fn Missed.gap_to_close(self, timeline: Timeline) -> Span {
     end: @stretches[i + 1].start,
   })
 
-  gaps.min_by(gap => (timeline.holds.any(hold => hold.overlaps(gap)), gap.ticks())) else never
+  is_held = timeline.are_held(gaps)
+  ranks = List.filled_by(gaps.size, i => (is_held[i], gaps[i].ticks()))
+  gaps[ranks.find_min_by(rank => rank) else never]
 }
 
 // Takes new sound off the ends of the stretches, so that one that's wholly filled is dropped. Sound
@@ -189,7 +191,7 @@ pub fn decode(payload: [u8]) -> List<Span>? {
   stretches
 }
 
-proof fn stretches_read_back(missed: Missed) {
+pub proof fn stretches_read_back(missed: Missed) {
   claim decode(encode(missed.stretches)) == missed.stretches
 }
 

@@ -169,6 +169,37 @@ pub fn Timeline.may_recycle(self, span: Span, now: Tick) -> Bool {
   span.end <= now - @history and not @holds.any(hold => hold.overlaps(span))
 }
 
+// Whether each span has some incident time. They're in order, so one pass over the holds will do.
+pub fn Timeline.are_held(self, spans: [Span]) -> List<Bool> {
+  proved require every i in 1..spans.size { spans[i - 1].end <= spans[i].end }
+  claim result.size == spans.size and every i, span in spans { result[i] == @is_held(span) }
+
+  // `reach` is the latest end of the holds that have been passed.
+  var answers = List<Bool>(), passed = 0, reach = 0
+  for done, span in spans {
+    invariant answers.size == done and every i in 0..done { answers[i] == @is_held(spans[i]) }
+    invariant 0 <= passed <= @holds.size and is_reach(reach, @holds[..passed])
+    invariant passed == 0 or (done > 0 and @holds[passed - 1].start < spans[done - 1].end)
+
+    while @holds.get(passed) is some(hold) and hold.start < span.end {
+      invariant 0 <= passed <= @holds.size and is_reach(reach, @holds[..passed])
+      invariant passed == 0 or @holds[passed - 1].start < span.end
+
+      reach = max(reach, hold.end)
+      passed += 1
+    }
+
+    answers.push(reach > span.start)
+  }
+
+  answers
+}
+
+spec fn is_reach(reach: Int, holds: [Span]) -> Bool {
+  (every hold in holds { hold.end <= reach })
+    and (reach == 0 or any hold in holds { hold.end == reach })
+}
+
 // Returns the oldest segment that may be recycled, of those that start at `earliest` or later.
 pub fn Timeline.oldest_recyclable(self, now: Tick, earliest: Tick) -> Segment? {
   claim if result is some(found) {
