@@ -88,6 +88,14 @@ pub unique type Recorder {
     }
   }
 
+  // Only a write, a report or the end of downtime changes what's missed.
+  claim every pub method except [write, report_missed, advance_to] {
+    @channels.size >= old @channels.size and every position, was in old @channels {
+      @channels[position].missed.stretches == was.missed.stretches
+    }
+  }
+  claim every pub method except [advance_to] { @is_down == old @is_down }
+
   // A clock that ran ahead would expire history, so only the caller moves it.
   claim every pub method except [advance_to] { @volume.now == old @volume.now }
 
@@ -119,13 +127,17 @@ pub fn Recorder.format(layout: Layout = Layout {}, now: Tick = 0) -> Recorder fa
 // Every channel has missed the time from the last sync up to where `advance_to` first sets the
 // clock.
 pub fn Recorder.mount() -> Recorder fails Problem uses BlockDevice {
+  claim if succeeds { result.is_down }
+
   var volume = Volume.open()
   var channels = mount.load_channels(edit volume)
   free_slots = mount.load_segments(edit volume, edit channels)
   incident_table = mount.load_incidents(edit volume, edit channels)
+  spec with_segments = channels
   mount.load_missed(edit volume, edit channels)
   was_torn = volume.discard_torn_sync(recorded_ticks(channels))
   mount.note_downtime(volume, edit channels)
+  proof slots.keeping_segments(volume, with_segments, channels, free_slots)
 
   // New sound could make up the ticks that a torn sync lost, and it would then look finished.
   var recorder = Recorder { volume, channels, incident_table, free_slots, is_down: true }
@@ -139,6 +151,7 @@ pub fn Recorder.mount() -> Recorder fails Problem uses BlockDevice {
 pub fn Recorder.sync(edit self) fails Problem uses BlockDevice {
   @check_health()
   sync_all(edit @volume, edit @channels)
+  proof slots.keeping_segments(@volume, old @channels, @channels, @free_slots)
 }
 
 pub fn Recorder.now(self) -> Tick { @volume.now }
@@ -148,6 +161,12 @@ pub fn Recorder.now(self) -> Tick { @volume.now }
 pub fn Recorder.advance_to(edit self, now: Tick) fails Problem {
   claim fails == (now < old @volume.now)
   claim @volume.now == if succeeds { now } else { old @volume.now }
+  claim @is_down == (fails and old @is_down)
+  claim if old @is_down and not @volume.has_failed and Span.of(old @volume.now, now) is some(span) {
+    every position, was in old @channels { @channels[position].has_noted(was, @volume, span) }
+  } else {
+    identical(@channels, old @channels)
+  }
 
   if now < @volume.now { fail Problem.clock_went_back }
   skipped = Span.of(@volume.now, now)
@@ -156,7 +175,17 @@ pub fn Recorder.advance_to(edit self, now: Tick) fails Problem {
 
   @is_down = false
   if skipped is some(span) and not @volume.has_failed {
-    for position in 0..@channels.size { @note_missed(position, span) }
+    for position in 0..@channels.size {
+      invariant @channels.size == old @channels.size and every i, was in old @channels {
+        if i < position {
+          @channels[i].has_noted(was, @volume, span)
+        } else {
+          identical(@channels[i], was)
+        }
+      }
+
+      @note_missed(position, span)
+    }
   }
 }
 
@@ -290,6 +319,18 @@ pub fn Recorder.write(edit self, id: ChannelId, at: Tick, sound: [u8]) fails Pro
       and every tick in (old @channels)[id.number].timeline.end..timeline.end {
         not timeline.is_recycled(tick)
       }
+  }
+
+  // A write that's taken adds no missed time, and only takes away what its own burst has filled.
+  claim if succeeds and (old self).demand(id, at, sound.size) is some(demand) {
+    every position, was in old @channels {
+      missed = @channels[position].missed
+      if position == id.number {
+        missed.has_filled(was.missed, demand.span)
+      } else {
+        identical(missed, was.missed)
+      }
+    }
   }
 
   claim if sound.is_empty() { identical(self, old self) }
@@ -485,6 +526,16 @@ pub fn Recorder.missed(self, id: ChannelId, start: Tick, end: Tick) -> List<Span
     succeeds or fails :disk_failed or fails :damaged(_)
   } else {
     fails
+  }
+
+  // If the indexes that it finds are what was recorded, it has just the ticks that play as missed.
+  claim every tape: Tape {
+    if succeeds and tape.is_stored(@channels[id.number]) {
+      every tick: Int {
+        pauses.has_tick(result, tick)
+          == (start <= tick < end and pauses.is_missed(tape, @channels[id.number], tick))
+      }
+    }
   }
 
   @check_health()

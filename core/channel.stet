@@ -329,6 +329,7 @@ pub fn Channel.recycle(edit self, edit volume: Volume, segment: Segment) {
   }
 
   claim @timeline.has_rules_of(old @timeline) and @timeline.end == old @timeline.end
+  claim identical(@missed, old @missed)
   claim @open == if (old self).is_open(segment) { none } else { old @open }
   claim @timeline.starting_at(segment.span.start) is none
   claim before BlockDevice.write(block, bytes) {

@@ -273,6 +273,7 @@ pub spec fn are_removed(after: [Channel], before: [Channel], victims: [Victim]) 
     channel.timeline.has_rules_of(was.timeline)
       and channel.timeline.end == was.timeline.end
       and channel.frame_size == was.frame_size
+      and identical(channel.missed, was.missed)
       and identical(channel.open, if is_closed { none } else { was.open })
       and every segment: Segment {
         channel.timeline.has(segment)
