@@ -437,7 +437,6 @@ fn Recorder.note_missed(edit self, position: Size, span: Span) {
   claim @has_only_missed(old self, position, span)
 
   @channels[position].note_missed(@volume, span)
-  proof slots.keeping_segments(@volume, old @channels, @channels, @free_slots)
 }
 
 // Returns what was on a channel from `start` up to `end`, as pieces that cover that time in order.

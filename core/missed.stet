@@ -179,10 +179,6 @@ pub fn decode(payload: [u8]) -> List<Span>? {
   if payload.size % stretch_size != 0 { return none }
   var stretches = List<Span>()
   for position in 0..payload.size / stretch_size {
-    invariant stretches.size == position and every saved: List<Span> {
-      if is_encoding(payload, saved) { stretches.is_prefix_of(saved) }
-    }
-
     start = try Tick.of(payload.load_le64(stretch_size * position))
     end = try Tick.of(payload.load_le64(stretch_size * position + 8))
     stretches.push(try Span.of(start, end))

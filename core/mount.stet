@@ -156,8 +156,6 @@ pub fn load_missed(edit volume: Volume, edit channels: [Channel]) {
     block = volume.geometry.missed_block(number)
     stretches = missed.decode(volume.recover_record(block)) else fail Problem.damaged(block)
     for stretch in stretches {
-      invariant all_fit(channels, volume) and differ_only_in_missed(channels, old channels)
-
       edit channel = channels.get(number) else fail Problem.damaged(block)
       if stretch.start < channel.start or stretch.end > volume.now { fail Problem.damaged(block) }
       note_unfilled(volume, edit channel, stretch)

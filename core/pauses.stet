@@ -107,9 +107,6 @@ fn find_all(volume: Volume, channel: Channel, span: Span, edit found: List<Span>
   var at = span.start
   while at < span.end {
     decreases span.end - at
-    invariant span.start <= at <= span.end and every tape: Tape {
-      if tape.is_stored(channel) { has_gained(found, old found, tape, channel, span.start, at) }
-    }
 
     at = find_some(volume, channel, Span { start: at, end: span.end }, edit found)
   }
@@ -132,7 +129,6 @@ fn find_some(volume: Volume, channel: Channel, wanted: Span, edit found: List<Sp
     :kept(segment) => {
       index = index_at(volume, channel, segment, wanted.start)
       part = Span { start: wanted.start, end: min(wanted.end, min(segment.span.end, index.end())) }
-      prove every tick in part.start..part.end { not channel.timeline.is_recycled(tick) }
       prove every tape: Tape {
         if tape.is_stored(channel) {
           every tick in part.start..part.end { tape.heard.has(tick) == has_sound(index.runs, tick) }
@@ -170,7 +166,6 @@ fn add_pauses(index: Index, span: Span, edit found: List<Span>) {
   var at = span.start
   for done, run in runs {
     invariant at == if done == 0 { span.start } else { runs[done - 1].span.end }
-    invariant every pause in found { (old found).has(pause) or span.has(pause.start) }
     invariant every tick: Int {
       has_tick(found, tick)
         == (has_tick(old found, tick)

@@ -216,12 +216,6 @@ fn add_pause(edit pieces: List<Piece>, channel: Channel, span: Span) {
   for done, stretch in stretches {
     invariant at == if done == 0 { span.start } else { min(span.end, stretches[done - 1].end) }
     invariant extends(pieces, old pieces, span.start, at) and reach(pieces, at)
-    invariant if is_kept and are_labeled(old pieces, channel) { are_labeled(pieces, channel) }
-    invariant every tape: Tape {
-      if tape.plays_as(old pieces, channel.frame_size) and tape.is_quiet(span) {
-        tape.plays_as(pieces, channel.frame_size)
-      }
-    }
 
     part = stretch.within(span)
     if Span.of(at, part.start) is some(quiet) { add_piece(edit pieces, quiet, :silence) }

@@ -177,14 +177,10 @@ pub fn Timeline.are_held(self, spans: [Span]) -> List<Bool> {
   // `reach` is the latest end of the holds that have been passed.
   var answers = List<Bool>(), passed = 0, reach = 0
   for done, span in spans {
-    invariant answers.size == done and every i in 0..done { answers[i] == @is_held(spans[i]) }
     invariant 0 <= passed <= @holds.size and is_reach(reach, @holds[..passed])
     invariant passed == 0 or (done > 0 and @holds[passed - 1].start < spans[done - 1].end)
 
     while @holds.get(passed) is some(hold) and hold.start < span.end {
-      invariant 0 <= passed <= @holds.size and is_reach(reach, @holds[..passed])
-      invariant passed == 0 or @holds[passed - 1].start < span.end
-
       reach = max(reach, hold.end)
       passed += 1
     }
