@@ -66,7 +66,10 @@ And these follow from how the package works:
 - An empty report is checked like an empty write, so it fails if it's out of order or ahead of the
   clock.
 - Sound in the middle of a stretch of missed time doesn't make it count as two. Sound at either end
-  shortens it.
+  shortens it. One that's partly recycled, with sound in all the rest, may count until the next
+  mount.
+- A sync that a power cut interrupts counts as the last sync only if all of it reached the disk.
+- On a disk in an older format, a report is checked as usual, and then does nothing.
 - Pauses in sound that outlives a power cut are downtime too, if they come after the last sync. A
   channel that's added between a mount and the first setting of the clock shares the downtime from
   its start. An `advance_to` that fails doesn't end the downtime.
