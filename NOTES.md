@@ -1,7 +1,11 @@
 # Notes
 
 ## Open questions
-None.
+- Should a clear be able to free an incident's time, or guaranteed history? Its ticket says that it
+  frees every segment that's wholly in the stretch, and mentions neither. A freed segment gets
+  recorded over, which rules 1 and 2 forbid. So for now a clear passes over those segments, frees
+  the rest, and counts only what it freed. An incident can be released first, but a stuck
+  microphone's latest sound can't be cleared until its history has expired.
 
 ## Rules that must always hold
 These take it that a disk has one recorder at a time.
@@ -27,6 +31,9 @@ These take it that a disk has one recorder at a time.
 9. Missed time never hides stored sound. Silence only becomes missed by a write that's refused as
    full, by downtime, by my report, or when a channel joins two stretches to keep to its limit.
 10. Missed time takes no segment, and never causes recycling or a refusal.
+11. Clearing changes nothing that plays outside the stretch, or on another channel.
+12. Time that was cleared never plays as silence, and never comes back. If the power fails during a
+    clear, each synced segment is left either whole or recycled.
 
 ## Other rules
 The owner has settled these:
@@ -50,6 +57,10 @@ The owner has settled these:
 - Stretches of missed time that touch or overlap are one. Past its limit, a channel joins the two
   closest neighbors, the earlier pair on a tie. It passes over a pair with some of its incident time
   between them, unless every pair has. Stretches that are wholly recycled or filled don't count.
+- A clear frees the channel's segments whose time is wholly in the stretch, the partly filled one
+  included, and says how many. Their time plays as recycled, and the next write may start where it
+  could before. It's safe from a power cut once it returns, in every format.
+- A clear takes the same ranges as playback, and fails as playback does. That changes nothing.
 - A disk has one recorder at a time, and seeing to that is the caller's job.
 - One damaged or torn record, even an unused one, stops the mount, which names its block. A disk
   that can't be synced isn't mounted either. Damage to sound isn't noticed.
@@ -79,7 +90,10 @@ And these follow from how the package works:
 - An incident covers the channels that it named, and not any that are added later. If it's marked
   after part of it was recycled, the rest is kept, and the caller is told.
 - If a damaged index hides whether missed time was filled, a mark is still taken, as partly missed.
-- Marking an incident syncs the recorder. Adding a channel or releasing an incident doesn't.
+- Marking an incident syncs the recorder. Adding a channel, releasing an incident or clearing
+  doesn't.
+- If the power fails during the clear of a segment that has grown since the last sync, its synced
+  part may stay whole while the rest plays as recycled.
 - Two channels can't share a name, and nor can two incidents. A name has to fit in its block.
 - After the disk fails a write or a sync, recording, playback and every change to the disk fail with
   `:needs_mount`. A mount is the way back.
