@@ -77,8 +77,8 @@ pub unique type Recorder {
   // The channels hold the incidents that are marked, and no others.
   claim holds_match(@channels, @incident_table)
 
-  // Only a write changes which segments there are, and nothing changes a history.
-  claim every pub method except [write] {
+  // Only a write or a clear changes which segments there are, and nothing changes a history.
+  claim every pub method except [write, clear] {
     @channels.size >= old @channels.size
       and slots.has_same_segments(@channels[..old @channels.size], old @channels)
   }
@@ -408,6 +408,22 @@ fn Recorder.make_room(edit self, writer: Size, span: Span) -> List<Victim> {
 
   recycling.recycle_all(edit @volume, edit @channels, edit @free_slots, victims)
   victims
+}
+
+// Frees a channel's segments whose time is wholly from `start` up to `end`, and returns how many.
+// That time then plays as recycled, even after a power cut. A segment stays if it has a tick of an
+// incident or of guaranteed history.
+//
+// This isn't a secure wipe. The sound stays on the disk until it's recorded over.
+pub fn Recorder.clear(edit self, id: ChannelId, start: Tick, end: Tick) -> Size fails Problem
+    uses BlockDevice {
+  @check_health()
+  position = @position_of(id)
+  if not @channels[position].start <= start <= end <= @volume.now { fail Problem.not_recorded }
+
+  victims = recycling.choose_within(@channels, @volume.now, position, start, end)
+  recycling.recycle_all(edit @volume, edit @channels, edit @free_slots, victims)
+  victims.size
 }
 
 // Says that a channel wasn't being heard from `start` up to `end`, as when a radio's link is down.

@@ -1,4 +1,4 @@
-// Chooses which segments make way for a write.
+// Chooses which segments make way for a write or go in a clear, and frees them.
 
 import ../disk { BlockDevice }
 import ./channel { Channel, all_fit }
@@ -67,6 +67,28 @@ pub fn choose_victims(
     room += if is_open { segment_room - open_room } else { segment_room }
     victims.push(victim)
     chosen_until[victim.channel] = victim.segment.span.end
+  }
+
+  victims
+}
+
+// Returns one channel's segments that qualify, and whose time is wholly from `start` up to `end`.
+pub fn choose_within(
+  channels: [Channel],
+  now: Tick,
+  position: Size,
+  start: Tick,
+  end: Tick,
+) -> List<Victim> {
+  require position < channels.size
+
+  timeline = channels[position].timeline
+  var victims = List<Victim>(), at = start
+  while timeline.oldest_recyclable(now, at) is some(segment) and segment.span.end <= end {
+    decreases end - at
+
+    victims.push(Victim { channel: position, segment })
+    at = segment.span.end
   }
 
   victims

@@ -11,6 +11,7 @@ type Call =
   | channel_info(ChannelId)
   | write((ChannelId, Tick, List<u8>))
   | report_missed((ChannelId, Tick, Tick))
+  | clear((ChannelId, Tick, Tick))
   | play((ChannelId, Tick, Tick))
   | seek((ChannelId, Tick))
   | missed((ChannelId, Tick, Tick))
@@ -37,6 +38,7 @@ fn make(edit recorder: Recorder, call: Call) {
     :channel_info(id) => _ = recorder.channel_info(id)
     :write((id, at, bytes)) => recorder.write(id, at, bytes)
     :report_missed((id, start, end)) => recorder.report_missed(id, start, end)
+    :clear((id, start, end)) => _ = recorder.clear(id, start, end)
     :play((id, start, end)) => _ = recorder.play(id, start, end)
     :seek((id, moment)) => _ = recorder.seek(id, moment)
     :missed((id, start, end)) => _ = recorder.missed(id, start, end)
@@ -69,5 +71,18 @@ test "just the time from a channel's start to the clock can be played or listed"
   } else {
     expect recorder.play(tower, start, end) fails :not_recorded
     expect recorder.missed(tower, start, end) fails :not_recorded
+  }
+}
+
+test "just the time that can be played can be cleared, and a refusal changes nothing" {
+  var recorder = used_recorder()
+  edges = [0, 1, 2, 3, 499, 500, 501, 1 << 62]
+  (tower, start, end) = (recorder.channel_ids()[0], each(edges), each(edges))
+  if 2 <= start <= end <= 500 {
+    expect recorder.clear(tower, start, end) == if start <= 3 and end >= 499 { 2 } else { 0 }
+  } else {
+    (played, counts) = (recorder.play(tower, 2, 500), BlockDevice.counts)
+    expect recorder.clear(tower, start, end) fails :not_recorded
+    expect BlockDevice.counts == counts and recorder.play(tower, 2, 500) == played
   }
 }

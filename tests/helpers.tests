@@ -47,6 +47,12 @@ pub fn radio_frames(start: Tick, end: Tick) -> List<u8> {
   frames
 }
 
+pub fn talk(edit recorder: Recorder, radio: ChannelId, start: Tick, end: Tick) {
+  recorder.write(radio, start, radio_frames(start, end))
+}
+
+pub fn speech(start: Tick, end: Tick) -> Piece { sound(start, radio_frames(start, end), 20) }
+
 // Moves the clock up, and writes one frame.
 pub fn speak(edit recorder: Recorder, radio: ChannelId, tick: Tick) {
   recorder.advance_to(tick + 1)

@@ -1,8 +1,8 @@
 // Time when the recorder can't vouch that a channel was quiet.
 
-import recorder { ChannelId, Piece, Recorder, Span, Tick }
+import recorder { ChannelId, Recorder, Span, Tick }
 import ../disk { BlockDevice }
-import ./helpers { missed, radio_disk, radio_frame, radio_frames, recycled, silence, sound }
+import ./helpers { missed, radio_disk, radio_frame, recycled, silence, speech, talk }
 
 const always = 1 << 62
 
@@ -15,12 +15,6 @@ fn new_tower(tower_history: Tick = always) -> (Recorder, ChannelId, ChannelId) {
   guard = recorder.add_channel("guard", always, frame_size: 20)
   (recorder, tower, guard)
 }
-
-fn talk(edit recorder: Recorder, radio: ChannelId, start: Tick, end: Tick) {
-  recorder.write(radio, start, radio_frames(start, end))
-}
-
-fn speech(start: Tick, end: Tick) -> Piece { sound(start, radio_frames(start, end), 20) }
 
 fn listed(recorder: Recorder, radio: ChannelId) -> List<(Tick, Tick)> {
   recorder.missed(radio, recorder.channel_info(radio).start, recorder.now())

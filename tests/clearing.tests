@@ -1,0 +1,131 @@
+// Clearing a stretch that nobody wants. One of these segments holds 12,902 frames.
+
+import recorder { ChannelId, Recorder, Span, Tick }
+import ../disk { BlockDevice }
+import ./helpers { missed, radio_disk, recycled, silence, speech, talk }
+
+with BlockDevice = radio_disk()
+
+// Returns the recorder, tower and guard.
+fn new_tower(now: Tick, tower_history: Tick = 0) -> (Recorder, ChannelId, ChannelId) {
+  var recorder = Recorder.format()
+  tower = recorder.add_channel("tower", tower_history, frame_size: 20)
+  guard = recorder.add_channel("guard", 0, frame_size: 20)
+  recorder.advance_to(now)
+  (recorder, tower, guard)
+}
+
+// Tower has three full segments, and is filling the fourth.
+fn stuck_tower(tower_history: Tick = 0) -> (Recorder, ChannelId, ChannelId) {
+  var (recorder, tower, guard) = new_tower(60_000, tower_history)
+  talk(edit recorder, tower, 0, 40_000)
+  (recorder, tower, guard)
+}
+
+test "the segments that are wholly in the stretch are freed, and play as recycled" {
+  var (recorder, tower, _) = stuck_tower()
+  expect recorder.clear(tower, 10_000, 39_000) == 2 and recorder.free_segments() == 2
+  expect recorder.play(tower, 0, 60_000) == [
+    speech(0, 12_902),
+    recycled(12_902, 38_706),
+    speech(38_706, 40_000),
+    silence(40_000, 60_000),
+  ]
+  expect recorder.clear(tower, 10_000, 39_000) == 0
+  expect recorder.mark_incident("drill", 38_000, 39_000, [tower]) == :partly_recycled
+}
+
+test "a segment that's a tick outside the stretch stays whole" {
+  var (recorder, tower, guard) = stuck_tower()
+  expect recorder.clear(tower, 0, 60_001) fails :not_recorded
+  expect recorder.clear(tower, 200, 100) fails :not_recorded
+  for (start, end) in [(12_903, 25_804), (12_902, 25_803), (500, 500)] {
+    expect recorder.clear(tower, start, end) == 0
+  }
+
+  expect recorder.clear(guard, 0, 60_000) == 0
+  expect recorder.play(tower, 0, 40_000) == [speech(0, 40_000)]
+  expect recorder.clear(tower, 12_902, 25_804) == 1
+}
+
+test "a channel that isn't on the disk can't be cleared" {
+  (_, _, stranger) = new_tower(0)
+  var recorder = Recorder.format()
+  expect recorder.clear(stranger, 0, 0) fails :no_such_channel
+}
+
+test "silence and missed time go with their segment, and stay after the last sound" {
+  var (recorder, tower, _) = new_tower(1000)
+  recorder.report_missed(tower, 50, 80)
+  talk(edit recorder, tower, 100, 200)
+  recorder.report_missed(tower, 300, 400)
+  expect recorder.clear(tower, 100, 1000) == 0
+  expect recorder.clear(tower, 0, 1000) == 1 and recorder.free_segments() == 4
+  expect talk(edit recorder, tower, 199, 200) fails :out_of_order
+  talk(edit recorder, tower, 500, 600)
+
+  if each(false, true) {
+    recorder.sync()
+    recorder = Recorder.mount()
+  }
+
+  expect recorder.play(tower, 0, 1000) == [
+    recycled(0, 200),
+    silence(200, 300),
+    missed(300, 400),
+    silence(400, 500),
+    speech(500, 600),
+    silence(600, 1000),
+  ]
+
+  expect recorder.missed(tower, 0, 1000) == [Span { start: 300, end: 400 }]
+}
+
+test "freed segments are used before another channel's older sound is recycled" {
+  var (recorder, tower, guard) = new_tower(60_000)
+  talk(edit recorder, guard, 0, 100)
+  talk(edit recorder, tower, 1000, 39_706)
+  expect recorder.free_segments() == 0
+  expect recorder.clear(tower, 13_902, 60_000) == 2
+
+  talk(edit recorder, tower, 40_000, 60_000)
+  expect recorder.play(guard, 0, 100) == [speech(0, 100)]
+  expect recorder.play(tower, 0, 60_000) == [
+    silence(0, 1000),
+    speech(1000, 13_902),
+    recycled(13_902, 39_706),
+    silence(39_706, 40_000),
+    speech(40_000, 60_000),
+  ]
+}
+
+test "another channel can use the freed segments" {
+  var (recorder, tower, guard) = stuck_tower()
+  expect recorder.clear(tower, 12_902, 60_000) == 3
+  talk(edit recorder, guard, 0, 38_706)
+  expect recorder.play(guard, 0, 38_706) == [speech(0, 38_706)]
+  expect recorder.play(tower, 0, 40_000) == [speech(0, 12_902), recycled(12_902, 40_000)]
+}
+
+test "an incident's segment isn't cleared until it's released, and the others are" {
+  var (recorder, tower, guard) = stuck_tower()
+  _ = recorder.mark_incident("go-around", 25_803, 25_804, [tower])
+  _ = recorder.mark_incident("elsewhere", 0, 60_000, [guard])
+  expect recorder.clear(tower, 0, 60_000) == 3
+
+  talk(edit recorder, tower, 40_000, 60_000)
+  expect recorder.play(tower, 0, 40_000)
+    == [recycled(0, 12_902), speech(12_902, 25_804), recycled(25_804, 40_000)]
+
+  recorder.release_incident("go-around")
+  expect recorder.clear(tower, 0, 40_000) == 1
+}
+
+test "guaranteed history isn't cleared until it has expired, and older segments are" {
+  var (recorder, tower, _) = stuck_tower(60_000 - 25_803)
+  expect recorder.clear(tower, 0, 60_000) == 1
+  expect recorder.play(tower, 0, 40_000) == [recycled(0, 12_902), speech(12_902, 40_000)]
+
+  recorder.advance_to(60_001)
+  expect recorder.clear(tower, 0, 60_000) == 1
+}
