@@ -129,3 +129,62 @@ test "guaranteed history isn't cleared until it has expired, and older segments 
   recorder.advance_to(60_001)
   expect recorder.clear(tower, 0, 60_000) == 1
 }
+
+test "a clear outlives a power cut, with no sync after it" {
+  var (recorder, tower, _) = stuck_tower()
+  recorder.sync()
+  expect recorder.clear(tower, 0, 60_000) == 4
+
+  BlockDevice.cut_power(each(0..8))
+  recorder = Recorder.mount()
+  expect recorder.play(tower, 0, 60_000) == [recycled(0, 40_000), silence(40_000, 60_000)]
+  expect recorder.free_segments() == 4
+}
+
+test "sound that was never synced is recycled after a clear and a power cut" {
+  var (recorder, tower, _) = new_tower(1000)
+  talk(edit recorder, tower, 100, 200)
+  expect recorder.clear(tower, 0, 1000) == 1
+
+  BlockDevice.cut_power(each(0..8))
+  expect Recorder.mount().play(tower, 0, 200) == [recycled(0, 200)]
+}
+
+test "cleared time is recycled even if the power cut loses the sound after it" {
+  var (recorder, tower, _) = stuck_tower()
+  expect recorder.clear(tower, 10_000, 39_000) == 2
+
+  BlockDevice.cut_power(each(0..8))
+  expect Recorder.mount().play(tower, 0, 60_000)
+    == [speech(0, 12_902), recycled(12_902, 38_706), missed(38_706, 60_000)]
+}
+
+test "each segment is whole or recycled, wherever the power fails in a clear" {
+  seed = each(0..4)
+  var requests = 0
+  loop {
+    with BlockDevice = radio_disk() {
+      var (recorder, tower, _) = stuck_tower()
+      recorder.sync()
+      BlockDevice.fail_after(requests)
+      if (recorder.clear(tower, 0, 60_000) catch :disk_failed { 0 }) == 4 { break }
+      expect recorder.clear(tower, 0, 60_000) fails :needs_mount
+
+      BlockDevice.cut_power(4 * requests + seed)
+      recorder = Recorder.mount()
+      for start in 0..40_000 by 12_902 {
+        end = min(start + 12_902, 40_000)
+        pieces = recorder.play(tower, start, end)
+        expect pieces == [speech(start, end)] or pieces == [recycled(start, end)]
+      }
+
+      expect talk(edit recorder, tower, 39_999, 40_000) fails :out_of_order
+      left = 4 - recorder.free_segments()
+      expect recorder.clear(tower, 0, 60_000) == left
+    }
+
+    requests += 1
+  }
+
+  expect requests >= 8
+}

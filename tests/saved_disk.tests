@@ -7,7 +7,9 @@ import recorder { ChannelInfo, Incident, Layout, Piece, Recorder, Span }
 import sha256
 import ../core/volume { Volume }
 import ../disk { BlockDevice, SimulatedDisk }
-import ./helpers { chatter, missed, radio_frame, radio_frames, recycled, silence, sound, speak }
+import ./helpers {
+  chatter, missed, radio_frame, radio_frames, recycled, silence, sound, speak, speech, talk,
+}
 
 // Each block goes on with zeros. A record's checksum, size and clock come before the first space.
 const blocks: List<Text> = [
@@ -232,6 +234,42 @@ test "an older disk has no missed time until it's formatted" with BlockDevice = 
 
   _ = Recorder.format(Layout { max_channels: 100 })
   expect Recorder.mount().keeps_missed_time() and Recorder.mount().segment_count() == 4
+}
+
+test "a stretch of an older disk can be cleared" with BlockDevice = older_disk() {
+  put_older_format(each("RECORDR1", "RECORDR2"))
+  var recorder = Recorder.mount()
+  tower = recorder.add_channel("tower", 0, frame_size: 20)
+  _ = recorder.add_channel("guard", 0, frame_size: 20)
+  recorder.advance_to(60_000)
+  talk(edit recorder, tower, 0, 40_000)
+
+  expect recorder.clear(tower, 10_000, 39_000) == 2 and recorder.free_segments() == 2
+  played = [
+    speech(0, 12_902),
+    recycled(12_902, 38_706),
+    speech(38_706, 40_000),
+    silence(40_000, 60_000),
+  ]
+  expect recorder.play(tower, 0, 60_000) == played
+  expect recorder.clear(tower, 10_000, 39_000) == 0
+  expect recorder.mark_incident("drill", 38_000, 39_000, [tower]) == :partly_recycled
+
+  recorder.sync()
+  recorder = Recorder.mount()
+  expect recorder.play(tower, 0, 60_000) == played and not recorder.keeps_missed_time()
+}
+
+test "a clear on an older disk outlives a power cut" with BlockDevice = older_disk() {
+  put_older_format(each("RECORDR1", "RECORDR2"))
+  var recorder = Recorder.mount()
+  tower = recorder.add_channel("tower", 0, frame_size: 20)
+  recorder.advance_to(1000)
+  talk(edit recorder, tower, 100, 200)
+  expect recorder.clear(tower, 0, 1000) == 1
+
+  BlockDevice.cut_power(each(0..4))
+  expect Recorder.mount().play(tower, 0, 1000) == [recycled(0, 200), silence(200, 1000)]
 }
 
 const third_format_blocks: List<Text> = [
