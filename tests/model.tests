@@ -3,7 +3,7 @@
 import recorder { Content, Recorder }
 import ../disk { BlockDevice }
 import ./helpers { blocks_for }
-import ./scenario { Hold, Setup, Step, any_setup, chattering_setup, tiny }
+import ./scenario { Hold, Setup, Step, Unwanted, any_setup, chattering_setup, tiny }
 
 data PlainSegment { channel: Int, start: Int, end: Int, frames: Int = 0, runs: Int = 0 }
 
@@ -136,9 +136,26 @@ fn Model.after_write(self, channel: Int, start: Int, end: Int) -> Model? {
 
     candidates = before.segments.filter(segment => before.qualifies(segment))
     oldest = try candidates.min_by(segment => (segment.end, segment.channel))
-    before.segments.retain(segment => segment != oldest)
-    before.tapes[oldest.channel][oldest.start..oldest.end].fill(:recycled)
+    before.recycle(oldest)
   }
+}
+
+fn Model.recycle(edit self, freed: PlainSegment) {
+  @segments.retain(segment => segment != freed)
+  @tapes[freed.channel][freed.start..freed.end].fill(:recycled)
+}
+
+// Returns how many segments it freed.
+fn Model.clear(edit self, unwanted: Unwanted) -> Size {
+  freed = @segments.filter(segment => {
+    segment.channel == unwanted.channel
+      and unwanted.start <= segment.start
+      and segment.end <= unwanted.end
+      and @qualifies(segment)
+  })
+
+  for segment in freed { @recycle(segment) }
+  freed.size
 }
 
 fn Model.content(self, channel: Int, tick: Int) -> Content {
@@ -208,6 +225,10 @@ fn take_step(setup: Setup, edit recorder: Recorder, edit model: Model, step: Ste
     :release(name) => if model.holds.swap_remove(setup.name_of(name)) is not none {
       recorder.release_incident(setup.name_of(name))
     }
+    :clear(clearing) => {
+      unwanted = clearing.unwanted(model.now, model.starts)
+      expect setup.clear(edit recorder, unwanted) == model.clear(unwanted)
+    }
     :sync | :restart(_) => recorder.sync()
   }
 }
@@ -269,4 +290,9 @@ test "they agree through a busy day on any disk" (setup_seed: Int, seed: Int) {
 test "they agree when segments have many bursts" (setup_seed: Int, seed: Int) {
   setup = chattering_setup(setup_seed)
   expect_agreement(setup, setup.busy_day(seed, 150))
+}
+
+test "they agree when stretches are cleared" (setup_seed: Int, seed: Int) {
+  setup = each(tiny, any_setup(setup_seed), chattering_setup(setup_seed))
+  expect_agreement(setup, setup.tidy_day(seed, 100))
 }

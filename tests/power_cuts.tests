@@ -4,7 +4,7 @@
 import random
 import recorder { Problem, Recorder }
 import ../disk { BlockDevice }
-import ./scenario { Hold, Setup, Step, any_setup, chattering_setup, roomy_setup, tiny }
+import ./scenario { Hold, Setup, Step, Unwanted, any_setup, chattering_setup, roomy_setup, tiny }
 
 data Tape {
   // When the channel was added.
@@ -54,6 +54,9 @@ data Witness {
 
   // So may a channel that was being added.
   undecided_tape: Tape? = none,
+
+  // If the latest step was a clear, no other time may have been recycled by it.
+  unwanted: Unwanted? = none,
 }
 
 fn Witness.note_sync(edit self, now: Int) {
@@ -87,6 +90,7 @@ fn advance(setup: Setup, edit recorder: Recorder, edit witness: Witness, to: Int
 
 fn take_step(setup: Setup, edit recorder: Recorder, edit witness: Witness, step: Step) {
   now = recorder.now() - setup.epoch
+  witness.unwanted = none
   match step {
     :speak(speech) | :report(speech) if setup.channel_of(speech) >= witness.tapes.size => {
       tape = Tape { start: now, was_heard: List.filled(now, false), synced_ticks: now }
@@ -129,6 +133,11 @@ fn take_step(setup: Setup, edit recorder: Recorder, edit witness: Witness, step:
     :release(name) => if witness.holds.swap_remove(setup.name_of(name)) is some(hold) {
       witness.undecided = (setup.name_of(name), hold)
       recorder.release_incident(setup.name_of(name))
+    }
+    :clear(clearing) => {
+      unwanted = clearing.unwanted(now, witness.tapes.map(tape => tape.start))
+      witness.unwanted = unwanted
+      _ = setup.clear(edit recorder, unwanted)
     }
     :sync => witness.sync_by(now, () => recorder.sync())
   }
@@ -187,7 +196,11 @@ fn Witness.expect_no_harm(edit self, setup: Setup, recorder: Recorder) {
     for position, content in ticks {
       tick = tape.start + position
       if content is :recycled {
-        if tape.recycled.add(tick) { expect not setup.is_protected(@holds, now, channel, tick) }
+        if not tape.recycled.add(tick) { continue }
+        expect not setup.is_protected(@holds, now, channel, tick)
+        if @unwanted is some(unwanted) {
+          expect channel == unwanted.channel and unwanted.start <= tick < unwanted.end
+        }
       } else if tape.was_heard.get(tick) == true {
         expect content == :sound(setup.frame(channel, tick))
       } else if content is :missed {
@@ -294,4 +307,20 @@ test "the power can fail again and again, when stretches are seldom joined" (
   setup = roomy_setup(setup_seed)
   failures: List<Size> = List.filled_by(60, stop => rng.below(if stop == 0 { 10 } else { 40 }))
   expect survive(setup, setup.busy_day(seed, 60), failures, seed)
+}
+
+test "the power can fail at any request, when stretches are cleared" {
+  seed = each(0..4)
+  setup = each(tiny, chattering_setup(seed))
+  steps = setup.tidy_day(seed, 50)
+  var requests = 0
+  while survive(setup, steps, [requests], requests) { requests += 1 }
+  expect requests > 50
+}
+
+test "the power can fail again and again, when stretches are cleared" (setup_seed: Int, seed: Int) {
+  var rng = random.new(seed)
+  setup = each(any_setup(setup_seed), chattering_setup(setup_seed))
+  failures: List<Size> = List.filled_by(100, stop => rng.below(if stop == 0 { 10 } else { 30 }))
+  expect survive(setup, setup.tidy_day(seed, 80), failures, seed)
 }

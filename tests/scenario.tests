@@ -109,12 +109,16 @@ pub data Speech { channel: Few, pause: Few, ticks: Few }
 // It starts three ticks before the clock for each of `ago`, and has a channel for each bit.
 pub data Mark { name: Few, ago: Few, ticks: Few, channel_bits: u16 }
 
+// It starts eight ticks before the clock for each of `ago`, and lasts seven for each of `length`.
+pub data Clearing { channel: Few, ago: Few, length: Few }
+
 pub type Step =
   | speak(Speech)
   | report(Speech)
   | wait(Few)
   | mark(Mark)
   | release(Few)
+  | clear(Clearing)
   | sync
   | restart(Few)
 
@@ -156,6 +160,21 @@ pub fn Hold.ids(self, recorder: Recorder) -> List<ChannelId> {
 
 pub fn Setup.mark(self, edit recorder: Recorder, name: Str, hold: Hold) -> Marked {
   recorder.mark_incident(name, @epoch + hold.start, @epoch + hold.end, hold.ids(recorder))
+}
+
+// Some time that can be played on one channel.
+pub data Unwanted { channel: Int, start: Int, end: Int }
+
+// It's given when each channel was added.
+pub fn Clearing.unwanted(self, now: Int, starts: [Int]) -> Unwanted {
+  channel = @channel % starts.size
+  start = max(now - 8 * @ago, starts[channel])
+  Unwanted { channel, start, end: min(start + 7 * @length, now) }
+}
+
+pub fn Setup.clear(self, edit recorder: Recorder, unwanted: Unwanted) -> Size {
+  id = recorder.channel_ids()[unwanted.channel]
+  recorder.clear(id, @epoch + unwanted.start, @epoch + unwanted.end)
 }
 
 // Whether an incident or guaranteed history keeps this tick.
@@ -223,6 +242,20 @@ pub fn Setup.busy_day(self, seed: Int, count: Size) -> List<Step> {
 
     if links.below(6) == 0 {
       steps.push(:report(Speech { channel, pause: links.below(20), ticks: links.below(6) }))
+    }
+  }
+
+  steps
+}
+
+// A busy day with clears between its steps. They're kept out of other days, to keep the disk full.
+pub fn Setup.tidy_day(self, seed: Int, count: Size) -> List<Step> {
+  var rng = random.new(seed +% 1), steps = List<Step>()
+  for step in @busy_day(seed, count) {
+    steps.push(step)
+    if rng.below(4) == 0 {
+      (channel, ago, length) = (rng.below(20), rng.below(20), rng.below(20))
+      steps.push(:clear(Clearing { channel, ago, length }))
     }
   }
 
