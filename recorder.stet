@@ -417,6 +417,71 @@ fn Recorder.make_room(edit self, writer: Size, span: Span) -> List<Victim> {
 // This isn't a secure wipe. The sound stays on the disk until it's recorded over.
 pub fn Recorder.clear(edit self, id: ChannelId, start: Tick, end: Tick) -> Size fails Problem
     uses BlockDevice {
+  // It takes the same time as playback, and a bad call changes nothing.
+  claim if (old self).can_play(id, start, end) {
+    succeeds or fails :disk_failed
+  } else {
+    fails and identical(self, old self) and BlockDevice.write never called
+  }
+
+  // The segments that go are the channel's that are wholly in the stretch, and needn't be kept.
+  claim if succeeds {
+    every position, was in old @channels {
+      every segment: Segment {
+        is_unwanted = position == id.number
+          and start <= segment.span.start
+          and segment.span.end <= end
+          and not (old self).must_keep(position, segment.span)
+        @channels[position].timeline.has(segment) == (was.timeline.has(segment) and not is_unwanted)
+      }
+    }
+  }
+
+  claim if succeeds { @free_slots.size == old @free_slots.size + result }
+
+  // Even if the disk fails, no segment of an incident or of guaranteed history is lost.
+  claim keeps_protected(@channels, old @channels, old @volume.now)
+
+  // It writes to no segment of another channel, or that has a tick outside the stretch, of an
+  // incident or of guaranteed history.
+  claim before BlockDevice.write(block, bytes) {
+    every position, was in old @channels {
+      every segment: Segment {
+        if was.timeline.has(segment)
+            and (old @volume.geometry).touches(block, bytes.size, segment.slot) {
+          position == id.number
+            and start <= segment.span.start
+            and segment.span.end <= end
+            and not (old self).must_keep(position, segment.span)
+        }
+      }
+    }
+  }
+
+  // Only ticks of the stretch start to play as recycled, and no protected one does. No recycled
+  // tick comes back, and the next write may start where it could.
+  claim if succeeds {
+    every position, was in old @channels {
+      timeline = @channels[position].timeline
+      timeline.end == was.timeline.end and every tick: Tick {
+        if timeline.is_recycled(tick) != was.timeline.is_recycled(tick) {
+          timeline.is_recycled(tick)
+            and position == id.number
+            and start <= tick < end
+            and not was.timeline.is_protected(tick, old @volume.now)
+        }
+      }
+    }
+  }
+
+  prove every position, channel in @channels {
+    every span: Span {
+      channel.timeline.may_recycle(span, @volume.now) == not @must_keep(position, span)
+    }
+  } by {
+    holds_are_the_incidents(self, position, span)
+  }
+
   @check_health()
   position = @position_of(id)
   if not @channels[position].start <= start <= end <= @volume.now { fail Problem.not_recorded }

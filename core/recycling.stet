@@ -81,11 +81,26 @@ pub fn choose_within(
   end: Tick,
 ) -> List<Victim> {
   require position < channels.size
+  claim are_allowed(channels, now, result)
+  claim every victim: Victim {
+    result.has(victim)
+      == (qualifies(channels, now, victim) and victim.is_within(position, start, end))
+  }
 
   timeline = channels[position].timeline
   var victims = List<Victim>(), at = start
   while timeline.oldest_recyclable(now, at) is some(segment) and segment.span.end <= end {
     decreases end - at
+    invariant start <= at and (at == start or at <= end) and are_allowed(channels, now, victims)
+    invariant every victim: Victim {
+      victims.has(victim)
+        == (qualifies(channels, now, victim) and victim.is_within(position, start, at))
+    }
+
+    // No segment that's still to be chosen has been stepped into.
+    invariant every other: Segment {
+      if timeline.has(other) and start <= other.span.start < at { other.span.end <= at }
+    }
 
     victims.push(Victim { channel: position, segment })
     at = segment.span.end
@@ -195,6 +210,11 @@ pub spec fn qualifies(channels: [Channel], now: Tick, victim: Victim) -> Bool {
   channels.get(victim.channel) is some(channel)
     and channel.timeline.has(victim.segment)
     and channel.timeline.may_recycle(victim.segment.span, now)
+}
+
+// Whether it's on this channel, and all of its time is from `start` up to `end`.
+pub spec fn Victim.is_within(self, channel: Int, start: Tick, end: Tick) -> Bool {
+  @channel == channel and start <= @segment.span.start and @segment.span.end <= end
 }
 
 // The older segment is the one whose sound ended first, or on a tie, whose channel was added first.
