@@ -442,8 +442,7 @@ pub fn Recorder.clear(edit self, id: ChannelId, start: Tick, end: Tick) -> Size 
   // Even if the disk fails, no segment of an incident or of guaranteed history is lost.
   claim keeps_protected(@channels, old @channels, old @volume.now)
 
-  // It writes to no segment of another channel, or that has a tick outside the stretch, of an
-  // incident or of guaranteed history.
+  // It only writes to the blocks of a segment that it's meant to free.
   claim before BlockDevice.write(block, bytes) {
     every position, was in old @channels {
       every segment: Segment {
@@ -474,6 +473,7 @@ pub fn Recorder.clear(edit self, id: ChannelId, start: Tick, end: Tick) -> Size 
     }
   }
 
+  // The choice goes by the timelines' holds, and the claims by the table of incidents.
   prove every position, channel in @channels {
     every span: Span {
       channel.timeline.may_recycle(span, @volume.now) == not @must_keep(position, span)

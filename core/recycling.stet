@@ -97,7 +97,7 @@ pub fn choose_within(
         == (qualifies(channels, now, victim) and victim.is_within(position, start, at))
     }
 
-    // No segment that's still to be chosen has been stepped into.
+    // `at` isn't in the middle of a segment that starts in the stretch.
     invariant every other: Segment {
       if timeline.has(other) and start <= other.span.start < at { other.span.end <= at }
     }
