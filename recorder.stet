@@ -442,7 +442,7 @@ pub fn Recorder.clear(edit self, id: ChannelId, start: Tick, end: Tick) -> Size 
   // Even if the disk fails, no segment of an incident or of guaranteed history is lost.
   claim keeps_protected(@channels, old @channels, old @volume.now)
 
-  // It only writes to the blocks of a segment that it's meant to free.
+  // It writes to no block of a segment that stays.
   claim before BlockDevice.write(block, bytes) {
     every position, was in old @channels {
       every segment: Segment {
