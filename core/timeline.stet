@@ -49,9 +49,18 @@ pub type Timeline {
     if @has(segment) and segment.span.start < @held_before { @is_held(segment.span) }
   }
 
+  // They never fall behind, whichever came first of an incident and its sound.
+  claim every pub method {
+    if (old self).is_caught_up() { @is_caught_up() }
+  }
+
 pub type Place = kept(Segment) | recycled_until(Tick) | after_last_sound
 
-pub fn Timeline.new(end: Tick, history: Tick) -> Timeline { Timeline { end, history } }
+pub fn Timeline.new(end: Tick, history: Tick) -> Timeline {
+  claim result.is_caught_up()
+
+  Timeline { end, history }
+}
 
 // Adds a segment after the others. Any time between them has been recycled.
 pub fn Timeline.add(edit self, segment: Segment) {
@@ -348,6 +357,16 @@ pub spec fn Timeline.keeps_protected(self, before: Timeline, now: Tick) -> Bool 
   @has_rules_of(before) and every segment: Segment {
     if before.has(segment) and not before.may_recycle(segment.span, now) { @keeps(segment) }
   }
+}
+
+// Whether a search from `held_before` has no hold to step over, and no held segment but the newest.
+spec fn Timeline.is_caught_up(self) -> Bool {
+  (if @holds.get(@holds_passed) is some(hold) { hold.end > @held_before })
+    and every entry in @older.entries() {
+      if entry.key >= @held_before {
+        @older.get(@held_before) is some(first) and not @is_held(first.span)
+      }
+    }
 }
 
 pub spec fn Timeline.is_held(self, span: Span) -> Bool {
