@@ -24,7 +24,7 @@ pub type Timeline {
   pub readonly holds: List<Span> = [],
 
   // Every segment that starts before `held_before` is held, and the first `holds_passed` holds have
-  // ended by then. They save stepping over the same old incidents for each segment that's recycled.
+  // ended by then. They save stepping over the same old incidents for each write on a full disk.
   held_before: Tick = 0,
   holds_passed: Size = 0,
 }
@@ -98,6 +98,8 @@ pub fn Timeline.skip_to(edit self, end: Tick) {
   claim @segment_count() == (old self).segment_count()
   claim every segment: Segment { @has(segment) == (old self).has(segment) }
 
+  // The newest segment has stopped growing, so it's now known whether it's held.
+  @skip_held()
   if @newest.take() is some(segment) { _ = @older.put(segment.span.start, segment) }
   @end = end
 }
