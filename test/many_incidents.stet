@@ -1,9 +1,14 @@
-// A mount's time has to grow about in step with the number of incidents.
+// A mount's time has to grow about in step with the number of incidents, in whatever order they
+// were marked and however they overlap.
 
-import recorder { Layout, Recorder }
+import random
+import recorder { Layout, Recorder, Span }
 import ../disk { BlockDevice, SimulatedDisk }
 
 data Mismatch { what: Text }
+
+type Order = forward | backward | shuffled
+type Overlap = apart | same | nested | staggered | scattered
 
 // The best of a few tries, since the machine may be busy.
 fn mount_time() -> Duration {
@@ -43,4 +48,53 @@ fn expect_a_wide_disk_mounts_quickly() {
   }
 }
 
-fn main() { expect_a_wide_disk_mounts_quickly() }
+fn draw_spans(count: Size, order: Order, overlap: Overlap) -> List<Span> {
+  var rng = random.new(count)
+  var spans = List.filled_by(count, i => match overlap {
+    :apart => Span { start: 2 * i, end: 2 * i + 1 }
+    :same => Span { start: 0, end: count }
+    :nested => Span { start: i, end: 2 * count - i }
+    :staggered => Span { start: i, end: i + count }
+    :scattered => Span { start: i, end: i + 1 + rng.below(1 << rng.below(12)) }
+  })
+
+  match order {
+    :forward => {}
+    :backward => spans.reverse()
+    :shuffled => rng.shuffle(edit spans)
+  }
+
+  spans
+}
+
+// Two channels have sound all through the incidents, and a third has none.
+fn mount_time_with(spans: [Span]) -> Duration {
+  layout = Layout { segment_blocks: 2, max_channels: 3, max_incidents: u32(spans.size) }
+  with BlockDevice = SimulatedDisk(64, 2 * spans.size) {
+    var recorder = Recorder.format(layout)
+    ids = List.filled_by(3, number => recorder.add_channel("{number}", history: 0))
+    recorder.advance_to(2 * spans.size)
+    for id in ids[..2] { recorder.write(id, 0, List.filled(2 * spans.size, u8(1))) }
+    for number, span in spans {
+      _ = recorder.mark_incident("{number}", span.start, span.end, ids)
+    }
+
+    mount_time()
+  }
+}
+
+// Sixteen times the incidents would take 256 times as long if the time grew with their square.
+fn expect_growth_in_step(order: Order, overlap: Overlap) {
+  few = mount_time_with(draw_spans(1000, order, overlap))
+  many = mount_time_with(draw_spans(16_000, order, overlap))
+  Console.print("mounted 1,000 and 16,000, {order.name} and {overlap.name}: {few} and {many}")
+  if many > few * 48 + 20ms { fail Mismatch { what: "a mount's time grows too fast" } }
+}
+
+fn main() {
+  for order in Order.all {
+    for overlap in Overlap.all { expect_growth_in_step(order, overlap) }
+  }
+
+  expect_a_wide_disk_mounts_quickly()
+}
