@@ -2,7 +2,7 @@
 //
 //     start: u64 | end: u64 | a bit for each of max_channels | name
 
-import ./channel { Channel }
+import ./channel { Channel, holds_nothing }
 import ./problem { Problem }
 import ./time { Span, Tick }
 import ./volume { Volume }
@@ -179,6 +179,43 @@ pub fn SavedIncident.hold(self, edit channels: [Channel]) {
 
     channels[number].timeline.hold(@span)
   }
+}
+
+// Makes channels that hold nothing yet hold every incident in the table.
+pub fn hold_all(table: [SavedIncident?], edit channels: [Channel]) {
+  proved require holds_nothing(channels) and every entry in table {
+    if entry is some(incident) {
+      is_rising(incident.channels) and every number in incident.channels { number < channels.size }
+    }
+  }
+
+  claim holds_match(channels, table)
+  claim every position, channel in channels {
+    channel.differs_only_in_holds((old channels)[position])
+  }
+
+  var spans = List.filled(channels.size, List<Span>())
+  for done, entry in table {
+    invariant spans.size == channels.size and every position, gathered in spans {
+      every span: Span {
+        gathered.count_of(span) == times_marked(table[..done], position, span)
+      }
+    }
+
+    if entry is some(incident) { incident.add_span_to(edit spans) }
+  }
+
+  for position, edit channel in channels { channel.timeline.hold_all(spans[position]) }
+}
+
+// Adds its span to the list of each of its channels.
+fn SavedIncident.add_span_to(self, edit lists: [List<Span>]) {
+  proved require is_rising(@channels) and every number in @channels { number < lists.size }
+  claim every position, list in lists {
+    list == (old lists)[position] + if @names(position) { [@span] } else { [] }
+  }
+
+  for number in @channels { lists[number].push(@span) }
 }
 
 // Undoes `hold`. Another incident with the same span stays held.

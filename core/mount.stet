@@ -3,7 +3,7 @@
 
 import ./channel { Channel, all_fit, holds_nothing }
 import ./directory { Boundary, Found }
-import ./incident { SavedIncident, holds_match, is_valid_table }
+import ./incident { SavedIncident, hold_all, holds_match, is_valid_table }
 import ./missed
 import ./pauses
 import ./problem { Problem }
@@ -122,9 +122,8 @@ pub fn load_incidents(edit volume: Volume, edit channels: [Channel]) -> List<Sav
   var incidents = List<SavedIncident?>()
   for number in 0..volume.geometry.layout.max_incidents {
     invariant incidents.size == number and is_valid_table(incidents, volume, channels.size)
-    invariant slots.has_same_segments(channels, old channels)
     invariant are_loaded(incidents, volume)
-    invariant holds_match(channels, incidents) and all_fit(channels, volume)
+    invariant all_fit(channels, volume)
 
     block = volume.geometry.incident_block(number)
     payload = volume.recover_record(block)
@@ -135,10 +134,10 @@ pub fn load_incidents(edit volume: Volume, edit channels: [Channel]) -> List<Sav
 
     incident = SavedIncident.decode(volume, number, payload) else fail Problem.damaged(block)
     if incident.channels.any(position => position >= channels.size) { fail Problem.damaged(block) }
-    incident.hold(edit channels)
     incidents.push(incident)
   }
 
+  hold_all(incidents, edit channels)
   incidents
 }
 

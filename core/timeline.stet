@@ -151,8 +151,19 @@ pub fn Timeline.hold(edit self, span: Span) {
     @times_held(other) == (old self).times_held(other) + if other == span { 1 } else { 0 }
   }
 
-  @holds_passed = 0
-  @holds.insert(@holds.partition_point(other => other.start < span.start), span)
+  position = @holds.partition_point(other => other.start < span.start)
+  @holds_passed = min(@holds_passed, position)
+  @holds.insert(position, span)
+  @skip_held()
+}
+
+// Gives it its first holds. Adding them one by one would take time for each pair of them.
+pub fn Timeline.hold_all(edit self, spans: [Span]) {
+  proved require @holds.is_empty()
+  claim @has_segments_of(old self) and @history == old @history
+  claim every span: Span { @times_held(span) == spans.count_of(span) }
+
+  @holds = spans.sorted_by(span => span.start)
   @skip_held()
 }
 
