@@ -1,6 +1,6 @@
-import recorder { Incident, Recorder, Span, Track }
+import recorder { ChannelId, Incident, Recorder, Span, Track }
 import ../disk { BlockDevice }
-import ./helpers { layout, recycled, silence, sound, tiny_disk, tone }
+import ./helpers { layout, radio_disk, recycled, silence, sound, talk, tiny_disk, tone }
 
 with BlockDevice = tiny_disk(3)
 
@@ -61,6 +61,34 @@ test "marking too late says so, and keeps what's left" {
   expect recorder.mark_incident("in time", 128, 130, [tower]) == :whole
   expect recorder.mark_incident("late", 127, 130, [tower]) == :partly_recycled
   expect recorder.play_incident("late")[0].pieces == [recycled(127, 128), sound(128, tone(2))]
+}
+
+// Returns the recorder, tower, and guard, which is added at 1,000.
+fn late_guard() -> (Recorder, ChannelId, ChannelId) {
+  var recorder = Recorder.format()
+  tower = recorder.add_channel("tower", 0, frame_size: 20)
+  recorder.advance_to(1000)
+  talk(edit recorder, tower, 100, 200)
+  guard = recorder.add_channel("guard", 0, frame_size: 20)
+  (recorder, tower, guard)
+}
+
+test "a mark on time before a channel was added is taken, as partly missed"
+    with BlockDevice = radio_disk() {
+  var (recorder, tower, guard) = late_guard()
+  expect recorder.mark_incident("slip", 100, 200, [guard]) == :partly_missed
+  expect recorder.play_incident("slip") == [Track { channel: guard, pieces: [] }]
+  expect recorder.mark_incident("a tick early", 999, 1100, [tower, guard]) == :partly_missed
+  expect recorder.mark_incident("to come", 1000, 1100, [tower, guard]) == :whole
+  expect recorder.mark_incident("tower alone", 100, 200, [tower]) == :whole
+  expect recorder.incidents().size == 4 and recorder.missed(guard, 1000, 1000).is_empty()
+}
+
+test "such a mark is partly recycled if another of its channels is"
+    with BlockDevice = radio_disk() {
+  var (recorder, tower, guard) = late_guard()
+  expect recorder.clear(tower, 0, 1000) == 1
+  expect recorder.mark_incident("slip", 100, 200, [guard, tower]) == :partly_recycled
 }
 
 test "an incident needs some time, a channel, a new name and a block to keep it in" {

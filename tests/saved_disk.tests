@@ -236,6 +236,16 @@ test "an older disk has no missed time until it's formatted" with BlockDevice = 
   expect Recorder.mount().keeps_missed_time() and Recorder.mount().segment_count() == 4
 }
 
+test "a mark on time before a channel was added is partly missed on an older disk too"
+    with BlockDevice = older_disk() {
+  put_older_format(each("RECORDR1", "RECORDR2"))
+  var recorder = Recorder.mount()
+  recorder.advance_to(1000)
+  guard = recorder.add_channel("guard", 0)
+  expect recorder.mark_incident("a tick early", 999, 1100, [guard]) == :partly_missed
+  expect recorder.mark_incident("to come", 1000, 1100, [guard]) == :whole
+}
+
 test "a stretch of an older disk can be cleared" with BlockDevice = older_disk() {
   put_older_format(each("RECORDR1", "RECORDR2"))
   var recorder = Recorder.mount()
