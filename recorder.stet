@@ -659,6 +659,11 @@ pub fn Recorder.mark_incident(
     }
   }
 
+  // It's only :whole if each channel was there for all of it.
+  claim if succeeds and result is :whole {
+    every id in channels { @channels[id.number].start <= start }
+  }
+
   // It takes an empty place in the table, and has the name, time and channels that were asked for.
   claim if succeeds {
     any number, entry in @incident_table {

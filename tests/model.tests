@@ -214,7 +214,7 @@ fn take_step(setup: Setup, edit recorder: Recorder, edit model: Model, step: Ste
       expect marked
         == if ticks.has(:recycled) {
           :partly_recycled
-        } else if ticks.has(:missed) {
+        } else if ticks.has(:missed) or hold.channels.any(each => hold.start < model.starts[each]) {
           :partly_missed
         } else {
           :whole
