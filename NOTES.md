@@ -34,6 +34,8 @@ These take it that a disk has one recorder at a time.
 11. Clearing changes nothing that plays outside the stretch, or on another channel.
 12. Time that was cleared never plays as silence, and never comes back. If the power fails during a
     clear, each synced segment is left either whole or recycled.
+13. A mark that says "whole" has no tick that's recycled, missed, or from before one of its channels
+    was added.
 
 ## Other rules
 The owner has settled these:
@@ -53,7 +55,7 @@ The owner has settled these:
 - Missed time doesn't move where the next write may start, and what isn't filled stays missed. It's
   recycled exactly when silence there would be.
 - A mark says "partly recycled" if it is, and otherwise "partly missed" if any of its time so far
-  plays as missed.
+  plays as missed, or is from before one of its channels was added. That goes for every format.
 - Stretches of missed time that touch or overlap are one. Past its limit, a channel joins the two
   closest neighbors, the earlier pair on a tie. It passes over a pair with some of its incident time
   between them, unless every pair has. Stretches that are wholly recycled or filled don't count.

@@ -48,8 +48,8 @@ pub data ChannelInfo {
 
 pub data Incident { name: Text, span: Span, channels: List<ChannelId> }
 
-// Whether the recorder has all of an incident so far. One that's partly recycled may be partly
-// missed too.
+// Whether the recorder has all of an incident so far. Time before a channel was added counts as
+// missed. One that's partly recycled may be partly missed too.
 pub type Marked = whole | partly_missed | partly_recycled
 
 // What one channel carried during an incident.
@@ -693,6 +693,7 @@ pub fn Recorder.mark_incident(
 
   // This may read the disk, so it comes before anything changes.
   is_missed = @has_missed_any(channels, incident.span)
+    or channels.any(id => start < @channels[id.number].start)
 
   // The sound goes first, so that a saved incident never lacks what had been recorded of it.
   @sync()
