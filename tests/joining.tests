@@ -1,6 +1,7 @@
 // A mount mustn't change which silence becomes missed when a channel joins two stretches.
 
-import recorder { ChannelId, Layout, Recorder, Tick }
+import random
+import recorder { ChannelId, Layout, Piece, Recorder, Tick }
 import ../disk { BlockDevice, SimulatedDisk }
 import ./helpers { tone }
 
@@ -51,4 +52,80 @@ test "so it does when that's the last of three stretches" {
   write(edit recorder, radio, 120, 130)
   report(edit recorder, radio, [(150, 155)])
   expect listed(recorder, radio) == [(10, 55), (100, 105), (150, 155)]
+}
+
+// Most steps report time just ahead of the sound, or fill some of it, often with no pause.
+fn take_step(edit recorder: Recorder, radio: ChannelId, edit rng: random.Rng) {
+  end = recorder.channel_info(radio).end
+  match rng.below(20) {
+    0..=9 => {
+      start = end + if rng.below(4) == 0 { rng.below(9) } else { 0 }
+      stop = start + 1 + rng.below(5)
+      recorder.advance_to(max(recorder.now(), stop))
+      write(edit recorder, radio, start, stop) catch :full {}
+    }
+    10..=16 => {
+      start = end + rng.below(1 << rng.below(8))
+      stop = start + 1 + rng.below(1 << rng.below(6))
+      recorder.advance_to(max(recorder.now(), stop))
+      recorder.report_missed(radio, start, stop)
+    }
+    17..=18 => _ = recorder.clear(radio, max(end - rng.below(30), 0), end)
+    else => {
+      start = max(end - rng.below(30), 0)
+      _ = recorder.mark_incident("drill", start, start + 1 + rng.below(9), [
+        radio,
+      ]) catch :name_taken {
+        recorder.release_incident("drill")
+      }
+    }
+  }
+}
+
+// Returns what plays after each step. The first steps are the same either way, with power cuts that
+// leave sound which was never synced. Each later one may be followed by a mount.
+fn run(seed: Int, has_mounts: Bool) -> List<List<Piece>> {
+  var rng = random.new(seed), played = List<List<Piece>>()
+  with BlockDevice = SimulatedDisk(64, 4 + 3 * (3 + rng.below(30))) {
+    var (recorder, radio) = new_radio(0, 3, 8 + rng.below(30))
+    for _ in 0..rng.below(30) {
+      take_step(edit recorder, radio, edit rng)
+      if rng.below(8) == 0 {
+        BlockDevice.cut_power(rng.below(100))
+        recorder = Recorder.mount()
+        recorder.advance_to(recorder.now() + rng.below(2) * rng.below(20))
+      }
+    }
+
+    for _ in 0..50 {
+      take_step(edit recorder, radio, edit rng)
+      if rng.below(3) == 0 and has_mounts { remount(edit recorder) }
+      played.push(recorder.play(radio, 0, recorder.now()))
+    }
+  }
+
+  played
+}
+
+// NOTES.md lets a stretch count until a mount if it's partly recycled, with sound in all the rest.
+// It then starts and ends in recycled time.
+fn may_hide_a_stretch(pieces: [Piece]) -> Bool {
+  for at in 0..pieces.size {
+    if pieces[at..].first_items(3).map(piece => piece.content)
+        is [:recycled, :sound(_), :recycled] {
+      return true
+    }
+  }
+
+  false
+}
+
+test "mounts don't change what plays, however stretches are filled, recycled and joined" (
+  seed: Int,
+) {
+  (steady, restarted) = (run(seed, false), run(seed, true))
+  for step, pieces in steady {
+    expect restarted[step] == pieces
+    if may_hide_a_stretch(pieces) { return }
+  }
 }

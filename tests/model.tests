@@ -22,8 +22,7 @@ data Model {
   starts: List<Int> = [],
   tapes: List<List<Content>> = [],
 
-  // For each channel, the ticks that are in stretches, and where its latest unbroken sound began,
-  // if that's since the mount.
+  // For each channel, the ticks that are in stretches, and where its latest unbroken sound began.
   missed: List<Set<Int>> = [],
   burst_starts: List<Int> = [],
 }
@@ -89,11 +88,14 @@ fn Model.fill(edit self, channel: Int) {
   }
 }
 
+// A mount changes no stretch, except that one with nothing missed left in it stops counting.
 fn Model.mount(edit self) {
   @is_down = true
   for channel in 0..@tapes.size {
-    @trim_starts(channel, content => content is not :missed)
-    @burst_starts[channel] = @tapes[channel].size
+    for stretch in @stretches(channel) {
+      if @ticks(channel, stretch.start, stretch.end).has(:missed) { continue }
+      for tick in stretch.start..stretch.end { @missed[channel].swap_remove(tick) }
+    }
   }
 }
 
