@@ -36,6 +36,8 @@ These take it that a disk has one recorder at a time.
     clear, each synced segment is left either whole or recycled.
 13. A mark that says "whole" has no tick that's recycled, missed, or from before one of its channels
     was added.
+14. A sync and a mount, with the clock then set to the same tick, don't change which silence later
+    becomes missed. The one exception is below, for a stretch that's partly recycled.
 
 ## Other rules
 The owner has settled these:
@@ -81,6 +83,10 @@ And these follow from how the package works:
 - Sound in the middle of a stretch of missed time doesn't make it count as two. Sound at either end
   shortens it. One that's partly recycled, with sound in all the rest, may count until the next
   mount.
+- A write shortens a stretch back to its last tick that plays as missed, past any recycled time. A
+  stretch whose start has been recycled counts from where that recycled time ends.
+- Sound that outlives a power cut shortens stretches too, including the downtime up to the clock. If
+  it reaches the clock, the rest of the downtime is another stretch.
 - A sync that a power cut interrupts counts as the last sync only if all of it reached the disk.
 - On a disk in an older format, a report is checked as usual, and then does nothing.
 - Pauses in sound that outlives a power cut are downtime too, if they come after the last sync. A

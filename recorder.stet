@@ -149,6 +149,8 @@ pub fn Recorder.mount() -> Recorder fails Problem uses BlockDevice {
 // often as you can't afford to lose more, and before you drop the recorder. Other changes are safe
 // once they return.
 pub fn Recorder.sync(edit self) fails Problem uses BlockDevice {
+  claim old @volume.has_failed or succeeds or fails :disk_failed
+
   @check_health()
   sync_all(edit @volume, edit @channels)
   proof slots.keeping_segments(@volume, old @channels, @channels, @free_slots)
@@ -324,11 +326,10 @@ pub fn Recorder.write(edit self, id: ChannelId, at: Tick, sound: [u8]) fails Pro
   // A write that's taken adds no missed time, and only takes away what its own burst has filled.
   claim if succeeds and (old self).demand(id, at, sound.size) is some(demand) {
     every position, was in old @channels {
-      missed = @channels[position].missed
       if position == id.number {
-        missed.has_filled(was.missed, demand.span)
+        @channels[position].has_filled(was, demand.span)
       } else {
-        identical(missed, was.missed)
+        identical(@channels[position].missed, was.missed)
       }
     }
   }
@@ -653,15 +654,12 @@ pub fn Recorder.mark_incident(
 
   // It's :partly_recycled exactly if some of it has been recycled.
   claim if succeeds {
-    (result is :partly_recycled) == any id in channels {
-      channel = @channels[id.number]
-      any tick in max(start, channel.start)..end { channel.timeline.is_recycled(tick) }
-    }
+    (result is :partly_recycled) == (old self).has_recycled_any(channels, start, end)
   }
 
   // It's only :whole if each channel was there for all of it.
   claim if succeeds and result is :whole {
-    every id in channels { @channels[id.number].start <= start }
+    every id in channels { (old @channels)[id.number].start <= start }
   }
 
   // It takes an empty place in the table, and has the name, time and channels that were asked for.
@@ -692,8 +690,7 @@ pub fn Recorder.mark_incident(
   }
 
   // This may read the disk, so it comes before anything changes.
-  is_missed = @has_missed_any(channels, incident.span)
-    or channels.any(id => start < @channels[id.number].start)
+  marked = @completeness_of(channels, incident.span)
 
   // The sound goes first, so that a saved incident never lacks what had been recorded of it.
   @sync()
@@ -702,8 +699,23 @@ pub fn Recorder.mark_incident(
   proof slots.keeping_segments(@volume, old @channels, @channels, @free_slots)
   @incident_table[number] = incident
   prove @incident_table == (old @incident_table).with_item_at(number, @incident_table[number])
+  marked
+}
 
-  is_late = channels.any(id => @channels[id.number].has_recycled_any(@volume, incident.span))
+// How much the recorder has of this time so far, on these channels.
+fn Recorder.completeness_of(self, ids: [ChannelId], span: Span) -> Marked {
+  proved require not @volume.has_failed and every id in ids { id.number < @channels.size }
+  claim succeeds or fails :disk_failed
+  claim if succeeds {
+    (result is :partly_recycled) == @has_recycled_any(ids, span.start, span.end)
+  }
+
+  claim if succeeds and result is :whole {
+    every id in ids { @channels[id.number].start <= span.start }
+  }
+
+  is_missed = @has_missed_any(ids, span) or ids.any(id => span.start < @channels[id.number].start)
+  is_late = ids.any(id => @channels[id.number].has_recycled_any(@volume, span))
   if is_late { :partly_recycled } else if is_missed { :partly_missed } else { :whole }
 }
 
@@ -862,6 +874,13 @@ spec fn Recorder.can_mark(self, name: Str, start: Tick, end: Tick, ids: [Channel
     and 8 * (32 + name.size) + geometry.layout.max_channels <= 8 * geometry.block_size
     and not @has_incident(name)
     and any entry in @incident_table { entry is none }
+}
+
+spec fn Recorder.has_recycled_any(self, ids: [ChannelId], start: Tick, end: Tick) -> Bool {
+  any id in ids {
+    @channels.get(id.number) is some(channel)
+      and any tick in max(start, channel.start)..end { channel.timeline.is_recycled(tick) }
+  }
 }
 
 spec fn Recorder.has_incident(self, name: Str) -> Bool {

@@ -377,7 +377,7 @@ pub fn Channel.append(
     fails :disk_failed and volume.has_failed
   }
 
-  claim if succeeds { @missed.has_filled(old @missed, span) }
+  claim if succeeds { @has_filled(old self, span) }
 
   // It only writes to its open segment, and to slots that were free.
   claim before BlockDevice.write(block, bytes) {
@@ -399,6 +399,12 @@ pub fn Channel.append(
     decreases span.end - at
     invariant span.start <= at <= span.end and @timeline.end <= at
     invariant at == span.start or at == @timeline.end
+    invariant if at == span.start {
+      @timeline.end == old @timeline.end
+    } else {
+      span.start == old @timeline.end or @timeline.last_pause_end == span.start
+    }
+
     invariant @fits(volume) and @timeline.has_grown_from(old @timeline)
     invariant slots.has_taken(@timeline, old @timeline, free_slots, old free_slots)
     invariant @fills_one_of(old self, old free_slots)
@@ -412,7 +418,7 @@ pub fn Channel.append(
     at = @append_some(edit volume, edit free_slots, Span { start: at, end: span.end }, rest)
   }
 
-  @missed.fill(span)
+  @missed.fill(span, @timeline.last_pause_end)
 }
 
 // Appends as much as one segment takes, and returns where it stopped.
@@ -427,6 +433,11 @@ inline fn Channel.append_some(
   claim @timeline.has_grown_from(old @timeline) and free_slots.is_prefix_of(old free_slots)
   claim if fails { fails :disk_failed and volume.has_failed }
   claim if succeeds { span.start < result <= span.end }
+  claim if succeeds {
+    @timeline.last_pause_end
+      == if span.start > old @timeline.end { span.start } else { old @timeline.last_pause_end }
+  }
+
   claim if succeeds {
     @fits(volume)
       and @timeline.end == result
@@ -450,13 +461,14 @@ inline fn Channel.append_some(
 
   edit open = @open else never
   end = min(span.end, at + open.room_at(volume, at))
+  part = Span { start: at, end }
   if open.index.runs.is_empty() {
-    @timeline.add(Segment { slot: open.slot, span: Span { start: open.index.start, end } })
+    @timeline.add(Segment(open.slot, open.index.start, part))
   } else {
-    @timeline.grow_to(end)
+    @timeline.grow(part)
   }
 
-  open.append(edit volume, Span { start: at, end }, sound[..(end - at) * @frame_size])
+  open.append(edit volume, part, sound[..(end - at) * @frame_size])
   end
 }
 
@@ -523,6 +535,13 @@ pub proof fn a_full_segment_is_well_used(channel: Channel, volume: Volume, momen
     used = open.index.frames() * channel.frame_size + 16 * open.bursts(volume)
     10 * used >= 9 * 64 * 4096
   }
+}
+
+// Whether it has gained no missed time, and has only lost some since its last pause. If this sound
+// came after a pause, that's the one.
+pub spec fn Channel.has_filled(self, before: Channel, sound: Span) -> Bool {
+  @missed.has_filled(before.missed, @timeline.last_pause_end, sound.end)
+    and if sound.start > before.timeline.end { @timeline.last_pause_end == sound.start }
 }
 
 pub spec fn Channel.differs_only_in_holds(self, before: Channel) -> Bool {

@@ -36,7 +36,9 @@ pub data Found { start: Tick, directory: List<Boundary>, latest: Index }
 pub fn load(volume: Volume, slot: Size, payload: [u8]) -> Found {
   require slot < volume.geometry.segment_count
   claim if succeeds {
-    is_valid(result.directory, volume.geometry) and result.start < result.latest.end()
+    is_valid(result.directory, volume.geometry)
+      and result.start < result.latest.end()
+      and not result.latest.runs.is_empty()
   }
 
   damaged = Problem.damaged(volume.geometry.index_block(slot))

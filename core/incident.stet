@@ -2,7 +2,7 @@
 //
 //     start: u64 | end: u64 | a bit for each of max_channels | name
 
-import ./channel { Channel, holds_nothing }
+import ./channel { Channel, all_fit, holds_nothing }
 import ./problem { Problem }
 import ./time { Span, Tick }
 import ./volume { Volume }
@@ -173,6 +173,9 @@ pub fn SavedIncident.erase(self, edit volume: Volume) {
 pub fn SavedIncident.hold(self, edit channels: [Channel]) {
   proved require is_rising(@channels) and every number in @channels { number < channels.size }
   claim @changes_holds(channels, old channels, @channels, 1)
+  claim every volume: Volume {
+    if all_fit(old channels, volume) { all_fit(channels, volume) }
+  }
 
   for done, number in @channels {
     invariant @changes_holds(channels, old channels, @channels[..done], 1)

@@ -13,13 +13,7 @@ import ./volume { Volume }
 
 const stretch_size = 16
 
-pub type Missed {
-  pub readonly stretches: List<Span> = [],
-
-  // The latest unbroken sound since the mount, however many writes it took.
-  pub readonly burst: Span? = none,
-  pub readonly is_saved: Bool = true,
-}
+pub type Missed { pub readonly stretches: List<Span> = [], pub readonly is_saved: Bool = true }
   // They're in order, and never touch.
   claim are_apart(@stretches)
 
@@ -113,17 +107,22 @@ fn Missed.gap_to_close(self, timeline: Timeline) -> Span {
 
 // Takes new sound off the ends of the stretches, so that one that's wholly filled is dropped. Sound
 // in the middle of one leaves it as it is, since splitting it could force others to be joined.
-pub fn Missed.fill(edit self, span: Span) {
+//
+// A stretch that the sound touches is filled back to the channel's last pause, however many writes
+// and mounts ago that was.
+pub fn Missed.fill(edit self, sound: Span, last_pause_end: Tick) {
+  proved require last_pause_end < sound.end
   claim @stretches.size <= old @stretches.size
   claim if (old @stretches).is_empty() { @is_saved == old @is_saved }
-  claim @has_filled(old self, span)
+  claim @has_filled(old self, last_pause_end, sound.end)
 
-  start = if @burst is some(last) and last.end == span.start { last.start } else { span.start }
-  burst = Span { start, end: span.end }
-  @burst = burst
-  if (@stretches.last()?.end else 0) <= span.start { return }
+  if (@stretches.last()?.end else 0) <= sound.start { return }
 
-  unfilled = @stretches.filter_map(stretch => unfilled_part(stretch, burst))
+  burst = Span { start: last_pause_end, end: sound.end }
+  unfilled = @stretches.filter_map(stretch => {
+    if stretch.overlaps(sound) { unfilled_part(stretch, burst) } else { stretch }
+  })
+
   if unfilled != @stretches { (@stretches, @is_saved) = (unfilled, false) }
 }
 
@@ -220,16 +219,10 @@ pub spec fn Missed.has_noted(
   }
 }
 
-// Whether it has gained no time, and has only lost time in the burst that ends with this sound.
-pub spec fn Missed.has_filled(self, before: Missed, sound: Span) -> Bool {
-  start = if before.burst is some(last) and last.end == sound.start {
-    last.start
-  } else {
-    sound.start
-  }
-
-  (@burst is some(burst) and burst.start == start and burst.end == sound.end) and every tick: Int {
-    @has(tick) == before.has(tick) or (before.has(tick) and start <= tick < sound.end)
+// Whether it has gained no time, and has only lost time from `start` up to `end`.
+pub spec fn Missed.has_filled(self, before: Missed, start: Tick, end: Tick) -> Bool {
+  every tick: Int {
+    @has(tick) == before.has(tick) or (before.has(tick) and start <= tick < end)
   }
 }
 

@@ -85,7 +85,7 @@ pub fn load_segments(edit volume: Volume, edit channels: [Channel]) -> List<Size
     frame_limit = volume.geometry.sound_size_with(directory.size) / owner.frame_size
     if latest.frames() > frame_limit or latest.end() > volume.now { fail Problem.damaged(block) }
 
-    found[latest.channel].push(Segment { slot, span: Span { start, end: latest.end() } })
+    found[latest.channel].push(Segment(slot, start, latest.runs[latest.runs.size - 1].span))
     if not directory.is_empty() { full_indexes[latest.channel][slot] = directory }
   }
 
@@ -178,13 +178,19 @@ pub fn note_downtime(volume: Volume, edit channels: [Channel]) {
   }
 }
 
-// Sound can reach the disk between syncs, so some may already fill the stretch.
+// Sound can reach the disk between syncs, so some may already fill the stretch, or either end of
+// it. An end that a running recorder would have left alone has to stay, or a mount would change
+// which stretches are joined. So one that's recycled stays, and so does a start just after recycled
+// time.
 fn note_unfilled(volume: Volume, edit channel: Channel, stretch: Span) {
   proved require channel.fits(volume) and slots.are_apart(channel.timeline, [])
   claim channel.fits(volume) and channel.differs_only_in_missed(old channel)
 
-  start = pauses.first_during(volume, channel, stretch) else return
-  channel.note_missed(volume, Span { start, end: stretch.end })
+  first = pauses.first_during(volume, channel, stretch) else return
+  near_start = Span { start: max(stretch.start - 1, 0), end: stretch.start + 1 }
+  start = if channel.has_recycled_any(volume, near_start) { stretch.start } else { first }
+  end = pauses.unfilled_end(volume, channel, Span { start: first, end: stretch.end })
+  channel.note_missed(volume, Span { start, end })
 }
 
 spec fn differ_only_in_missed(after: [Channel], before: [Channel]) -> Bool {

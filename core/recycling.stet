@@ -197,6 +197,15 @@ fn oldest_recyclable(channels: [Channel], now: Tick, earliest: [Tick]) -> Victim
 
   var oldest: Victim? = none
   for position, channel in channels {
+    invariant if oldest is some(best) { best.channel < position }
+    invariant every other: Victim {
+      if other.channel < position
+          and qualifies(channels, now, other)
+          and other.segment.span.start >= earliest[other.channel] {
+        oldest is some(best) and (best == other or is_older(best, other))
+      }
+    }
+
     segment = channel.timeline.oldest_recyclable(now, earliest[position]) else continue
     if oldest is some(best) and best.segment.span.end <= segment.span.end { continue }
     oldest = Victim { channel: position, segment }

@@ -5,7 +5,21 @@ import sorted { SortedMap }
 import ./time { Span, Tick }
 
 // A slot is a segment's place on the disk.
-pub data Segment { slot: Size, span: Span }
+pub data Segment {
+  slot: Size,
+  span: Span,
+
+  // It's 0 if all of the segment's time is sound.
+  last_pause_end: Tick = 0,
+} where last_pause_end == 0 or span.start < last_pause_end < span.end
+
+// Makes a segment that covers the time from `start`, and ends with this unbroken sound.
+pub fn Segment.new(slot: Size, start: Tick, sound: Span) -> Segment {
+  proved require start < sound.end
+
+  last_pause_end = if start < sound.start { sound.start } else { 0 }
+  Segment { slot, span: Span { start, end: sound.end }, last_pause_end }
+}
 
 // Each segment starts where the one before it ended, so it covers the silence that leads up to its
 // sound. Any time before `end` that no segment covers must therefore have been recycled, and
@@ -14,6 +28,9 @@ pub type Timeline {
   // Where the channel's last sound ended, whether or not that's been recycled.
   pub readonly end: Tick,
   pub readonly history: Tick,
+
+  // From here to `end`, every tick is sound or has been recycled.
+  pub readonly last_pause_end: Tick = 0,
 
   // The segment that has the last sound grows with every write, so it's kept out of the tree. The
   // others are found by the start of their spans.
@@ -32,6 +49,14 @@ pub type Timeline {
   claim every entry in @older.entries() { entry.key == entry.value.span.start }
   claim every entry in @older.entries() { entry.value.span.end <= (@newest?.span.start else @end) }
   claim if @newest is some(segment) { segment.span.end == @end }
+
+  // The last pause depends on the segments alone, so a mount finds the same one.
+  claim if @newest is some(segment) and segment.last_pause_end > 0 {
+    @last_pause_end == segment.last_pause_end
+  } else {
+    is_last_pause_end(@last_pause_end, @older)
+  }
+  claim @last_pause_end == 0 or @last_pause_end < @end
 
   // No two segments share a tick.
   claim every a in @older.entries() {
@@ -72,23 +97,34 @@ pub fn Timeline.add(edit self, segment: Segment) {
 
   @skip_to(segment.span.end)
   @newest = segment
+  if segment.last_pause_end > 0 { @last_pause_end = segment.last_pause_end }
 }
 
-// Lengthens the newest segment.
-pub fn Timeline.grow_to(edit self, end: Tick) {
-  require end >= @end
+// Lengthens the newest segment, to take in this sound and any pause before it.
+pub fn Timeline.grow(edit self, sound: Span) {
+  require sound.start >= @end
   proved require @newest is not none
-  claim @keeps_all_of(old self) and @end == end
+  claim @keeps_all_of(old self) and @end == sound.end
   claim @segment_count() == (old self).segment_count()
   claim @has_gaps_of(old self)
-  claim old @newest is some(was) and @newest == Segment { ..was, span: Span { ..was.span, end } }
+  claim old @newest is some(was)
+    and @newest == Segment {
+      slot: was.slot,
+      span: Span { ..was.span, end: sound.end },
+      last_pause_end: if sound.start > old @end { sound.start } else { was.last_pause_end },
+    }
+
   claim every other: Segment {
     @has(other) == (other == @newest or ((old self).has(other) and other != old @newest))
   }
 
   edit newest = @newest else never
-  newest.span.end = end
-  @end = end
+  newest.span.end = sound.end
+  if sound.start > @end {
+    (newest.last_pause_end, @last_pause_end) = (sound.start, sound.start)
+  }
+
+  @end = sound.end
 }
 
 // Moves the end over time that has been recycled.
@@ -245,7 +281,27 @@ pub fn Timeline.recycle(edit self, segment: Segment, now: Tick) {
   }
 
   if @newest == segment { @newest = none } else { _ = @older.remove(segment.span.start) }
+  if @last_pause_end > 0 and segment.last_pause_end == @last_pause_end {
+    @last_pause_end = last_pause_end_in(@older)
+  }
+
   @skip_held()
+}
+
+fn last_pause_end_in(segments: SortedMap<Tick, Segment>) -> Tick {
+  proved require segments.is_valid() and every a in segments.entries() {
+    every b in segments.entries() {
+      if a.key < b.key { a.value.span.end <= b.value.span.start }
+    }
+  }
+
+  claim is_last_pause_end(result, segments)
+
+  for entry in segments.iter().descending() {
+    if entry.value.last_pause_end > 0 { return entry.value.last_pause_end }
+  }
+
+  0
 }
 
 // Jumps over each incident in one step, however many segments it holds.
@@ -277,6 +333,8 @@ fn Timeline.first_unheld(self, earliest: Tick) -> Segment? {
 }
 
 fn Timeline.skip_held(edit self) {
+  claim @is_caught_up()
+
   @held_before = @first_unheld(@held_before)?.span.start else @end
   while @holds.get(@holds_passed) is some(hold) and hold.end <= @held_before { @holds_passed += 1 }
 }
@@ -372,8 +430,18 @@ pub spec fn Timeline.keeps_protected(self, before: Timeline, now: Tick) -> Bool 
   }
 }
 
+// Whether it's that of the latest of these segments to have a pause, or 0 if none has.
+spec fn is_last_pause_end(tick: Int, segments: SortedMap<Tick, Segment>) -> Bool {
+  opaque
+
+  (every entry in segments.entries() { entry.value.last_pause_end <= tick })
+    and (tick == 0 or any entry in segments.entries() { entry.value.last_pause_end == tick })
+}
+
 // Whether a search from `held_before` has no hold to step over, and no held segment but the newest.
 spec fn Timeline.is_caught_up(self) -> Bool {
+  opaque
+
   (if @holds.get(@holds_passed) is some(hold) { hold.end > @held_before })
     and every entry in @older.entries() {
       if entry.key >= @held_before {

@@ -33,7 +33,7 @@ test "a segment becomes held when it grows into an incident" {
   var timeline = four_segments(0)
   timeline.hold(Span { start: 45, end: 50 })
   expect timeline.oldest_recyclable(99, 30) == segment(3)
-  timeline.grow_to(46)
+  timeline.grow(Span { start: 40, end: 46 })
   expect timeline.oldest_recyclable(99, 30) is none
 }
 

@@ -54,6 +54,65 @@ test "so it does when that's the last of three stretches" {
   expect listed(recorder, radio) == [(10, 55), (100, 105), (150, 155)]
 }
 
+// A segment holds 16 of its frames.
+fn short_segments() -> (Recorder, ChannelId) { new_radio(1000, 2, 4) }
+
+test "so it does over many segments, even if some of them are cleared" {
+  var (recorder, radio) = short_segments()
+  report(edit recorder, radio, [(100, 200)])
+  write(edit recorder, radio, 120, 190)
+  (start, end, freed) = each((0, 0, 0), (136, 152, 1), (136, 190, 4))
+  expect recorder.clear(radio, start, end) == freed
+  if each(false, true) { remount(edit recorder) }
+  write(edit recorder, radio, 190, 200)
+  report(edit recorder, radio, [(210, 220), (270, 280), (500, 510)])
+  expect listed(recorder, radio) == [(100, 120), (210, 280), (500, 510)]
+}
+
+test "if the pause before the sound is cleared, the stretch ends at the last one that's left" {
+  var (recorder, radio) = short_segments()
+  report(edit recorder, radio, [(100, 200)])
+  for (start, end) in [(110, 126), (140, 190)] { write(edit recorder, radio, start, end) }
+  expect recorder.clear(radio, 126, 156) == 1
+  if each(false, true) { remount(edit recorder) }
+  write(edit recorder, radio, 190, 200)
+  report(edit recorder, radio, [(210, 220), (315, 320), (500, 510)])
+  expect listed(recorder, radio) == [(100, 110), (210, 320), (500, 510)]
+}
+
+test "sound from before a mount shortens a stretch that's joined across it afterward" {
+  var (recorder, radio) = short_segments()
+  report(edit recorder, radio, [(10, 15)])
+  write(edit recorder, radio, 20, 60)
+  if each(false, true) { remount(edit recorder) }
+  report(edit recorder, radio, [(60, 70), (200, 210), (370, 380)])
+  write(edit recorder, radio, 60, 70)
+  report(edit recorder, radio, [(600, 610)])
+  expect listed(recorder, radio) == [(10, 20), (200, 380), (600, 610)]
+}
+
+test "a stretch whose start was cleared begins where the cleared time ends, mounted or not" {
+  var (recorder, radio) = short_segments()
+  report(edit recorder, radio, [(10, 15), (100, 200)])
+  for (start, end) in [(20, 36), (110, 160)] { write(edit recorder, radio, start, end) }
+  expect recorder.clear(radio, 36, 126) == 1
+  if each(false, true) { remount(edit recorder) }
+  report(edit recorder, radio, [(320, 330), (500, 510)])
+  expect listed(recorder, radio) == [(10, 20), (160, 200), (320, 330), (500, 510)]
+}
+
+test "sound that outlives a power cut without a sync shortens the end of a stretch too" {
+  var (recorder, radio) = short_segments()
+  report(edit recorder, radio, [(100, 200)])
+  recorder.sync()
+  write(edit recorder, radio, 120, 260)
+  BlockDevice.cut_power(each(0..4))
+  recorder = Recorder.mount()
+  recorder.advance_to(1000)
+  report(edit recorder, radio, [(270, 280), (400, 410), (600, 610)])
+  expect listed(recorder, radio) == [(100, 120), (270, 410), (600, 610)]
+}
+
 // Most steps report time just ahead of the sound, or fill some of it, often with no pause.
 fn take_step(edit recorder: Recorder, radio: ChannelId, edit rng: random.Rng) {
   end = recorder.channel_info(radio).end

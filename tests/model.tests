@@ -22,16 +22,14 @@ data Model {
   starts: List<Int> = [],
   tapes: List<List<Content>> = [],
 
-  // For each channel, the ticks that are in stretches, and where its latest unbroken sound began.
+  // For each channel, the ticks that are in stretches.
   missed: List<Set<Int>> = [],
-  burst_starts: List<Int> = [],
 }
 
 fn Model.add_channel(edit self) {
   @starts.push(@now)
   @tapes.push(List.filled(@now, Content.silence))
   @missed.push(Set())
-  @burst_starts.push(@now)
 }
 
 fn Model.stretches(self, channel: Int) -> List<Stretch> {
@@ -44,11 +42,11 @@ fn Model.stretches(self, channel: Int) -> List<Stretch> {
   stretches
 }
 
-// Takes ticks off the start of each stretch, for as long as they play as something that's gone.
-fn Model.trim_starts(edit self, channel: Int, is_gone: fn(Content) -> Bool) {
+// Takes recycled ticks off the start of each stretch.
+fn Model.trim_starts(edit self, channel: Int) {
   for stretch in @stretches(channel) {
     for tick in stretch.start..stretch.end {
-      if not is_gone(@content(channel, tick)) { break }
+      if @content(channel, tick) is not :recycled { break }
       @missed[channel].swap_remove(tick)
     }
   }
@@ -58,7 +56,7 @@ fn Model.miss(edit self, channel: Int, start: Int, end: Int) {
   for tick in start..end { @missed[channel].add(tick) }
   if @stretches(channel).size <= @setup.stretch_limit() { return }
 
-  @trim_starts(channel, content => content is :recycled)
+  @trim_starts(channel)
   stretches = @stretches(channel)
   if stretches.size <= @setup.stretch_limit() { return }
 
@@ -76,12 +74,15 @@ fn Model.miss(edit self, channel: Int, start: Int, end: Int) {
   for tick in gap.start..gap.end { @missed[channel].add(tick) }
 }
 
-// The latest burst shortens any stretch that starts or ends in it.
-fn Model.fill(edit self, channel: Int) {
-  (start, end) = (@burst_starts[channel], @tapes[channel].size)
+// Sound shortens a stretch that it touches, if nothing before it there is missed, or nothing after.
+fn Model.fill(edit self, channel: Int, start: Int, end: Int) {
   for stretch in @stretches(channel) {
-    if start <= stretch.start or stretch.end <= end {
-      for tick in max(start, stretch.start)..min(end, stretch.end) {
+    if stretch.end <= start or end <= stretch.start { continue }
+    stop = min(end, stretch.end)
+    last_missed =
+      @ticks(channel, stretch.start, stop).find_last_where(content => content is :missed)
+    if last_missed is none or stop == stretch.end {
+      for tick in stretch.start + (last_missed else -1) + 1..stop {
         @missed[channel].swap_remove(tick)
       }
     }
@@ -115,7 +116,6 @@ fn Model.add_frame(edit self, channel: Int, tick: Int) {
   if segment.frames == 0 or tick > end { segment.runs += 1 }
   segment.frames += 1
   segment.end = tick + 1
-  if tick > end { @burst_starts[channel] = tick }
   @tapes[channel].grow_to(tick, :silence)
   @tapes[channel].push(:sound(@setup.frame(channel, tick)))
 }
@@ -194,7 +194,7 @@ fn take_step(setup: Setup, edit recorder: Recorder, edit model: Model, step: Ste
       if model.after_write(channel, start, end) is some(after) {
         setup.write(edit recorder, channel, start, end)
         model = after
-        if start < end { model.fill(channel) }
+        if start < end { model.fill(channel, start, end) }
       } else {
         expect setup.write(edit recorder, channel, start, end) fails :full
         model.miss(channel, start, end)
