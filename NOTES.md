@@ -1,11 +1,7 @@
 # Notes
 
 ## Open questions
-- Should a clear be able to free an incident's time, or guaranteed history? Its ticket says that it
-  frees every segment that's wholly in the stretch, and mentions neither. A freed segment gets
-  recorded over, which rules 1 and 2 forbid. So for now a clear passes over those segments, frees
-  the rest, and counts only what it freed. An incident can be released first, but a stuck
-  microphone's latest sound can't be cleared until its history has expired.
+None.
 
 ## Rules that must always hold
 These take it that a disk has one recorder at a time.
@@ -64,6 +60,10 @@ The owner has settled these:
 - A clear frees the channel's segments whose time is wholly in the stretch, the partly filled one
   included, and says how many. Their time plays as recycled, and the next write may start where it
   could before. It's safe from a power cut once it returns, in every format.
+- A clear never frees an incident's time or guaranteed history, so rules 1 and 2 have no exception.
+  It passes over those segments, and counts only what it freed.
+- A mark counts as a sync, and its answer is about the time so far. So sound that's still on its way
+  falls under the first exception to rule 8, even in an incident that was called whole.
 - A clear takes the same ranges as playback, and fails as playback does. That changes nothing.
 - A disk has one recorder at a time, and seeing to that is the caller's job.
 - One damaged or torn record, even an unused one, stops the mount, which names its block. A disk
@@ -98,8 +98,7 @@ And these follow from how the package works:
 - An incident covers the channels that it named, and not any that are added later. If it's marked
   after part of it was recycled, the rest is kept, and the caller is told.
 - If a damaged index hides whether missed time was filled, a mark is still taken, as partly missed.
-- Marking an incident syncs the recorder. Adding a channel, releasing an incident or clearing
-  doesn't.
+- Adding a channel, releasing an incident or clearing doesn't sync the recorder.
 - If the power fails during the clear of a segment that has grown since the last sync, its synced
   part may stay whole while the rest plays as recycled.
 - Two channels can't share a name, and nor can two incidents. A name has to fit in its block.

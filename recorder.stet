@@ -629,6 +629,8 @@ pub fn Recorder.missed(self, id: ChannelId, start: Tick, end: Tick) -> List<Span
 
 // Keeps the time from `start` up to `end` on these channels, until the incident is released. It may
 // end in the future, and overlap others. If some of it's already gone, the rest is still kept.
+//
+// It syncs, and its answer is about the time so far, so write the sound up to the clock first.
 pub fn Recorder.mark_incident(
   edit self,
   name: Str,

@@ -1,6 +1,6 @@
 import recorder { ChannelId, Incident, Recorder, Span, Track }
 import ../disk { BlockDevice }
-import ./helpers { layout, radio_disk, recycled, silence, sound, talk, tiny_disk, tone }
+import ./helpers { layout, radio_disk, recycled, silence, sound, speech, talk, tiny_disk, tone }
 
 with BlockDevice = tiny_disk(3)
 
@@ -89,6 +89,21 @@ test "such a mark is partly recycled if another of its channels is"
   var (recorder, tower, guard) = late_guard()
   expect recorder.clear(tower, 0, 1000) == 1
   expect recorder.mark_incident("slip", 100, 200, [guard, tower]) == :partly_recycled
+}
+
+test "a mark is a sync, so sound up to the clock is only safe if it's written first"
+    with BlockDevice = radio_disk() {
+  var recorder = Recorder.format()
+  tower = recorder.add_channel("tower", 0, frame_size: 20)
+  recorder.advance_to(1000)
+  written = each(900, 1000)
+  talk(edit recorder, tower, 0, written)
+  expect recorder.mark_incident("go-around", 800, 1000, [tower]) == :whole
+  talk(edit recorder, tower, written, 1000)
+
+  BlockDevice.cut_power(each(0..4))
+  expect Recorder.mount().play_incident("go-around")[0].pieces
+    == if written == 900 { [speech(800, 900), silence(900, 1000)] } else { [speech(800, 1000)] }
 }
 
 test "an incident needs some time, a channel, a new name and a block to keep it in" {
