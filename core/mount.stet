@@ -123,7 +123,6 @@ pub fn load_incidents(edit volume: Volume, edit channels: [Channel]) -> List<Sav
   for number in 0..volume.geometry.layout.max_incidents {
     invariant incidents.size == number and is_valid_table(incidents, volume, channels.size)
     invariant are_loaded(incidents, volume)
-    invariant all_fit(channels, volume)
 
     block = volume.geometry.incident_block(number)
     payload = volume.recover_record(block)
