@@ -32,6 +32,18 @@ pub fn recycled(start: Tick, end: Tick) -> Piece {
 // The disk on which pauses were found to waste space. The default layout gives it four segments.
 pub fn radio_disk() -> SimulatedDisk { SimulatedDisk(4096, 1793) }
 
+// Formats the disk, adds tower, and then sets the clock.
+pub fn one_radio(now: Tick = 0) -> (Recorder, ChannelId) {
+  var recorder = Recorder.format()
+  tower = add_radio(edit recorder, "tower")
+  recorder.advance_to(now)
+  (recorder, tower)
+}
+
+pub fn add_radio(edit recorder: Recorder, name: Str) -> ChannelId {
+  recorder.add_channel(name, history: 0, frame_size: 20)
+}
+
 // A radio's 20-byte frame, which is different at every tick.
 pub fn radio_frame(tick: Tick) -> List<u8> {
   var frame = List<u8>()

@@ -1,6 +1,9 @@
 import recorder { ChannelId, Incident, Recorder, Span, Track }
 import ../disk { BlockDevice }
-import ./helpers { layout, radio_disk, recycled, silence, sound, speech, talk, tiny_disk, tone }
+import ./helpers {
+  add_radio, layout, missed, one_radio, radio_disk, recycled, silence, sound, speech, talk,
+  tiny_disk, tone,
+}
 
 with BlockDevice = tiny_disk(3)
 
@@ -89,6 +92,49 @@ test "such a mark is partly recycled if another of its channels is"
   var (recorder, tower, guard) = late_guard()
   expect recorder.clear(tower, 0, 1000) == 1
   expect recorder.mark_incident("slip", 100, 200, [guard, tower]) == :partly_recycled
+}
+
+test "an incident plays its channels in the order that they were added, each from its own start"
+    with BlockDevice = radio_disk() {
+  var (recorder, tower) = one_radio(now: 1000)
+  guard = add_radio(edit recorder, "guard")
+  expect recorder.mark_incident("drill", 900, 1100, [guard, tower]) == :partly_missed
+
+  recorder.advance_to(1050)
+  talk(edit recorder, guard, 1010, 1020)
+  expect recorder.play_incident("drill") == [
+    Track { channel: tower, pieces: [silence(900, 1050)] },
+    Track {
+      channel: guard,
+      pieces: [silence(1000, 1010), speech(1010, 1020), silence(1020, 1050)],
+    },
+  ]
+}
+
+test "an incident doesn't hold a channel that's added after it" with BlockDevice = radio_disk() {
+  var (recorder, tower) = one_radio()
+  _ = recorder.mark_incident("exercise", 0, 60_000, [tower])
+  guard = add_radio(edit recorder, "guard")
+  recorder.advance_to(60_000)
+  talk(edit recorder, guard, 0, 100)
+  talk(edit recorder, tower, 0, 51_608)
+
+  expect talk(edit recorder, guard, 200, 300) fails :full
+  expect recorder.play(guard, 0, 60_000)
+    == [recycled(0, 100), silence(100, 200), missed(200, 300), silence(300, 60_000)]
+  expect recorder.incidents().map(incident => incident.channels) == [[tower]]
+}
+
+test "a release outlives a power cut, and isn't a sync" with BlockDevice = radio_disk() {
+  var (recorder, tower) = one_radio(now: 100)
+  _ = recorder.mark_incident("drill", 0, 50, [tower])
+  recorder.advance_to(200)
+  recorder.release_incident("drill")
+
+  BlockDevice.cut_power(each(0..4))
+  recorder = Recorder.mount()
+  expect recorder.now() == 200 and recorder.incidents().is_empty()
+  expect recorder.play(tower, 0, 200) == [silence(0, 100), missed(100, 200)]
 }
 
 test "a mark is a sync, so sound up to the clock is only safe if it's written first"

@@ -1,6 +1,8 @@
 import recorder { Recorder }
 import ../disk { BlockDevice }
-import ./helpers { layout, missed, recycled, silence, sound, tiny_disk, tone }
+import ./helpers {
+  layout, missed, one_radio, radio_disk, recycled, silence, sound, talk, tiny_disk, tone,
+}
 
 with BlockDevice = tiny_disk(3)
 
@@ -36,6 +38,20 @@ test "a channel whose segments have all been recycled still knows it after a mou
   BlockDevice.cut_power(each(0..4))
   recorder = Recorder.mount()
   expect recorder.play(tower, 0, 1000) == [recycled(0, 15), missed(15, 1000)]
+}
+
+test "a mount finds no sound, missed time or incident from before a format"
+    with BlockDevice = radio_disk() {
+  var (earlier, old_tower) = one_radio(now: 1000)
+  talk(edit earlier, old_tower, 100, 200)
+  earlier.report_missed(old_tower, 300, 400)
+  _ = earlier.mark_incident("drill", 0, 1000, [old_tower])
+
+  var (recorder, tower) = one_radio(now: 1000)
+  recorder.sync()
+  recorder = Recorder.mount()
+  expect recorder.incidents().is_empty() and recorder.free_segments() == 4
+  expect recorder.play(tower, 0, 1000) == [silence(0, 1000)]
 }
 
 test "a sync with nothing new to save leaves the disk alone" {

@@ -1,6 +1,6 @@
 import recorder { ChannelInfo, Layout, Recorder }
 import ../disk { BlockDevice, SimulatedDisk }
-import ./helpers { layout, tiny_disk, tone }
+import ./helpers { layout, one_radio, radio_disk, silence, speech, talk, tiny_disk, tone }
 
 with BlockDevice = tiny_disk(4)
 
@@ -44,6 +44,23 @@ test "sound has to be whole frames, in order, and not ahead of the clock" {
   recorder.write(tower, 18, [])
   recorder.write(tower, 15, tone(10))
   expect recorder.write(tower, 19, tone(2)) fails :out_of_order
+}
+
+test "an empty write or report is checked like any other, and then changes nothing"
+    with BlockDevice = radio_disk() {
+  var (recorder, tower) = one_radio(now: 1000)
+  talk(edit recorder, tower, 100, 200)
+  expect recorder.write(tower, 199, []) fails :out_of_order
+  expect recorder.report_missed(tower, 199, 199) fails :out_of_order
+  expect recorder.write(tower, 1001, []) fails :in_the_future
+  expect recorder.report_missed(tower, 1001, 1001) fails :in_the_future
+  for at in [200, 1000] {
+    expect recorder.write(tower, at, []) succeeds
+    expect recorder.report_missed(tower, at, at) succeeds
+  }
+
+  talk(edit recorder, tower, 200, 201)
+  expect recorder.play(tower, 0, 1000) == [silence(0, 100), speech(100, 201), silence(201, 1000)]
 }
 
 test "silence takes no space, however long it is" {
@@ -115,4 +132,23 @@ test "after a failed write or sync, every call that uses the disk needs a mount"
   expect recorder.play_incident("drill") fails :needs_mount
   expect recorder.release_incident("drill") fails :needs_mount
   expect BlockDevice.counts == before
+}
+
+test "after a failed sync, the clock and the lists still work, and a clear needs a mount"
+    with BlockDevice = radio_disk() {
+  var (recorder, tower) = one_radio(now: 1000)
+  talk(edit recorder, tower, 100, 200)
+  _ = recorder.mark_incident("drill", 500, 600, [tower])
+  recorder.advance_to(1100)
+  BlockDevice.fail_after(0)
+  expect recorder.sync() fails :disk_failed
+
+  BlockDevice.repair()
+  expect recorder.clear(tower, 0, 1000) fails :needs_mount
+  expect recorder.advance_to(2000) succeeds
+  expect recorder.incidents().map(incident => incident.name) == ["drill"]
+  expect recorder.channel_info(tower).end == 200
+
+  recorder = Recorder.mount()
+  expect recorder.now() == 1000 and recorder.clear(tower, 0, 1000) == 1
 }
