@@ -316,6 +316,13 @@ pub fn Channel.has_recycled_any(self, volume: Volume, span: Span) -> Bool {
   @recorded_part(span, volume.now) is some(part) and @timeline.has_recycled_any(part)
 }
 
+// Time from before the channel was added doesn't count.
+pub fn Channel.has_recycled(self, tick: Int) -> Bool {
+  claim result == (tick >= @start and @timeline.is_recycled(tick))
+
+  @start <= tick < @timeline.end and @timeline.locate(tick) is :recycled_until(_)
+}
+
 pub fn Channel.is_open(self, segment: Segment) -> Bool { @open?.slot == segment.slot }
 
 // Frees a segment. Its index is safely erased before any new sound can land under it.

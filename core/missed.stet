@@ -1,12 +1,14 @@
 // The time when the recorder can't vouch that a channel was quiet.
 //
 // A stretch may have sound or recycled time inside it, which plays as it would anywhere else. So
-// this only says which of a channel's pauses are missed, and it can never hide sound.
+// this only says which of a channel's pauses are missed, and it can never hide sound. stretch.stet
+// decides how those shorten it.
 //
 // Each channel has a record of its stretches:
 //
 //     for each stretch, start: u64 | end: u64
 
+import ./stretch { after_recycling, after_sound }
 import ./time { Span, Tick }
 import ./timeline { Timeline }
 import ./volume { Volume }
@@ -73,10 +75,7 @@ fn Missed.drop_recycled(edit self, timeline: Timeline) {
 
   claim @stretches.size <= old @stretches.size
 
-  @stretches = @stretches.filter_map(stretch => {
-    :recycled_until(start) = timeline.locate(stretch.start) else return stretch
-    Span.of(start, stretch.end)
-  })
+  @stretches = @stretches.filter_map(stretch => after_recycling(stretch, timeline))
 }
 
 // The time between the two closest neighbors, or the earlier pair on a tie. A gap that has some
@@ -105,11 +104,7 @@ fn Missed.gap_to_close(self, timeline: Timeline) -> Span {
   gaps[ranks.find_min_by(rank => rank) else never]
 }
 
-// Takes new sound off the ends of the stretches, so that one that's wholly filled is dropped. Sound
-// in the middle of one leaves it as it is, since splitting it could force others to be joined.
-//
-// A stretch that the sound touches is filled back to the channel's last pause, however many writes
-// and mounts ago that was.
+// Takes new sound off the ends of the stretches, and drops any that's wholly filled.
 pub fn Missed.fill(edit self, sound: Span, last_pause_end: Tick) {
   proved require last_pause_end < sound.end
   claim @stretches.size <= old @stretches.size
@@ -118,18 +113,8 @@ pub fn Missed.fill(edit self, sound: Span, last_pause_end: Tick) {
 
   if (@stretches.last()?.end else 0) <= sound.start { return }
 
-  burst = Span { start: last_pause_end, end: sound.end }
-  unfilled = @stretches.filter_map(stretch => {
-    if stretch.overlaps(sound) { unfilled_part(stretch, burst) } else { stretch }
-  })
-
+  unfilled = @stretches.filter_map(stretch => after_sound(stretch, sound, last_pause_end))
   if unfilled != @stretches { (@stretches, @is_saved) = (unfilled, false) }
-}
-
-fn unfilled_part(stretch: Span, sound: Span) -> Span? {
-  if sound.start <= stretch.start { return Span.of(max(stretch.start, sound.end), stretch.end) }
-  if sound.end >= stretch.end { return Span.of(stretch.start, min(stretch.end, sound.start)) }
-  stretch
 }
 
 // The stretches that share a tick with the span.

@@ -5,9 +5,9 @@ import ./channel { Channel, all_fit, holds_nothing }
 import ./directory { Boundary, Found }
 import ./incident { SavedIncident, hold_all, holds_match, is_valid_table }
 import ./missed
-import ./pauses
 import ./problem { Problem }
 import ./slots
+import ./stretch { after_mount }
 import ./time { Span }
 import ./timeline { Segment }
 import ./volume { Volume }
@@ -177,19 +177,11 @@ pub fn note_downtime(volume: Volume, edit channels: [Channel]) {
   }
 }
 
-// Sound can reach the disk between syncs, so some may already fill the stretch, or either end of
-// it. An end that a running recorder would have left alone has to stay, or a mount would change
-// which stretches are joined. So one that's recycled stays, and so does a start just after recycled
-// time.
 fn note_unfilled(volume: Volume, edit channel: Channel, stretch: Span) {
   proved require channel.fits(volume) and slots.are_apart(channel.timeline, [])
   claim channel.fits(volume) and channel.differs_only_in_missed(old channel)
 
-  first = pauses.first_during(volume, channel, stretch) else return
-  near_start = Span { start: max(stretch.start - 1, 0), end: stretch.start + 1 }
-  start = if channel.has_recycled_any(volume, near_start) { stretch.start } else { first }
-  end = pauses.unfilled_end(volume, channel, Span { start: first, end: stretch.end })
-  channel.note_missed(volume, Span { start, end })
+  if after_mount(stretch, volume, channel) is some(left) { channel.note_missed(volume, left) }
 }
 
 spec fn differ_only_in_missed(after: [Channel], before: [Channel]) -> Bool {

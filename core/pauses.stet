@@ -95,27 +95,21 @@ pub fn first_during(volume: Volume, channel: Channel, span: Span) -> Tick? {
   none
 }
 
-// If a span that starts with a pause ends in sound, returns where its last pause ends. Otherwise it
-// returns the span's own end.
-pub fn unfilled_end(volume: Volume, channel: Channel, span: Span) -> Tick {
+// The span's last pause.
+pub fn last_during(volume: Volume, channel: Channel, span: Span) -> Span? {
   proved require channel.fits(volume) and slots.are_apart(channel.timeline, [])
-  claim if succeeds { result > span.start }
+  claim if succeeds and result is some(pause) { span.has(pause.start) }
 
-  last = Span { start: span.end - 1, end: span.end }
-  if channel.has_recycled_any(volume, last) or first_during(volume, channel, last) is not none {
-    return span.end
-  }
-
-  var at = span.start, end = span.end
+  var at = span.start, last: Span? = none
   while at < span.end {
     decreases span.end - at
 
     var found = List<Span>()
     at = find_some(volume, channel, Span { start: at, end: span.end }, edit found)
-    if found.last() is some(pause) { end = pause.end }
+    if found.last() is some(pause) { last = pause }
   }
 
-  end
+  last
 }
 
 fn find_all(volume: Volume, channel: Channel, span: Span, edit found: List<Span>) {
