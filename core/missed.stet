@@ -105,8 +105,8 @@ fn Missed.gap_to_close(self, timeline: Timeline) -> Span {
 }
 
 // Takes new sound off the ends of the stretches, and drops any that's wholly filled.
-pub fn Missed.fill(edit self, sound: Span, last_pause_end: Tick) {
-  proved require last_pause_end < sound.end
+pub fn Missed.fill(edit self, sound: Span, last_pause_end: Tick?) {
+  proved require if last_pause_end is some(tick) { tick < sound.end }
   claim @stretches.size <= old @stretches.size
   claim if (old @stretches).is_empty() { @is_saved == old @is_saved }
   claim @has_filled(old self, last_pause_end, sound.end)
@@ -204,10 +204,11 @@ pub spec fn Missed.has_noted(
   }
 }
 
-// Whether it has gained no time, and has only lost time from `start` up to `end`.
-pub spec fn Missed.has_filled(self, before: Missed, start: Tick, end: Tick) -> Bool {
+// Whether it has gained no time, and has only lost time from the last pause, if any, up to `end`.
+pub spec fn Missed.has_filled(self, before: Missed, last_pause_end: Tick?, end: Tick) -> Bool {
   every tick: Int {
-    @has(tick) == before.has(tick) or (before.has(tick) and start <= tick < end)
+    is_since_pause = if last_pause_end is some(start) { start <= tick }
+    @has(tick) == before.has(tick) or (before.has(tick) and is_since_pause and tick < end)
   }
 }
 

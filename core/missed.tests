@@ -47,7 +47,7 @@ test "a stretch that's wholly recycled doesn't count, and one that's partly recy
 fn after_filling(sounds: [(Tick, Tick)]) -> List<Span> {
   var missed = Missed.new()
   for span in spans([(10, 20), (30, 40)]) { missed.note(span, Timeline.new(0, 0), 2) }
-  var end = 0, last_pause_end = 0
+  var end = 0, last_pause_end: Tick? = none
   for span in spans(sounds) {
     if span.start > end { last_pause_end = span.start }
     missed.fill(span, last_pause_end)

@@ -19,14 +19,15 @@ import ./volume { Volume }
 
 // What's left of a stretch after a write. If the sound touches it, it counts as filled back to the
 // channel's last pause, however many writes and mounts ago that was, and past any recycled time.
-pub fn after_sound(stretch: Span, sound: Span, last_pause_end: Tick) -> Span? {
+pub fn after_sound(stretch: Span, sound: Span, last_pause_end: Tick?) -> Span? {
   if not stretch.overlaps(sound) { return stretch }
-  if last_pause_end <= stretch.start { return Span.of(sound.end, stretch.end) }
-  if sound.end >= stretch.end {
-    return Span.of(stretch.start, min(stretch.end, last_pause_end))
+  if last_pause_end is some(pause_end) and stretch.start < pause_end {
+    // The stretch has a pause before the sound, so only its end can move.
+    if sound.end < stretch.end { return stretch }
+    return Span { start: stretch.start, end: min(stretch.end, pause_end) }
   }
 
-  stretch
+  Span.of(sound.end, stretch.end)
 }
 
 // What's left of a stretch from its first tick that hasn't been recycled, even if that's sound. A

@@ -9,15 +9,15 @@ pub data Segment {
   slot: Size,
   span: Span,
 
-  // It's 0 if all of the segment's time is sound.
-  last_pause_end: Tick = 0,
-} where last_pause_end == 0 or span.start < last_pause_end < span.end
+  // It's none if all of the segment's time is sound.
+  last_pause_end: Tick? = none,
+} where if last_pause_end is some(tick) { span.start < tick < span.end }
 
 // Makes a segment that covers the time from `start`, and ends with this unbroken sound.
 pub fn Segment.new(slot: Size, start: Tick, sound: Span) -> Segment {
   proved require start < sound.end
 
-  last_pause_end = if start < sound.start { sound.start } else { 0 }
+  last_pause_end = if start < sound.start { sound.start } else { none }
   Segment { slot, span: Span { start, end: sound.end }, last_pause_end }
 }
 
@@ -29,8 +29,9 @@ pub type Timeline {
   pub readonly end: Tick,
   pub readonly history: Tick,
 
-  // From here to `end`, every tick is sound or has been recycled.
-  pub readonly last_pause_end: Tick = 0,
+  // From here to `end`, every tick is sound or has been recycled. It's none if no segment that's
+  // left has a pause.
+  pub readonly last_pause_end: Tick? = none,
 
   // The segment that has the last sound grows with every write, so it's kept out of the tree. The
   // others are found by the start of their spans.
@@ -51,12 +52,12 @@ pub type Timeline {
   claim if @newest is some(segment) { segment.span.end == @end }
 
   // The last pause depends on the segments alone, so a mount finds the same one.
-  claim if @newest is some(segment) and segment.last_pause_end > 0 {
+  claim if @newest is some(segment) and segment.last_pause_end is not none {
     @last_pause_end == segment.last_pause_end
   } else {
     is_last_pause_end(@last_pause_end, @older)
   }
-  claim @last_pause_end == 0 or @last_pause_end < @end
+  claim if @last_pause_end is some(tick) { tick < @end }
 
   // No two segments share a tick.
   claim every a in @older.entries() {
@@ -97,7 +98,7 @@ pub fn Timeline.add(edit self, segment: Segment) {
 
   @skip_to(segment.span.end)
   @newest = segment
-  if segment.last_pause_end > 0 { @last_pause_end = segment.last_pause_end }
+  if segment.last_pause_end is not none { @last_pause_end = segment.last_pause_end }
 }
 
 // Lengthens the newest segment, to take in this sound and any pause before it.
@@ -281,14 +282,14 @@ pub fn Timeline.recycle(edit self, segment: Segment, now: Tick) {
   }
 
   if @newest == segment { @newest = none } else { _ = @older.remove(segment.span.start) }
-  if @last_pause_end > 0 and segment.last_pause_end == @last_pause_end {
+  if @last_pause_end is not none and segment.last_pause_end == @last_pause_end {
     @last_pause_end = last_pause_end_in(@older)
   }
 
   @skip_held()
 }
 
-fn last_pause_end_in(segments: SortedMap<Tick, Segment>) -> Tick {
+fn last_pause_end_in(segments: SortedMap<Tick, Segment>) -> Tick? {
   proved require segments.is_valid() and every a in segments.entries() {
     every b in segments.entries() {
       if a.key < b.key { a.value.span.end <= b.value.span.start }
@@ -298,10 +299,10 @@ fn last_pause_end_in(segments: SortedMap<Tick, Segment>) -> Tick {
   claim is_last_pause_end(result, segments)
 
   for entry in segments.iter().descending() {
-    if entry.value.last_pause_end > 0 { return entry.value.last_pause_end }
+    if entry.value.last_pause_end is some(tick) { return tick }
   }
 
-  0
+  none
 }
 
 // Jumps over each incident in one step, however many segments it holds.
@@ -430,12 +431,13 @@ pub spec fn Timeline.keeps_protected(self, before: Timeline, now: Tick) -> Bool 
   }
 }
 
-// Whether it's that of the latest of these segments to have a pause, or 0 if none has.
-spec fn is_last_pause_end(tick: Int, segments: SortedMap<Tick, Segment>) -> Bool {
+// Whether it's that of the latest of these segments to have a pause, or none if none has.
+spec fn is_last_pause_end(end: Tick?, segments: SortedMap<Tick, Segment>) -> Bool {
   opaque
 
-  (every entry in segments.entries() { entry.value.last_pause_end <= tick })
-    and (tick == 0 or any entry in segments.entries() { entry.value.last_pause_end == tick })
+  (every entry in segments.entries() {
+    if entry.value.last_pause_end is some(other) { end is some(tick) and other <= tick }
+  }) and (end is none or any entry in segments.entries() { entry.value.last_pause_end == end })
 }
 
 // Whether a search from `held_before` has no hold to step over, and no held segment but the newest.
