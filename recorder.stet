@@ -323,7 +323,9 @@ pub fn Recorder.write(edit self, id: ChannelId, at: Tick, sound: [u8]) fails Pro
       }
   }
 
-  // A write that's taken adds no missed time, and only takes away what its own burst has filled.
+  // A write that's taken adds no missed time, and only takes away its own channel's, between the
+  // last pause and the write's end. If it recycles none of that channel's segments, the last pause
+  // is the one that it follows, or else is where it was.
   claim if succeeds and (old self).demand(id, at, sound.size) is some(demand) {
     every position, was in old @channels {
       if position == id.number {

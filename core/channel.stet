@@ -406,11 +406,9 @@ pub fn Channel.append(
     decreases span.end - at
     invariant span.start <= at <= span.end and @timeline.end <= at
     invariant at == span.start or at == @timeline.end
-    invariant if at == span.start {
-      @timeline.end == old @timeline.end
-    } else {
-      span.start == old @timeline.end or @timeline.last_pause_end == span.start
-    }
+    invariant if at == span.start { @timeline.end == old @timeline.end }
+    invariant @timeline.last_pause_end
+      == if at > span.start > old @timeline.end { span.start } else { old @timeline.last_pause_end }
 
     invariant @fits(volume) and @timeline.has_grown_from(old @timeline)
     invariant slots.has_taken(@timeline, old @timeline, free_slots, old free_slots)
@@ -545,10 +543,14 @@ pub proof fn a_full_segment_is_well_used(channel: Channel, volume: Volume, momen
 }
 
 // Whether it has gained no missed time, and has only lost some since its last pause. If this sound
-// came after a pause, that's the one.
+// came after a pause, that's the one. Otherwise it's the same as before, unless a segment has gone.
 pub spec fn Channel.has_filled(self, before: Channel, sound: Span) -> Bool {
   @missed.has_filled(before.missed, @timeline.last_pause_end, sound.end)
-    and if sound.start > before.timeline.end { @timeline.last_pause_end == sound.start }
+    and if sound.start > before.timeline.end {
+      @timeline.last_pause_end == sound.start
+    } else if @timeline.keeps_all_of(before.timeline) {
+      @timeline.last_pause_end == before.timeline.last_pause_end
+    }
 }
 
 pub spec fn Channel.differs_only_in_holds(self, before: Channel) -> Bool {

@@ -317,12 +317,14 @@ pub spec fn has_lost(after: [Channel], before: [Channel], victims: [Victim]) -> 
 pub spec fn are_removed(after: [Channel], before: [Channel], victims: [Victim]) -> Bool {
   after.size == before.size and every position, was in before {
     channel = after[position]
+    has_lost_any = any victim in victims { victim.channel == position }
     is_closed = any victim in victims {
       victim.channel == position and was.open?.slot == victim.segment.slot
     }
 
     channel.timeline.has_rules_of(was.timeline)
       and channel.timeline.end == was.timeline.end
+      and (has_lost_any or channel.timeline.last_pause_end == was.timeline.last_pause_end)
       and channel.frame_size == was.frame_size
       and identical(channel.missed, was.missed)
       and identical(channel.open, if is_closed { none } else { was.open })
