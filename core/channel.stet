@@ -191,6 +191,28 @@ pub fn Channel.directory_of(self, segment: Segment) -> [Boundary] {
   if @directories.get(segment.slot) is some(directory) { directory } else { [] }
 }
 
+// The open segment's latest index is borrowed, since a copy for every seek would be slow.
+pub type FoundIndex = in_memory(read Index) | from_disk(Index)
+
+pub inline fn FoundIndex.index(self) -> read Index {
+  match self {
+    :in_memory(index) => index
+    :from_disk(index) => index
+  }
+}
+
+// Finds the segment's index that has this moment, in at most one read.
+pub inline fn Channel.index_at(self, volume: Volume, segment: Segment, moment: Tick) -> FoundIndex {
+  proved require @fits(volume) and @timeline.has(segment)
+
+  if @open is some(open) and open.slot == segment.slot and moment >= open.index.start {
+    return :in_memory(open.index)
+  }
+
+  number = @directory_of(segment).partition_point(boundary => boundary.tick <= moment)
+  :from_disk(@saved_index(volume, segment, number))
+}
+
 // Reads the index that follows `number` others in a segment. One that doesn't belong there is
 // damage, since it would play the wrong sound or hide some as silence.
 pub fn Channel.saved_index(self, volume: Volume, segment: Segment, number: Size) -> Index {

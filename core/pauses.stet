@@ -5,7 +5,6 @@ import ./index { Index, Run }
 import ./slots
 import ./tape { Tape }
 import ./time { Span, Tick }
-import ./timeline { Segment }
 import ./volume { Volume }
 
 // The pauses that play as missed, within a span.
@@ -144,7 +143,8 @@ fn find_some(volume: Volume, channel: Channel, wanted: Span, edit found: List<Sp
 
   match channel.timeline.locate(wanted.start) {
     :kept(segment) => {
-      index = index_at(volume, channel, segment, wanted.start)
+      found_index = channel.index_at(volume, segment, wanted.start)
+      index = found_index.index()
       part = Span { start: wanted.start, end: min(wanted.end, min(segment.span.end, index.end())) }
       prove every tape: Tape {
         if tape.is_stored(channel) {
@@ -161,15 +161,6 @@ fn find_some(volume: Volume, channel: Channel, wanted: Span, edit found: List<Sp
       wanted.end
     }
   }
-}
-
-inline fn index_at(volume: Volume, channel: Channel, segment: Segment, moment: Tick) -> Index {
-  if channel.open is some(open) and open.slot == segment.slot and moment >= open.index.start {
-    return open.index
-  }
-
-  number = channel.directory_of(segment).partition_point(boundary => boundary.tick <= moment)
-  channel.saved_index(volume, segment, number)
 }
 
 fn add_pauses(index: Index, span: Span, edit found: List<Span>) {

@@ -77,13 +77,8 @@ fn play_segment(
     }
   }
 
-  if channel.open is some(open) and open.slot == segment.slot and span.start >= open.index.start {
-    play_runs(volume, channel, segment, open.index, span, edit pieces)
-    return span.end
-  }
-
-  number = channel.directory_of(segment).partition_point(boundary => boundary.tick <= span.start)
-  index = channel.saved_index(volume, segment, number)
+  found = channel.index_at(volume, segment, span.start)
+  index = found.index()
   part = Span { start: span.start, end: min(span.end, index.end()) }
   play_runs(volume, channel, segment, index, part, edit pieces)
   part.end
