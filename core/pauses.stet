@@ -33,7 +33,7 @@ pub fn missed_during(volume: Volume, channel: Channel, span: Span) -> List<Span>
       }
     }
 
-    find_all(volume, channel, stretch.within(span), edit found)
+    _ = collect_pauses(volume, channel, stretch.within(span), :all, edit found)
   }
 
   found
@@ -59,14 +59,14 @@ pub fn has_missed_any(volume: Volume, channel: Channel, span: Span) -> Bool {
       }
     }
 
-    if first_during(volume, channel, stretch.within(span)) is not none { return true }
+    if start_of_first_pause(volume, channel, stretch.within(span)) is not none { return true }
   }
 
   false
 }
 
-// The span's first tick that's in a pause.
-pub fn first_during(volume: Volume, channel: Channel, span: Span) -> Tick? {
+// The span's first tick that's in a pause. It reads no index after the one that shows it.
+pub fn start_of_first_pause(volume: Volume, channel: Channel, span: Span) -> Tick? {
   proved require channel.fits(volume) and slots.are_apart(channel.timeline, [])
   claim succeeds or fails :disk_failed or fails :damaged(_)
   claim if succeeds and result is some(first) { span.has(first) }
@@ -77,46 +77,43 @@ pub fn first_during(volume: Volume, channel: Channel, span: Span) -> Tick? {
     }
   }
 
-  var at = span.start
-  while at < span.end {
-    decreases span.end - at
-    invariant span.start <= at and every tape: Tape {
-      if tape.is_stored(channel) {
-        every tick in span.start..at { not is_pause(tape, channel, tick) }
-      }
-    }
-
-    var found = List<Span>()
-    at = find_some(volume, channel, Span { start: at, end: span.end }, edit found)
-    if found.min_by(pause => pause.start) is some(first) { return first.start }
-  }
-
-  none
+  var found = List<Span>()
+  _ = collect_pauses(volume, channel, span, :until_first, edit found)
+  found.min_by(pause => pause.start)?.start
 }
 
-// The span's last pause.
-pub fn last_during(volume: Volume, channel: Channel, span: Span) -> Span? {
+// Where the last pause within the span ends.
+pub fn end_of_last_pause(volume: Volume, channel: Channel, span: Span) -> Tick? {
   proved require channel.fits(volume) and slots.are_apart(channel.timeline, [])
-  claim if succeeds and result is some(pause) { span.has(pause.start) }
+  claim if succeeds and result is some(end) { end > span.start }
 
-  var at = span.start, last: Span? = none
-  while at < span.end {
-    decreases span.end - at
-
-    var found = List<Span>()
-    at = find_some(volume, channel, Span { start: at, end: span.end }, edit found)
-    if found.last() is some(pause) { last = pause }
-  }
-
-  last
+  var found = List<Span>()
+  _ = collect_pauses(volume, channel, span, :only_last, edit found)
+  found.last()?.end
 }
 
-fn find_all(volume: Volume, channel: Channel, span: Span, edit found: List<Span>) {
+// Which of a span's pauses a caller needs. Stopping at the first saves reads, and keeping only the
+// last saves memory.
+type Needed = all | until_first | only_last
+
+// Adds the span's pauses to `found`, an index at a time, and returns where it stopped.
+fn collect_pauses(
+  volume: Volume,
+  channel: Channel,
+  span: Span,
+  needed: Needed,
+  edit found: List<Span>,
+) -> Tick {
   proved require channel.fits(volume) and slots.are_apart(channel.timeline, [])
   claim succeeds or fails :disk_failed or fails :damaged(_)
+  claim if succeeds {
+    result == span.end or (result < span.end and needed is :until_first and not found.is_empty())
+  }
+
+  claim every pause in found { (old found).has(pause) or span.has(pause.start) }
   claim every tape: Tape {
-    if succeeds and tape.is_stored(channel) {
-      has_gained(found, old found, tape, channel, span.start, span.end)
+    if succeeds and tape.is_stored(channel) and needed is not :only_last {
+      has_gained(found, old found, tape, channel, span.start, result)
     }
   }
 
@@ -124,13 +121,20 @@ fn find_all(volume: Volume, channel: Channel, span: Span, edit found: List<Span>
   while at < span.end {
     decreases span.end - at
 
-    at = find_some(volume, channel, Span { start: at, end: span.end }, edit found)
+    at = add_next_pauses(volume, channel, Span { start: at, end: span.end }, edit found)
+    match needed {
+      :all => {}
+      :until_first => if not found.is_empty() { break }
+      :only_last => if found.size > 1 { found.remove_range(0, found.size - 1) }
+    }
   }
+
+  at
 }
 
 // Adds the pauses at the start of `wanted`, as far as one index or one gap between segments goes,
 // and returns where it stopped. An index ends with sound, so no pause is split between two calls.
-fn find_some(volume: Volume, channel: Channel, wanted: Span, edit found: List<Span>) -> Tick {
+fn add_next_pauses(volume: Volume, channel: Channel, wanted: Span, edit found: List<Span>) -> Tick {
   proved require channel.fits(volume) and slots.are_apart(channel.timeline, [])
   claim succeeds or fails :disk_failed or fails :damaged(_)
   claim if succeeds { wanted.start < result <= wanted.end }
@@ -152,7 +156,7 @@ fn find_some(volume: Volume, channel: Channel, wanted: Span, edit found: List<Sp
         }
       }
 
-      add_pauses(index, part, edit found)
+      add_pauses_around_runs(index, part, edit found)
       part.end
     }
     :recycled_until(end) => min(wanted.end, end)
@@ -163,7 +167,7 @@ fn find_some(volume: Volume, channel: Channel, wanted: Span, edit found: List<Sp
   }
 }
 
-fn add_pauses(index: Index, span: Span, edit found: List<Span>) {
+fn add_pauses_around_runs(index: Index, span: Span, edit found: List<Span>) {
   claim every pause in found { (old found).has(pause) or span.has(pause.start) }
   claim every tick: Int {
     has_tick(found, tick)

@@ -42,7 +42,7 @@ pub fn after_recycling(stretch: Span, timeline: Timeline) -> Span? {
 pub fn after_mount(stretch: Span, volume: Volume, channel: Channel) -> Span? {
   proved require channel.fits(volume) and slots.are_apart(channel.timeline, [])
 
-  first_missed = try pauses.first_during(volume, channel, stretch)
+  first_missed = try pauses.start_of_first_pause(volume, channel, stretch)
   Span {
     start: start_after_mount(stretch, channel, first_missed),
     end: end_after_mount(Span { start: first_missed, end: stretch.end }, volume, channel),
@@ -64,7 +64,7 @@ fn end_after_mount(rest: Span, volume: Volume, channel: Channel) -> Tick {
 
   last_tick = Span { start: rest.end - 1, end: rest.end }
   ends_in_sound = not channel.has_recycled(last_tick.start)
-    and pauses.first_during(volume, channel, last_tick) is none
+    and pauses.start_of_first_pause(volume, channel, last_tick) is none
   if not ends_in_sound { return rest.end }
-  pauses.last_during(volume, channel, rest)?.end else rest.end
+  pauses.end_of_last_pause(volume, channel, rest) else rest.end
 }

@@ -95,6 +95,19 @@ test "a mark is partly missed just if some of its time so far plays that way" {
   expect recorder.play_incident("first tick")[1].pieces == [silence(0, 100), missed(100, 101)]
 }
 
+test "a mark reads no index after the one that has its first missed tick" {
+  var (recorder, tower, _) = new_tower()
+  recorder.advance_to(60_000)
+  recorder.report_missed(tower, 0, 60_000)
+  talk(edit recorder, tower, 100, 51_708)
+
+  // Three of the four segments are closed, and the fourth's index is in memory.
+  (start, reads) = each((99, 1), (100, 3))
+  before = BlockDevice.counts.reads
+  expect recorder.mark_incident("drill", start, 60_000, [tower]) == :partly_missed
+  expect BlockDevice.counts.reads - before == reads
+}
+
 test "a damaged index doesn't stop a mark, and a failed read leaves it unmarked" {
   var (recorder, tower, _) = new_tower()
   recorder.advance_to(30_000)
