@@ -8,6 +8,8 @@ pub module
 must only panic explicitly
 must terminate
 
+part parts/terms, parts/lemmas
+
 import ./core/channel { Channel, all_fit, recorded_ticks, sync_all }
 import ./core/geometry
 import ./core/incident { SavedIncident, check_name, holds_match, is_rising, is_valid_table }
@@ -341,14 +343,7 @@ pub fn Recorder.write(edit self, id: ChannelId, at: Tick, sound: [u8]) fails Pro
   // Sound that's never read can't be moved, so there's no defragmenting.
   claim BlockDevice.read never called
 
-  prove every position, channel in @channels {
-    every span: Span {
-      channel.timeline.may_recycle(span, @volume.now) == not @must_keep(position, span)
-    }
-  } by {
-    holds_are_the_incidents(self, position, span)
-  }
-
+  proof holds_are_the_incidents(self)
   @check_health()
   position = @position_of(id)
   channel = @channels[position]
@@ -431,10 +426,7 @@ pub fn Recorder.clear(edit self, id: ChannelId, start: Tick, end: Tick) -> Size 
   claim if succeeds {
     every position, was in old @channels {
       every segment: Segment {
-        is_unwanted = position == id.number
-          and start <= segment.span.start
-          and segment.span.end <= end
-          and not (old self).must_keep(position, segment.span)
+        is_unwanted = (old self).is_unwanted(position, segment, id, start, end)
         @channels[position].timeline.has(segment) == (was.timeline.has(segment) and not is_unwanted)
       }
     }
@@ -451,10 +443,7 @@ pub fn Recorder.clear(edit self, id: ChannelId, start: Tick, end: Tick) -> Size 
       every segment: Segment {
         if was.timeline.has(segment)
             and (old @volume.geometry).touches(block, bytes.size, segment.slot) {
-          position == id.number
-            and start <= segment.span.start
-            and segment.span.end <= end
-            and not (old self).must_keep(position, segment.span)
+          (old self).is_unwanted(position, segment, id, start, end)
         }
       }
     }
@@ -476,15 +465,7 @@ pub fn Recorder.clear(edit self, id: ChannelId, start: Tick, end: Tick) -> Size 
     }
   }
 
-  // The choice goes by the timelines' holds, and the claims by the table of incidents.
-  prove every position, channel in @channels {
-    every span: Span {
-      channel.timeline.may_recycle(span, @volume.now) == not @must_keep(position, span)
-    }
-  } by {
-    holds_are_the_incidents(self, position, span)
-  }
-
+  proof holds_are_the_incidents(self)
   @check_health()
   position = @position_of(id)
   if not @channels[position].start <= start <= end <= @volume.now { fail Problem.not_recorded }
@@ -837,120 +818,4 @@ fn Recorder.position_of(self, id: ChannelId) -> Size {
 
 fn Recorder.check_health(self) {
   if @volume.has_failed { fail Problem.needs_mount }
-}
-
-// Whether a write of this many bytes is whole frames, in order, and not ahead of the clock.
-spec fn Recorder.accepts(self, id: ChannelId, at: Tick, size: Int) -> Bool {
-  not @volume.has_failed
-    and @channels.get(id.number) is some(channel)
-    and size % channel.frame_size == 0
-    and at >= channel.timeline.end
-    and at + size / channel.frame_size <= @volume.now
-}
-
-// Whether the only change is that this channel has missed the span.
-spec fn Recorder.has_only_missed(self, before: Recorder, position: Int, span: Span) -> Bool {
-  identical(@volume, before.volume)
-    and (@incident_table, @free_slots, @is_down)
-      == (before.incident_table, before.free_slots, before.is_down)
-    and @channels.size == before.channels.size
-    and every i, channel in @channels {
-      was = before.channels[i]
-      if i == position { channel.has_noted(was, @volume, span) } else { identical(channel, was) }
-    }
-}
-
-// Whether this time is between the channel's start and the clock.
-spec fn Recorder.can_play(self, id: ChannelId, start: Int, end: Int) -> Bool {
-  not @volume.has_failed
-    and @channels.get(id.number) is some(channel)
-    and channel.start <= start <= end <= @volume.now
-}
-
-// Whether an incident has some time, some channels that exist, a new name that fits in a block with
-// its 32 bytes of other fields and a bit for each channel, and a place in the table.
-spec fn Recorder.can_mark(self, name: Str, start: Tick, end: Tick, ids: [ChannelId]) -> Bool {
-  geometry = @volume.geometry
-  not @volume.has_failed
-    and start < end
-    and ids.size > 0
-    and (every id in ids { id.number < @channels.size })
-    and 8 * (32 + name.size) + geometry.layout.max_channels <= 8 * geometry.block_size
-    and not @has_incident(name)
-    and any entry in @incident_table { entry is none }
-}
-
-spec fn Recorder.has_recycled_any(self, ids: [ChannelId], start: Tick, end: Tick) -> Bool {
-  any id in ids {
-    @channels.get(id.number) is some(channel)
-      and any tick in max(start, channel.start)..end { channel.timeline.is_recycled(tick) }
-  }
-}
-
-spec fn Recorder.has_incident(self, name: Str) -> Bool {
-  any entry in @incident_table { entry is some(saved) and saved.name == name }
-}
-
-// The room that a write needs, or none if it's empty or isn't accepted.
-spec fn Recorder.demand(self, id: ChannelId, at: Tick, size: Int) -> Demand? {
-  if size <= 0 or not @accepts(id, at, size) { return none }
-  @demand_of(id.number, Span { start: at, end: at + size / @channels[id.number].frame_size })
-}
-
-spec fn Recorder.demand_of(self, writer: Size, span: Span) -> Demand {
-  Demand { volume: @volume, channels: @channels, free_segments: @free_slots.size, writer, span }
-}
-
-// Whether this time on a channel reaches into its guaranteed history, or into a marked incident.
-spec fn Recorder.must_keep(self, position: Int, span: Span) -> Bool {
-  @channels.get(position) is some(channel)
-    and (span.end > @volume.now - channel.timeline.history or any entry in @incident_table {
-      entry is some(saved)
-        and saved.names(position)
-        and saved.span.start < span.end
-        and span.start < saved.span.end
-    })
-}
-
-// The timelines protect just the time that has to be kept.
-proof fn holds_are_the_incidents(recorder: Recorder, position: Size, span: Span) {
-  require position < recorder.channels.size
-  claim recorder.channels[position].timeline.may_recycle(span, recorder.volume.now)
-    == not recorder.must_keep(position, span)
-
-  // Each hold is counted, so it's some incident's, and each incident is counted, so it's held.
-  timeline = recorder.channels[position].timeline
-  prove every hold in timeline.holds { timeline.times_held(hold) > 0 }
-  prove every entry in recorder.incident_table {
-    if entry is some(saved) and saved.names(position) { timeline.times_held(saved.span) > 0 }
-  }
-}
-
-// Whether the slot has a segment that must be kept, other than the one that `writer` is filling.
-spec fn Recorder.must_leave(self, writer: Int, slot: Size) -> Bool {
-  any position, channel in @channels {
-    not (position == writer and channel.open?.slot == slot) and any segment: Segment {
-      channel.timeline.has(segment) and segment.slot == slot and @must_keep(position, segment.span)
-    }
-  }
-}
-
-proof fn other_slots_may_change(recorder: Recorder, writer: Size) {
-  require writer < recorder.channels.size and not recorder.volume.has_failed
-  claim every slot: Size {
-    if recorder.must_leave(writer, slot) {
-      not recorder.free_slots.has(slot)
-        and recorder.channels[writer].open?.slot != slot
-        and not recycling.may_be_recycled(recorder.channels, recorder.volume.now, slot)
-    }
-  }
-
-  prove every position, channel in recorder.channels {
-    every span: Span {
-      channel.timeline.may_recycle(span, recorder.volume.now)
-        == not recorder.must_keep(position, span)
-    }
-  } by {
-    holds_are_the_incidents(recorder, position, span)
-  }
 }
