@@ -2,13 +2,15 @@
 //
 // Each channel is a file that's addressed by time. Every call that reads or writes needs a provider
 // of disk.BlockDevice. It has to be the same disk each time, and no other recorder may be using it.
+//
+// This file has just the public calls, each with its claims. What they rely on is in parts/.
 
 pub module
 
 must only panic explicitly
 must terminate
 
-part parts/terms, parts/lemmas
+part parts/helpers, parts/marking, parts/terms, parts/lemmas
 
 import ./core/channel { Channel, all_fit, recorded_ticks, sync_all }
 import ./core/geometry
@@ -367,47 +369,6 @@ pub fn Recorder.write(edit self, id: ChannelId, at: Tick, sound: [u8]) fails Pro
   prove recycling.has_lost(@channels, old @channels, victims)
 }
 
-// Returns the segments that it recycled.
-fn Recorder.make_room(edit self, writer: Size, span: Span) -> List<Victim> {
-  proved require writer < @channels.size and not @volume.has_failed
-  spec demand = (old self).demand_of(writer, span)
-  claim succeeds or fails :full or fails :disk_failed
-  claim before BlockDevice.write(block, bytes) {
-    not (old @volume.geometry).touches_incidents(block, bytes.size) and every slot: Size {
-      if (old @volume.geometry).touches(block, bytes.size, slot) {
-        recycling.may_be_recycled(old @channels, old @volume.now, slot)
-      }
-    }
-  }
-
-  claim if succeeds {
-    every slot in @free_slots {
-      (old @free_slots).has(slot) or recycling.may_be_recycled(old @channels, old @volume.now, slot)
-    }
-  }
-
-  claim if fails :full { demand.cannot_be_met() }
-  claim if succeeds {
-    not @volume.has_failed
-      and demand.is_right_choice(result)
-      and recycling.are_removed(@channels, old @channels, result)
-      and span.ticks() <= @channels[writer].capacity(@volume, @free_slots.size, span.start)
-  }
-
-  claim keeps_protected(@channels, old @channels, old @volume.now)
-  claim if fails :full {
-    @has_only_missed(old self, writer, span) and BlockDevice.write never called
-  }
-
-  victims = recycling.choose_victims(@volume, @channels, @free_slots.size, writer, span) else {
-    @note_missed(writer, span)
-    fail Problem.full
-  }
-
-  recycling.recycle_all(edit @volume, edit @channels, edit @free_slots, victims)
-  victims
-}
-
 // Frees a channel's segments whose time is wholly from `start` up to `end`, and returns how many.
 // That time then plays as recycled, even after a power cut. A segment stays if it has a tick of an
 // incident or of guaranteed history.
@@ -495,13 +456,6 @@ pub fn Recorder.report_missed(edit self, id: ChannelId, start: Tick, end: Tick) 
   if start < @channels[position].timeline.end { fail Problem.out_of_order }
   if end > @volume.now { fail Problem.in_the_future }
   if Span.of(start, end) is some(span) { @note_missed(position, span) }
-}
-
-fn Recorder.note_missed(edit self, position: Size, span: Span) {
-  proved require position < @channels.size and not @volume.has_failed
-  claim @has_only_missed(old self, position, span)
-
-  @channels[position].note_missed(@volume, span)
 }
 
 // Returns what was on a channel from `start` up to `end`, as pieces that cover that time in order.
@@ -687,50 +641,6 @@ pub fn Recorder.mark_incident(
   marked
 }
 
-// How much the recorder has of this time so far, on these channels.
-fn Recorder.completeness_of(self, ids: [ChannelId], span: Span) -> Marked {
-  proved require not @volume.has_failed and every id in ids { id.number < @channels.size }
-  claim succeeds or fails :disk_failed
-  claim if succeeds {
-    (result is :partly_recycled) == @has_recycled_any(ids, span.start, span.end)
-  }
-
-  claim if succeeds and result is :whole {
-    every id in ids { @channels[id.number].start <= span.start }
-  }
-
-  is_missed = @has_missed_any(ids, span) or ids.any(id => span.start < @channels[id.number].start)
-  is_late = ids.any(id => @channels[id.number].has_recycled_any(@volume, span))
-  if is_late { :partly_recycled } else if is_missed { :partly_missed } else { :whole }
-}
-
-// A damaged index mustn't stop a mark. It's only read for time in a stretch, and then nothing shows
-// that the time was filled.
-fn Recorder.has_missed_any(self, ids: [ChannelId], span: Span) -> Bool {
-  proved require not @volume.has_failed and every id in ids { id.number < @channels.size }
-  claim succeeds or fails :disk_failed
-
-  for id in ids {
-    if (pauses.has_missed_any(@volume, @channels[id.number], span) catch :damaged(_) { true }) {
-      return true
-    }
-  }
-
-  false
-}
-
-fn numbers_of(ids: [ChannelId]) -> List<u32> {
-  claim is_rising(result)
-  claim every id: ChannelId { result.has(id.number) == ids.has(id) }
-  claim every number in result {
-    any id in ids { id.number == number }
-  }
-
-  var numbers = ids.map(id => id.number).sorted()
-  numbers.dedup()
-  numbers
-}
-
 // Lets an incident's segments be recycled in their turn, unless something else keeps them.
 pub fn Recorder.release_incident(edit self, name: Str) fails Problem uses BlockDevice {
   claim if fails { @incident_table == old @incident_table }
@@ -791,31 +701,4 @@ pub fn Recorder.play_incident(self, name: Str) -> List<Track> fails Problem uses
     pieces = if part is some(span) { @play(channel, span.start, span.end) } else { [] }
     Track { channel, pieces }
   })
-}
-
-fn Recorder.find_incident(self, name: Str) -> read SavedIncident? {
-  claim if result is some(found) {
-    found.name == name
-      and found.number < @incident_table.size
-      and @incident_table[found.number] == found
-  }
-
-  claim (result is none) == every entry in @incident_table {
-    if entry is some(other) { other.name != name }
-  }
-
-  for entry in @incident_table {
-    if entry is some(incident) and incident.name == name { return incident }
-  }
-
-  none
-}
-
-fn Recorder.position_of(self, id: ChannelId) -> Size {
-  if id.number >= @channels.size { fail Problem.no_such_channel }
-  id.number
-}
-
-fn Recorder.check_health(self) {
-  if @volume.has_failed { fail Problem.needs_mount }
 }
