@@ -257,13 +257,7 @@ pub fn Recorder.write(edit self, id: ChannelId, at: Tick, sound: [u8]) fails Pro
   claim keeps_protected(@channels, old @channels, old @volume.now)
 
   // No segment is lost if it has a tick of a marked incident, or of guaranteed history.
-  claim every position, channel in old @channels {
-    every segment: Segment {
-      if channel.timeline.has(segment) and (old self).must_keep(position, segment.span) {
-        @channels[position].timeline.keeps(segment)
-      }
-    }
-  }
+  claim @has_kept_what_it_must(old self)
 
   // Nor is any block of such a segment written, unless it's the one that this channel is filling.
   claim before BlockDevice.write(block, bytes) {
@@ -275,16 +269,7 @@ pub fn Recorder.write(edit self, id: ChannelId, at: Tick, sound: [u8]) fails Pro
   }
 
   // No protected tick starts to play as recycled, even if it's silence that no segment has yet.
-  claim if succeeds {
-    every position, channel in old @channels {
-      every tick: Tick {
-        if channel.timeline.is_protected(tick, old @volume.now)
-            and @channels[position].timeline.is_recycled(tick) {
-          channel.timeline.is_recycled(tick)
-        }
-      }
-    }
-  }
+  claim if succeeds { @has_spared_protected_ticks(old self) }
 
   // A good write is taken unless the disk is full or fails, and a bad one changes nothing.
   claim if (old self).accepts(id, at, sound.size) {
@@ -331,13 +316,7 @@ pub fn Recorder.write(edit self, id: ChannelId, at: Tick, sound: [u8]) fails Pro
   // last pause and the write's end. If it recycles none of that channel's segments, the last pause
   // is the one that it follows, or else is where it was.
   claim if succeeds and (old self).demand(id, at, sound.size) is some(demand) {
-    every position, was in old @channels {
-      if position == id.number {
-        @channels[position].has_filled(was, demand.span)
-      } else {
-        identical(@channels[position].missed, was.missed)
-      }
-    }
+    @has_only_filled(old self, id.number, demand.span)
   }
 
   claim if sound.is_empty() { identical(self, old self) }
@@ -384,15 +363,7 @@ pub fn Recorder.clear(edit self, id: ChannelId, start: Tick, end: Tick) -> Size 
   }
 
   // The segments that go are the channel's that are wholly in the stretch, and needn't be kept.
-  claim if succeeds {
-    every position, was in old @channels {
-      every segment: Segment {
-        is_unwanted = (old self).is_unwanted(position, segment, id, start, end)
-        @channels[position].timeline.has(segment) == (was.timeline.has(segment) and not is_unwanted)
-      }
-    }
-  }
-
+  claim if succeeds { @has_lost_just_the_unwanted(old self, id, start, end) }
   claim if succeeds { @free_slots.size == old @free_slots.size + result }
 
   // Even if the disk fails, no segment of an incident or of guaranteed history is lost.
@@ -412,19 +383,7 @@ pub fn Recorder.clear(edit self, id: ChannelId, start: Tick, end: Tick) -> Size 
 
   // Only ticks of the stretch start to play as recycled, and no protected one does. No recycled
   // tick comes back, and the next write may start where it could.
-  claim if succeeds {
-    every position, was in old @channels {
-      timeline = @channels[position].timeline
-      timeline.end == was.timeline.end and every tick: Tick {
-        if timeline.is_recycled(tick) != was.timeline.is_recycled(tick) {
-          timeline.is_recycled(tick)
-            and position == id.number
-            and start <= tick < end
-            and not was.timeline.is_protected(tick, old @volume.now)
-        }
-      }
-    }
-  }
+  claim if succeeds { @has_only_recycled_within(old self, id, start, end) }
 
   proof holds_are_the_incidents(self)
   @check_health()

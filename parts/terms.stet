@@ -60,6 +60,29 @@ spec fn Recorder.must_leave(self, writer: Int, slot: Size) -> Bool {
   }
 }
 
+// Whether it still has every segment that had to be kept.
+spec fn Recorder.has_kept_what_it_must(self, before: Recorder) -> Bool {
+  every position, was in before.channels {
+    every segment: Segment {
+      if was.timeline.has(segment) and before.must_keep(position, segment.span) {
+        @channels[position].timeline.keeps(segment)
+      }
+    }
+  }
+}
+
+// Whether no tick of an incident or of guaranteed history has become recycled.
+spec fn Recorder.has_spared_protected_ticks(self, before: Recorder) -> Bool {
+  every position, was in before.channels {
+    every tick: Tick {
+      if was.timeline.is_protected(tick, before.volume.now)
+          and @channels[position].timeline.is_recycled(tick) {
+        was.timeline.is_recycled(tick)
+      }
+    }
+  }
+}
+
 // What a write needs.
 
 // The room that a write needs, or none if it's empty or isn't accepted.
@@ -89,6 +112,44 @@ spec fn Recorder.is_unwanted(
     and not @must_keep(position, segment.span)
 }
 
+// Whether the clear has freed every unwanted segment, and has neither lost nor gained any other.
+spec fn Recorder.has_lost_just_the_unwanted(
+  self,
+  before: Recorder,
+  id: ChannelId,
+  start: Tick,
+  end: Tick,
+) -> Bool {
+  every position, was in before.channels {
+    every segment: Segment {
+      is_unwanted = before.is_unwanted(position, segment, id, start, end)
+      @channels[position].timeline.has(segment) == (was.timeline.has(segment) and not is_unwanted)
+    }
+  }
+}
+
+// Whether each channel's sound ends where it did, no recycled tick has come back, and any new one
+// is an unprotected tick of the clear's channel and time.
+spec fn Recorder.has_only_recycled_within(
+  self,
+  before: Recorder,
+  id: ChannelId,
+  start: Tick,
+  end: Tick,
+) -> Bool {
+  every position, was in before.channels {
+    timeline = @channels[position].timeline
+    timeline.end == was.timeline.end and every tick: Tick {
+      if timeline.is_recycled(tick) != was.timeline.is_recycled(tick) {
+        timeline.is_recycled(tick)
+          and position == id.number
+          and start <= tick < end
+          and not was.timeline.is_protected(tick, before.volume.now)
+      }
+    }
+  }
+}
+
 // What's missed or recycled.
 
 // Whether the only change is that this channel has missed the span.
@@ -101,6 +162,17 @@ spec fn Recorder.has_only_missed(self, before: Recorder, position: Int, span: Sp
       was = before.channels[i]
       if i == position { channel.has_noted(was, @volume, span) } else { identical(channel, was) }
     }
+}
+
+// Whether the only change to missed time is what this sound has filled on the writer's channel.
+spec fn Recorder.has_only_filled(self, before: Recorder, writer: Int, sound: Span) -> Bool {
+  every position, was in before.channels {
+    if position == writer {
+      @channels[position].has_filled(was, sound)
+    } else {
+      identical(@channels[position].missed, was.missed)
+    }
+  }
 }
 
 spec fn Recorder.has_recycled_any(self, ids: [ChannelId], start: Tick, end: Tick) -> Bool {
