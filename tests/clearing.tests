@@ -2,22 +2,13 @@
 
 import recorder { ChannelId, Recorder, Span, Tick }
 import ../disk { BlockDevice }
-import ./helpers { missed, radio_disk, recycled, silence, speech, talk }
+import ./helpers { missed, radio_disk, recycled, silence, speech, talk, two_radios }
 
 with BlockDevice = radio_disk()
 
-// Returns the recorder, tower and guard.
-fn new_tower(now: Tick, tower_history: Tick = 0) -> (Recorder, ChannelId, ChannelId) {
-  var recorder = Recorder.format()
-  tower = recorder.add_channel("tower", tower_history, frame_size: 20)
-  guard = recorder.add_channel("guard", 0, frame_size: 20)
-  recorder.advance_to(now)
-  (recorder, tower, guard)
-}
-
 // Tower has three full segments, and is filling the fourth.
-fn stuck_tower(tower_history: Tick = 0) -> (Recorder, ChannelId, ChannelId) {
-  var (recorder, tower, guard) = new_tower(60_000, tower_history)
+fn stuck_tower(history: Tick = 0) -> (Recorder, ChannelId, ChannelId) {
+  var (recorder, tower, guard) = two_radios(now: 60_000, history: history)
   talk(edit recorder, tower, 0, 40_000)
   (recorder, tower, guard)
 }
@@ -49,13 +40,13 @@ test "a segment that's a tick outside the stretch stays whole" {
 }
 
 test "a channel that isn't on the disk can't be cleared" {
-  (_, _, stranger) = new_tower(0)
+  (_, _, stranger) = two_radios()
   var recorder = Recorder.format()
   expect recorder.clear(stranger, 0, 0) fails :no_such_channel
 }
 
 test "silence and missed time go with their segment, and stay after the last sound" {
-  var (recorder, tower, _) = new_tower(1000)
+  var (recorder, tower, _) = two_radios(now: 1000)
   recorder.report_missed(tower, 50, 80)
   talk(edit recorder, tower, 100, 200)
   recorder.report_missed(tower, 300, 400)
@@ -82,7 +73,7 @@ test "silence and missed time go with their segment, and stay after the last sou
 }
 
 test "freed segments are used before another channel's older sound is recycled" {
-  var (recorder, tower, guard) = new_tower(60_000)
+  var (recorder, tower, guard) = two_radios(now: 60_000)
   talk(edit recorder, guard, 0, 100)
   talk(edit recorder, tower, 1000, 39_706)
   expect recorder.free_segments() == 0
@@ -122,7 +113,7 @@ test "an incident's segment isn't cleared until it's released, and the others ar
 }
 
 test "guaranteed history isn't cleared until it has expired, and older segments are" {
-  var (recorder, tower, _) = stuck_tower(60_000 - 25_803)
+  var (recorder, tower, _) = stuck_tower(history: 60_000 - 25_803)
   expect recorder.clear(tower, 0, 60_000) == 1
   expect recorder.play(tower, 0, 40_000) == [recycled(0, 12_902), speech(12_902, 40_000)]
 
@@ -142,7 +133,7 @@ test "a clear outlives a power cut, with no sync after it" {
 }
 
 test "sound that was never synced is recycled after a clear and a power cut" {
-  var (recorder, tower, _) = new_tower(1000)
+  var (recorder, tower, _) = two_radios(now: 1000)
   talk(edit recorder, tower, 100, 200)
   expect recorder.clear(tower, 0, 1000) == 1
 

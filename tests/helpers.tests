@@ -32,16 +32,38 @@ pub fn recycled(start: Tick, end: Tick) -> Piece {
 // The disk on which pauses were found to waste space. The default layout gives it four segments.
 pub fn radio_disk() -> SimulatedDisk { SimulatedDisk(4096, 1793) }
 
+// A history that never expires, and the last tick that there is.
+pub const always = 1 << 62
+
 // Formats the disk, adds tower, and then sets the clock.
-pub fn one_radio(now: Tick = 0) -> (Recorder, ChannelId) {
-  var recorder = Recorder.format()
-  tower = add_radio(edit recorder, "tower")
+pub fn one_radio(
+  now: Tick = 0,
+  history: Tick = 0,
+  frame_size: Size = 20,
+  disk_layout: Layout = Layout {},
+) -> (Recorder, ChannelId) {
+  var recorder = Recorder.format(disk_layout)
+  tower = recorder.add_channel("tower", history, frame_size)
   recorder.advance_to(now)
   (recorder, tower)
 }
 
-pub fn add_radio(edit recorder: Recorder, name: Str) -> ChannelId {
-  recorder.add_channel(name, history: 0, frame_size: 20)
+// Formats the disk, adds tower and guard with the same history, and then sets the clock.
+pub fn two_radios(now: Tick = 0, history: Tick = 0) -> (Recorder, ChannelId, ChannelId) {
+  var (recorder, tower) = one_radio(history: history)
+  guard = add_radio(edit recorder, "guard", history)
+  recorder.advance_to(now)
+  (recorder, tower, guard)
+}
+
+pub fn add_radio(edit recorder: Recorder, name: Str, history: Tick = 0) -> ChannelId {
+  recorder.add_channel(name, history, frame_size: 20)
+}
+
+// The start and end of each span that the channel has missed so far.
+pub fn all_missed(recorder: Recorder, radio: ChannelId) -> List<(Tick, Tick)> {
+  recorder.missed(radio, recorder.channel_info(radio).start, recorder.now())
+    .map(span => (span.start, span.end))
 }
 
 // A radio's 20-byte frame, which is different at every tick.

@@ -66,19 +66,11 @@ test "marking too late says so, and keeps what's left" {
   expect recorder.play_incident("late")[0].pieces == [recycled(127, 128), sound(128, tone(2))]
 }
 
-// Returns the recorder, tower, and guard, which is added at 1,000.
-fn late_guard() -> (Recorder, ChannelId, ChannelId) {
-  var recorder = Recorder.format()
-  tower = recorder.add_channel("tower", 0, frame_size: 20)
-  recorder.advance_to(1000)
-  talk(edit recorder, tower, 100, 200)
-  guard = recorder.add_channel("guard", 0, frame_size: 20)
-  (recorder, tower, guard)
-}
-
 test "a mark on time before a channel was added is taken, as partly missed"
     with BlockDevice = radio_disk() {
-  var (recorder, tower, guard) = late_guard()
+  var (recorder, tower) = one_radio(now: 1000)
+  talk(edit recorder, tower, 100, 200)
+  guard = add_radio(edit recorder, "guard")
   expect recorder.mark_incident("slip", 100, 200, [guard]) == :partly_missed
   expect recorder.play_incident("slip") == [Track { channel: guard, pieces: [] }]
   expect recorder.mark_incident("a tick early", 999, 1100, [tower, guard]) == :partly_missed
@@ -89,7 +81,9 @@ test "a mark on time before a channel was added is taken, as partly missed"
 
 test "such a mark is partly recycled if another of its channels is"
     with BlockDevice = radio_disk() {
-  var (recorder, tower, guard) = late_guard()
+  var (recorder, tower) = one_radio(now: 1000)
+  talk(edit recorder, tower, 100, 200)
+  guard = add_radio(edit recorder, "guard")
   expect recorder.clear(tower, 0, 1000) == 1
   expect recorder.mark_incident("slip", 100, 200, [guard, tower]) == :partly_recycled
 }
@@ -139,9 +133,7 @@ test "a release outlives a power cut, and isn't a sync" with BlockDevice = radio
 
 test "a mark is a sync, so sound up to the clock is only safe if it's written first"
     with BlockDevice = radio_disk() {
-  var recorder = Recorder.format()
-  tower = recorder.add_channel("tower", 0, frame_size: 20)
-  recorder.advance_to(1000)
+  var (recorder, tower) = one_radio(now: 1000)
   written = each(900, 1000)
   talk(edit recorder, tower, 0, written)
   expect recorder.mark_incident("go-around", 800, 1000, [tower]) == :whole

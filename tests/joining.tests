@@ -3,16 +3,23 @@
 import random
 import recorder { ChannelId, Layout, Piece, Recorder, Tick }
 import ../disk { BlockDevice, SimulatedDisk }
-import ./helpers { tone }
+import ./helpers { all_missed, one_radio, tone }
 
 // A channel keeps three stretches.
 with BlockDevice = SimulatedDisk(64, 100)
 
-fn new_radio(now: Tick, segment_blocks: u32 = 8, frame_size: Size = 1) -> (Recorder, ChannelId) {
-  var recorder = Recorder.format(Layout { segment_blocks, max_channels: 1, max_incidents: 1 })
-  radio = recorder.add_channel("radio", 0, frame_size)
-  recorder.advance_to(now)
-  (recorder, radio)
+fn small_layout(segment_blocks: u32) -> Layout {
+  Layout { segment_blocks, max_channels: 1, max_incidents: 1 }
+}
+
+// A segment holds 448 of its frames.
+fn long_segments(now: Tick) -> (Recorder, ChannelId) {
+  one_radio(now, frame_size: 1, disk_layout: small_layout(8))
+}
+
+// A segment holds 16 of its frames.
+fn short_segments(now: Tick) -> (Recorder, ChannelId) {
+  one_radio(now, frame_size: 4, disk_layout: small_layout(2))
 }
 
 fn write(edit recorder: Recorder, radio: ChannelId, start: Tick, end: Tick) {
@@ -23,10 +30,6 @@ fn report(edit recorder: Recorder, radio: ChannelId, stretches: [(Tick, Tick)]) 
   for (start, end) in stretches { recorder.report_missed(radio, start, end) }
 }
 
-fn listed(recorder: Recorder, radio: ChannelId) -> List<(Tick, Tick)> {
-  recorder.missed(radio, 0, recorder.now()).map(span => (span.start, span.end))
-}
-
 fn remount(edit recorder: Recorder) {
   now = recorder.now()
   recorder.sync()
@@ -35,30 +38,27 @@ fn remount(edit recorder: Recorder) {
 }
 
 test "sound shortens the end of a stretch, even if a mount comes in the middle of it" {
-  var (recorder, radio) = new_radio(1000)
+  var (recorder, radio) = long_segments(now: 1000)
   report(edit recorder, radio, [(100, 200)])
   write(edit recorder, radio, 120, 190)
   if each(false, true) { remount(edit recorder) }
   write(edit recorder, radio, 190, 200)
   report(edit recorder, radio, [(210, 220), (270, 280), (500, 510)])
-  expect listed(recorder, radio) == [(100, 120), (210, 280), (500, 510)]
+  expect all_missed(recorder, radio) == [(100, 120), (210, 280), (500, 510)]
 }
 
 test "so it does when that's the last of three stretches" {
-  var (recorder, radio) = new_radio(200)
+  var (recorder, radio) = long_segments(now: 200)
   report(edit recorder, radio, [(10, 15), (50, 55), (100, 130)])
   write(edit recorder, radio, 105, 120)
   if each(false, true) { remount(edit recorder) }
   write(edit recorder, radio, 120, 130)
   report(edit recorder, radio, [(150, 155)])
-  expect listed(recorder, radio) == [(10, 55), (100, 105), (150, 155)]
+  expect all_missed(recorder, radio) == [(10, 55), (100, 105), (150, 155)]
 }
 
-// A segment holds 16 of its frames.
-fn short_segments() -> (Recorder, ChannelId) { new_radio(1000, 2, 4) }
-
 test "so it does over many segments, even if some of them are cleared" {
-  var (recorder, radio) = short_segments()
+  var (recorder, radio) = short_segments(now: 1000)
   report(edit recorder, radio, [(100, 200)])
   write(edit recorder, radio, 120, 190)
   (start, end, freed) = each((0, 0, 0), (136, 152, 1), (136, 190, 4))
@@ -66,43 +66,43 @@ test "so it does over many segments, even if some of them are cleared" {
   if each(false, true) { remount(edit recorder) }
   write(edit recorder, radio, 190, 200)
   report(edit recorder, radio, [(210, 220), (270, 280), (500, 510)])
-  expect listed(recorder, radio) == [(100, 120), (210, 280), (500, 510)]
+  expect all_missed(recorder, radio) == [(100, 120), (210, 280), (500, 510)]
 }
 
 test "if the pause before the sound is cleared, the stretch ends at the last one that's left" {
-  var (recorder, radio) = short_segments()
+  var (recorder, radio) = short_segments(now: 1000)
   report(edit recorder, radio, [(100, 200)])
   for (start, end) in [(110, 126), (140, 190)] { write(edit recorder, radio, start, end) }
   expect recorder.clear(radio, 126, 156) == 1
   if each(false, true) { remount(edit recorder) }
   write(edit recorder, radio, 190, 200)
   report(edit recorder, radio, [(210, 220), (315, 320), (500, 510)])
-  expect listed(recorder, radio) == [(100, 110), (210, 320), (500, 510)]
+  expect all_missed(recorder, radio) == [(100, 110), (210, 320), (500, 510)]
 }
 
 test "sound from before a mount shortens a stretch that's joined across it afterward" {
-  var (recorder, radio) = short_segments()
+  var (recorder, radio) = short_segments(now: 1000)
   report(edit recorder, radio, [(10, 15)])
   write(edit recorder, radio, 20, 60)
   if each(false, true) { remount(edit recorder) }
   report(edit recorder, radio, [(60, 70), (200, 210), (370, 380)])
   write(edit recorder, radio, 60, 70)
   report(edit recorder, radio, [(600, 610)])
-  expect listed(recorder, radio) == [(10, 20), (200, 380), (600, 610)]
+  expect all_missed(recorder, radio) == [(10, 20), (200, 380), (600, 610)]
 }
 
 test "a stretch whose start was cleared begins where the cleared time ends, mounted or not" {
-  var (recorder, radio) = short_segments()
+  var (recorder, radio) = short_segments(now: 1000)
   report(edit recorder, radio, [(10, 15), (100, 200)])
   for (start, end) in [(20, 36), (110, 160)] { write(edit recorder, radio, start, end) }
   expect recorder.clear(radio, 36, 126) == 1
   if each(false, true) { remount(edit recorder) }
   report(edit recorder, radio, [(320, 330), (500, 510)])
-  expect listed(recorder, radio) == [(10, 20), (160, 200), (320, 330), (500, 510)]
+  expect all_missed(recorder, radio) == [(10, 20), (160, 200), (320, 330), (500, 510)]
 }
 
 test "sound that outlives a power cut without a sync shortens the end of a stretch too" {
-  var (recorder, radio) = short_segments()
+  var (recorder, radio) = short_segments(now: 1000)
   report(edit recorder, radio, [(100, 200)])
   recorder.sync()
   write(edit recorder, radio, 120, 260)
@@ -110,7 +110,7 @@ test "sound that outlives a power cut without a sync shortens the end of a stret
   recorder = Recorder.mount()
   recorder.advance_to(1000)
   report(edit recorder, radio, [(270, 280), (400, 410), (600, 610)])
-  expect listed(recorder, radio) == [(100, 120), (270, 410), (600, 610)]
+  expect all_missed(recorder, radio) == [(100, 120), (270, 410), (600, 610)]
 }
 
 // Most steps report time just ahead of the sound, or fill some of it, often with no pause.
@@ -146,7 +146,7 @@ fn take_step(edit recorder: Recorder, radio: ChannelId, edit rng: random.Rng) {
 fn run(seed: Int, has_mounts: Bool) -> List<List<Piece>> {
   var rng = random.new(seed), played = List<List<Piece>>()
   with BlockDevice = SimulatedDisk(64, 4 + 3 * (3 + rng.below(30))) {
-    var (recorder, radio) = new_radio(0, 3, 8 + rng.below(30))
+    var (recorder, radio) = one_radio(frame_size: 8 + rng.below(30), disk_layout: small_layout(3))
     for _ in 0..rng.below(30) {
       take_step(edit recorder, radio, edit rng)
       if rng.below(8) == 0 {

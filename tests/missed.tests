@@ -2,45 +2,31 @@
 
 import recorder { ChannelId, Recorder, Span, Tick }
 import ../disk { BlockDevice }
-import ./helpers { missed, radio_disk, radio_frame, recycled, silence, speech, talk }
-
-const always = 1 << 62
+import ./helpers {
+  add_radio, all_missed, always, missed, radio_disk, radio_frame, recycled, silence, speech, talk,
+  two_radios,
+}
 
 with BlockDevice = radio_disk()
 
-// Returns the recorder, tower and guard.
-fn new_tower(tower_history: Tick = always) -> (Recorder, ChannelId, ChannelId) {
-  var recorder = Recorder.format()
-  tower = recorder.add_channel("tower", tower_history, frame_size: 20)
-  guard = recorder.add_channel("guard", always, frame_size: 20)
-  (recorder, tower, guard)
-}
-
-fn listed(recorder: Recorder, radio: ChannelId) -> List<(Tick, Tick)> {
-  recorder.missed(radio, recorder.channel_info(radio).start, recorder.now())
-    .map(span => (span.start, span.end))
-}
-
 test "reported time plays as missed, until it's recycled as silence would be" {
-  var (recorder, tower, _) = new_tower(0)
-  recorder.advance_to(100_000)
+  var (recorder, tower, _) = two_radios(now: 100_000)
   recorder.report_missed(tower, 100, 200)
   recorder.report_missed(tower, 200, 250)
   talk(edit recorder, tower, 300, 51_908)
   expect recorder.report_missed(tower, 51_907, 52_000) fails :out_of_order
   expect recorder.report_missed(tower, 99_000, 100_001) fails :in_the_future
   expect recorder.play(tower, 0, 300) == [silence(0, 100), missed(100, 250), silence(250, 300)]
-  expect listed(recorder, tower) == [(100, 250)]
+  expect all_missed(recorder, tower) == [(100, 250)]
 
   talk(edit recorder, tower, 51_908, 51_909)
   expect recorder.play(tower, 0, 100_000)
     == [recycled(0, 13_202), speech(13_202, 51_909), silence(51_909, 100_000)]
-  expect listed(recorder, tower).is_empty()
+  expect all_missed(recorder, tower).is_empty()
 }
 
 test "an empty report does nothing, a backward one fails, and a full disk stops neither" {
-  var (recorder, tower, guard) = new_tower()
-  recorder.advance_to(60_000)
+  var (recorder, tower, guard) = two_radios(now: 60_000, history: always)
   talk(edit recorder, tower, 0, 51_608)
   recorder.report_missed(guard, 10, 10)
   expect recorder.report_missed(guard, 21, 20) fails :backward
@@ -49,8 +35,7 @@ test "an empty report does nothing, a backward one fails, and a full disk stops 
 }
 
 test "sound that's written over missed time plays as sound" {
-  var (recorder, tower, _) = new_tower()
-  recorder.advance_to(100)
+  var (recorder, tower, _) = two_radios(now: 100, history: always)
   recorder.report_missed(tower, 10, 50)
   expect recorder.channel_info(tower).end == 0
 
@@ -67,8 +52,7 @@ test "sound that's written over missed time plays as sound" {
 }
 
 test "the list is cut to the time that's asked for, and reads no sound" {
-  var (recorder, tower, _) = new_tower()
-  recorder.advance_to(60_000)
+  var (recorder, tower, _) = two_radios(now: 60_000, history: always)
   recorder.report_missed(tower, 0, 60_000)
   talk(edit recorder, tower, 100, 51_708)
 
@@ -80,8 +64,7 @@ test "the list is cut to the time that's asked for, and reads no sound" {
 }
 
 test "a mark is partly missed just if some of its time so far plays that way" {
-  var (recorder, tower, guard) = new_tower()
-  recorder.advance_to(30_000)
+  var (recorder, tower, guard) = two_radios(now: 30_000, history: always)
   recorder.report_missed(guard, 100, 29_000)
   talk(edit recorder, guard, 200, 28_000)
 
@@ -96,8 +79,7 @@ test "a mark is partly missed just if some of its time so far plays that way" {
 }
 
 test "a mark reads no index after the one that has its first missed tick" {
-  var (recorder, tower, _) = new_tower()
-  recorder.advance_to(60_000)
+  var (recorder, tower, _) = two_radios(now: 60_000, history: always)
   recorder.report_missed(tower, 0, 60_000)
   talk(edit recorder, tower, 100, 51_708)
 
@@ -109,8 +91,7 @@ test "a mark reads no index after the one that has its first missed tick" {
 }
 
 test "a damaged index doesn't stop a mark, and a failed read leaves it unmarked" {
-  var (recorder, tower, _) = new_tower()
-  recorder.advance_to(30_000)
+  var (recorder, tower, _) = two_radios(now: 30_000, history: always)
   recorder.report_missed(tower, 0, 30_000)
   talk(edit recorder, tower, 100, 20_000)
 
@@ -123,36 +104,33 @@ test "a damaged index doesn't stop a mark, and a failed read leaves it unmarked"
 }
 
 test "stretches that were filled don't count toward the limit" {
-  var (recorder, tower, _) = new_tower()
-  recorder.advance_to(20_000)
+  var (recorder, tower, _) = two_radios(now: 20_000, history: always)
   for start in [0, 2] { recorder.report_missed(tower, start, start + 1) }
   for start in 100..10_000 by 10 {
     recorder.report_missed(tower, start, start + 2)
     for tick in start..start + 2 { talk(edit recorder, tower, tick, tick + 1) }
   }
 
-  expect listed(recorder, tower) == [(0, 1), (2, 3)]
+  expect all_missed(recorder, tower) == [(0, 1), (2, 3)]
 }
 
 test "a stretch that's filled with many bursts still counts as one" {
-  var (recorder, tower, _) = new_tower()
-  recorder.advance_to(20_000)
+  var (recorder, tower, _) = two_radios(now: 20_000, history: always)
   for (start, end) in [(0, 1), (2, 10_000)] { recorder.report_missed(tower, start, end) }
   for tick in 100..10_000 by 10 { talk(edit recorder, tower, tick, tick + 1) }
   recorder.report_missed(tower, 10_001, 10_002)
 
-  expect listed(recorder, tower).size == 993
+  expect all_missed(recorder, tower).size == 993
   expect recorder.seek(tower, each(1, 10_000)) == :silence
 }
 
 test "past the limit, no reported tick is lost, and an incident's silence is spared" {
-  var (recorder, _, guard) = new_tower()
-  recorder.advance_to(100_000)
+  var (recorder, _, guard) = two_radios(now: 100_000, history: always)
   _ = recorder.mark_incident("quiet", 10, 11, [guard])
   var given: List<(Tick, Tick)> = [(0, 10), (11, 20)]
   for tick in 1000..31_000 by 3 { given.push((tick, tick + 1)) }
   for done, (start, end) in given {
-    if done is 100 | 255 { expect listed(recorder, guard) == given[..done] }
+    if done is 100 | 255 { expect all_missed(recorder, guard) == given[..done] }
     recorder.report_missed(guard, start, end)
   }
 
@@ -169,12 +147,11 @@ test "past the limit, no reported tick is lost, and an incident's silence is spa
     expect recorder.play(guard, start, end) == [silence(start, end)]
   }
 
-  expect listed(recorder, guard).size == 255 and recorder.free_segments() == 4
+  expect all_missed(recorder, guard).size == 255 and recorder.free_segments() == 4
 }
 
 test "missed time that's being filled is missed or sound, whenever the power fails" {
-  var (recorder, tower, _) = new_tower()
-  recorder.advance_to(1000)
+  var (recorder, tower, _) = two_radios(now: 1000, history: always)
   recorder.report_missed(tower, 100, 200)
   recorder.sync()
   talk(edit recorder, tower, 100, 200)
@@ -187,8 +164,7 @@ test "missed time that's being filled is missed or sound, whenever the power fai
 }
 
 test "a stretch doesn't count if the sound that filled it outlived a power cut without a sync" {
-  var (recorder, tower, _) = new_tower()
-  recorder.advance_to(50_000)
+  var (recorder, tower, _) = two_radios(now: 50_000, history: always)
   for tick in 0..510 by 2 { recorder.report_missed(tower, tick, tick + 1) }
   recorder.sync()
 
@@ -197,12 +173,11 @@ test "a stretch doesn't count if the sound that filled it outlived a power cut w
   BlockDevice.cut_power(0)
   recorder = Recorder.mount()
   recorder.report_missed(tower, 40_000, 40_001)
-  expect listed(recorder, tower) == [(0, 1), (2, 3), (40_000, 40_001)]
+  expect all_missed(recorder, tower) == [(0, 1), (2, 3), (40_000, 40_001)]
 }
 
 test "the time from the last sync to the first setting of the clock is missed on every channel" {
-  var (recorder, tower, guard) = new_tower()
-  recorder.advance_to(3000)
+  var (recorder, tower, guard) = two_radios(now: 3000, history: always)
   talk(edit recorder, tower, 0, 2000)
   recorder.sync()
   recorder.advance_to(3100)
@@ -227,13 +202,12 @@ test "the time from the last sync to the first setting of the clock is missed on
 }
 
 test "downtime ends even if the clock doesn't move, and outlasts syncs and mounts until it's set" {
-  var (recorder, tower, guard) = new_tower()
-  recorder.advance_to(1000)
+  var (recorder, tower, guard) = two_radios(now: 1000, history: always)
   recorder.sync()
   recorder = Recorder.mount()
   recorder.advance_to(1000)
   recorder.advance_to(2000)
-  expect listed(recorder, tower).is_empty() and listed(recorder, guard).is_empty()
+  expect all_missed(recorder, tower).is_empty() and all_missed(recorder, guard).is_empty()
 
   for _ in 0..2 {
     recorder.sync()
@@ -241,30 +215,28 @@ test "downtime ends even if the clock doesn't move, and outlasts syncs and mount
   }
 
   recorder.advance_to(5000)
-  apron = recorder.add_channel("apron", always, frame_size: 20)
+  apron = add_radio(edit recorder, "apron", always)
   recorder.advance_to(6000)
-  for radio in [tower, guard] { expect listed(recorder, radio) == [(2000, 5000)] }
-  expect listed(recorder, apron).is_empty() and recorder.free_segments() == 4
+  for radio in [tower, guard] { expect all_missed(recorder, radio) == [(2000, 5000)] }
+  expect all_missed(recorder, apron).is_empty() and recorder.free_segments() == 4
 }
 
 test "a clock that was saved without a sync vouches for nothing" {
-  var (recorder, tower, _) = new_tower()
-  recorder.advance_to(100)
+  var (recorder, tower, _) = two_radios(now: 100, history: always)
   recorder.sync()
   recorder.advance_to(200)
   apron = recorder.add_channel("apron", always)
 
   recorder = Recorder.mount()
-  expect recorder.now() == 200 and listed(recorder, tower) == [(100, 200)]
+  expect recorder.now() == 200 and all_missed(recorder, tower) == [(100, 200)]
   ground = recorder.add_channel("ground", always)
   recorder.advance_to(300)
-  expect listed(recorder, tower) == [(100, 300)]
-  for radio in [apron, ground] { expect listed(recorder, radio) == [(200, 300)] }
+  expect all_missed(recorder, tower) == [(100, 300)]
+  for radio in [apron, ground] { expect all_missed(recorder, radio) == [(200, 300)] }
 }
 
 test "a sync that lost an index doesn't count, even after more sound and another power cut" {
-  var (recorder, tower, guard) = new_tower()
-  recorder.advance_to(100)
+  var (recorder, tower, guard) = two_radios(now: 100, history: always)
   for radio in [tower, guard] { talk(edit recorder, radio, 10, 20) }
 
   // It writes two blocks of sound, syncs, and writes two indexes and the superblock.
@@ -284,8 +256,7 @@ test "a sync that lost an index doesn't count, even after more sound and another
 }
 
 test "a write that's refused as full is missed, and writes nothing" {
-  var (recorder, tower, guard) = new_tower()
-  recorder.advance_to(60_000)
+  var (recorder, tower, guard) = two_radios(now: 60_000, history: always)
   talk(edit recorder, tower, 0, 51_608)
   before = BlockDevice.counts
   for start in [52_000, 53_000] {
@@ -303,8 +274,8 @@ test "a write that's refused as full is missed, and writes nothing" {
   ]
 
   expect recorder.play(guard, 0, 60_000) == played
-  expect listed(recorder, guard) == [(52_000, 52_100), (53_000, 53_100)]
-  expect listed(recorder, tower).is_empty()
+  expect all_missed(recorder, guard) == [(52_000, 52_100), (53_000, 53_100)]
+  expect all_missed(recorder, tower).is_empty()
   expect recorder.seek(guard, 52_099) == :missed and recorder.seek(guard, 52_100) == :silence
   expect recorder.mark_incident("first call", 51_000, 52_001, [guard]) == :partly_missed
   expect recorder.mark_incident("between", 52_100, 53_000, [guard]) == :whole
@@ -314,18 +285,16 @@ test "a write that's refused as full is missed, and writes nothing" {
 }
 
 test "a write that's refused for the caller's mistake notes nothing" {
-  var (recorder, tower, _) = new_tower()
-  recorder.advance_to(60_000)
+  var (recorder, tower, _) = two_radios(now: 60_000, history: always)
   talk(edit recorder, tower, 0, 51_608)
   expect recorder.write(tower, 52_000, List.filled(21, u8(1))) fails :partial_frame
   expect talk(edit recorder, tower, 51_607, 52_000) fails :out_of_order
   expect talk(edit recorder, tower, 59_000, 60_001) fails :in_the_future
-  expect listed(recorder, tower).is_empty()
+  expect all_missed(recorder, tower).is_empty()
 }
 
 test "a refused write can be retried in part, and the rest stays missed" {
-  var (recorder, tower, guard) = new_tower(0)
-  recorder.advance_to(60_000)
+  var (recorder, tower, guard) = two_radios(now: 60_000)
   talk(edit recorder, tower, 0, 51_608)
   _ = recorder.mark_incident("stuck microphone", 0, 51_608, [tower])
   expect talk(edit recorder, guard, 52_000, 52_100) fails :full
@@ -385,7 +354,7 @@ test "no call plays as silence on a disk that fills, whenever the power fails" {
   var requests = part
   loop {
     with BlockDevice = radio_disk() {
-      var (recorder, _, _) = new_tower()
+      var (recorder, _, _) = two_radios(history: always)
       BlockDevice.fail_after(requests)
       synced = chatter_until_stopped(edit recorder) else break
       BlockDevice.cut_power(requests)

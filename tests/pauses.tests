@@ -4,21 +4,14 @@ import random
 import recorder { ChannelId, Content, Layout, Piece, Recorder, Tick, Track }
 import ../disk { BlockDevice, SimulatedDisk }
 import ./helpers {
-  blocks_for, chatter, missed, radio_disk, radio_frame, silence, sound, speak, tone,
+  always, blocks_for, chatter, missed, one_radio, radio_disk, radio_frame, silence, sound, speak,
+  tone,
 }
-
-const always = 1 << 62
 
 with BlockDevice = radio_disk()
 
-fn new_radio(history: Tick) -> (Recorder, ChannelId) {
-  var recorder = Recorder.format()
-  radio = recorder.add_channel("radio", history, frame_size: 20)
-  (recorder, radio)
-}
-
 test "unbroken sound fills every block but each segment's first" {
-  var (recorder, radio) = new_radio(always)
+  var (recorder, radio) = one_radio(history: always)
   for tick in 0..51_608 { speak(edit recorder, radio, tick) }
 
   before = BlockDevice.counts
@@ -27,7 +20,7 @@ test "unbroken sound fills every block but each segment's first" {
 }
 
 test "a radio that drops every 20th frame has all the others taken" {
-  var (recorder, radio) = new_radio(always)
+  var (recorder, radio) = one_radio(history: always)
   var expected = List<Piece>()
   for start in 0..45_000 by 20 {
     var burst = List<u8>()
@@ -44,7 +37,7 @@ test "a radio that drops every 20th frame has all the others taken" {
 }
 
 test "every other frame is taken, and after a power cut each moment is found in two reads" {
-  var (recorder, radio) = new_radio(always)
+  var (recorder, radio) = one_radio(history: always)
   for tick in 0..50_000 by 2 { speak(edit recorder, radio, tick) }
   recorder.advance_to(50_000)
   recorder.sync()
@@ -61,7 +54,7 @@ test "every other frame is taken, and after a power cut each moment is found in 
 
 // How many segments are free after each of 25,000 frames.
 fn free_segments_with(spacing: Tick) -> List<Size> {
-  var (recorder, radio) = new_radio(always)
+  var (recorder, radio) = one_radio(history: always)
   List.filled_by(25_000, count => {
     speak(edit recorder, radio, count * spacing)
     recorder.free_segments()
@@ -74,7 +67,7 @@ test "a long pause costs the same as a short one" {
 
 // With no history, and an incident near the start, it records every even tick before 500,000.
 fn long_chatter() -> (Recorder, ChannelId) {
-  var (recorder, radio) = new_radio(0)
+  var (recorder, radio) = one_radio()
   _ = recorder.mark_incident("squelch", 1000, 2000, [radio])
   for tick in 0..500_000 by 2 { speak(edit recorder, radio, tick) }
   recorder.advance_to(500_000)

@@ -8,7 +8,8 @@ import sha256
 import ../core/volume { Volume }
 import ../disk { BlockDevice, SimulatedDisk }
 import ./helpers {
-  chatter, missed, radio_frame, radio_frames, recycled, silence, sound, speak, speech, talk,
+  add_radio, chatter, missed, radio_frame, radio_frames, recycled, silence, sound, speak, speech,
+  talk,
 }
 
 // Each block goes on with zeros. A record's checksum, size and clock come before the first space.
@@ -249,8 +250,8 @@ test "a mark on time before a channel was added is partly missed on an older dis
 test "a stretch of an older disk can be cleared" with BlockDevice = older_disk() {
   put_older_format(each("RECORDR1", "RECORDR2"))
   var recorder = Recorder.mount()
-  tower = recorder.add_channel("tower", 0, frame_size: 20)
-  _ = recorder.add_channel("guard", 0, frame_size: 20)
+  tower = add_radio(edit recorder, "tower")
+  _ = add_radio(edit recorder, "guard")
   recorder.advance_to(60_000)
   talk(edit recorder, tower, 0, 40_000)
 
@@ -273,7 +274,7 @@ test "a stretch of an older disk can be cleared" with BlockDevice = older_disk()
 test "a clear on an older disk outlives a power cut" with BlockDevice = older_disk() {
   put_older_format(each("RECORDR1", "RECORDR2"))
   var recorder = Recorder.mount()
-  tower = recorder.add_channel("tower", 0, frame_size: 20)
+  tower = add_radio(edit recorder, "tower")
   recorder.advance_to(1000)
   talk(edit recorder, tower, 100, 200)
   expect recorder.clear(tower, 0, 1000) == 1
