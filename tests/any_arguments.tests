@@ -3,7 +3,7 @@
 
 import recorder { ChannelId, FrameSize, Recorder, Tick }
 import ../disk { BlockDevice }
-import ./helpers { layout, tiny_disk, tone }
+import ./helpers { layout, remount, tiny_disk, tone }
 
 type Call =
   | advance_to(Tick)
@@ -57,8 +57,9 @@ test "no call panics or blames a good disk, whatever its arguments" (calls: List
     }
   }
 
-  recorder.sync()
-  expect Recorder.mount().incidents() == recorder.incidents()
+  incidents = recorder.incidents()
+  remount(edit recorder)
+  expect recorder.incidents() == incidents
 }
 
 test "just the time from a channel's start to the clock can be played or listed" {

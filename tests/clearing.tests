@@ -2,7 +2,7 @@
 
 import recorder { ChannelId, Recorder, Span, Tick }
 import ../disk { BlockDevice }
-import ./helpers { missed, radio_disk, recycled, silence, speech, talk, two_radios }
+import ./helpers { missed, radio_disk, recycled, remount, silence, speech, talk, two_radios }
 
 with BlockDevice = radio_disk()
 
@@ -55,10 +55,7 @@ test "silence and missed time go with their segment, and stay after the last sou
   expect talk(edit recorder, tower, 199, 200) fails :out_of_order
   talk(edit recorder, tower, 500, 600)
 
-  if each(false, true) {
-    recorder.sync()
-    recorder = Recorder.mount()
-  }
+  if each(false, true) { remount(edit recorder) }
 
   expect recorder.play(tower, 0, 1000) == [
     recycled(0, 200),

@@ -60,6 +60,20 @@ pub fn add_radio(edit recorder: Recorder, name: Str, history: Tick = 0) -> Chann
   recorder.add_channel(name, history, frame_size: 20)
 }
 
+// Syncs and mounts. The recorder is then down until its clock is set.
+pub fn remount(edit recorder: Recorder) {
+  recorder.sync()
+  recorder = Recorder.mount()
+}
+
+// The same, with no downtime.
+pub fn remount_at_once(edit recorder: Recorder) {
+  now = recorder.now()
+  remount(edit recorder)
+  expect recorder.now() == now
+  recorder.advance_to(now)
+}
+
 // The start and end of each span that the channel has missed so far.
 pub fn all_missed(recorder: Recorder, radio: ChannelId) -> List<(Tick, Tick)> {
   recorder.missed(radio, recorder.channel_info(radio).start, recorder.now())

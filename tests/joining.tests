@@ -3,7 +3,7 @@
 import random
 import recorder { ChannelId, Layout, Piece, Recorder, Tick }
 import ../disk { BlockDevice, SimulatedDisk }
-import ./helpers { all_missed, one_radio, tone }
+import ./helpers { all_missed, one_radio, remount_at_once, tone }
 
 // A channel keeps three stretches.
 with BlockDevice = SimulatedDisk(64, 100)
@@ -30,18 +30,11 @@ fn report(edit recorder: Recorder, radio: ChannelId, stretches: [(Tick, Tick)]) 
   for (start, end) in stretches { recorder.report_missed(radio, start, end) }
 }
 
-fn remount(edit recorder: Recorder) {
-  now = recorder.now()
-  recorder.sync()
-  recorder = Recorder.mount()
-  recorder.advance_to(now)
-}
-
 test "sound shortens the end of a stretch, even if a mount comes in the middle of it" {
   var (recorder, radio) = long_segments(now: 1000)
   report(edit recorder, radio, [(100, 200)])
   write(edit recorder, radio, 120, 190)
-  if each(false, true) { remount(edit recorder) }
+  if each(false, true) { remount_at_once(edit recorder) }
   write(edit recorder, radio, 190, 200)
   report(edit recorder, radio, [(210, 220), (270, 280), (500, 510)])
   expect all_missed(recorder, radio) == [(100, 120), (210, 280), (500, 510)]
@@ -51,7 +44,7 @@ test "so it does when that's the last of three stretches" {
   var (recorder, radio) = long_segments(now: 200)
   report(edit recorder, radio, [(10, 15), (50, 55), (100, 130)])
   write(edit recorder, radio, 105, 120)
-  if each(false, true) { remount(edit recorder) }
+  if each(false, true) { remount_at_once(edit recorder) }
   write(edit recorder, radio, 120, 130)
   report(edit recorder, radio, [(150, 155)])
   expect all_missed(recorder, radio) == [(10, 55), (100, 105), (150, 155)]
@@ -63,7 +56,7 @@ test "so it does over many segments, even if some of them are cleared" {
   write(edit recorder, radio, 120, 190)
   (start, end, freed) = each((0, 0, 0), (136, 152, 1), (136, 190, 4))
   expect recorder.clear(radio, start, end) == freed
-  if each(false, true) { remount(edit recorder) }
+  if each(false, true) { remount_at_once(edit recorder) }
   write(edit recorder, radio, 190, 200)
   report(edit recorder, radio, [(210, 220), (270, 280), (500, 510)])
   expect all_missed(recorder, radio) == [(100, 120), (210, 280), (500, 510)]
@@ -74,7 +67,7 @@ test "if the pause before the sound is cleared, the stretch ends at the last one
   report(edit recorder, radio, [(100, 200)])
   for (start, end) in [(110, 126), (140, 190)] { write(edit recorder, radio, start, end) }
   expect recorder.clear(radio, 126, 156) == 1
-  if each(false, true) { remount(edit recorder) }
+  if each(false, true) { remount_at_once(edit recorder) }
   write(edit recorder, radio, 190, 200)
   report(edit recorder, radio, [(210, 220), (315, 320), (500, 510)])
   expect all_missed(recorder, radio) == [(100, 110), (210, 320), (500, 510)]
@@ -84,7 +77,7 @@ test "sound from before a mount shortens a stretch that's joined across it after
   var (recorder, radio) = short_segments(now: 1000)
   report(edit recorder, radio, [(10, 15)])
   write(edit recorder, radio, 20, 60)
-  if each(false, true) { remount(edit recorder) }
+  if each(false, true) { remount_at_once(edit recorder) }
   report(edit recorder, radio, [(60, 70), (200, 210), (370, 380)])
   write(edit recorder, radio, 60, 70)
   report(edit recorder, radio, [(600, 610)])
@@ -96,7 +89,7 @@ test "a stretch whose start was cleared begins where the cleared time ends, moun
   report(edit recorder, radio, [(10, 15), (100, 200)])
   for (start, end) in [(20, 36), (110, 160)] { write(edit recorder, radio, start, end) }
   expect recorder.clear(radio, 36, 126) == 1
-  if each(false, true) { remount(edit recorder) }
+  if each(false, true) { remount_at_once(edit recorder) }
   report(edit recorder, radio, [(320, 330), (500, 510)])
   expect all_missed(recorder, radio) == [(10, 20), (160, 200), (320, 330), (500, 510)]
 }
@@ -158,7 +151,7 @@ fn run(seed: Int, has_mounts: Bool) -> List<List<Piece>> {
 
     for _ in 0..50 {
       take_step(edit recorder, radio, edit rng)
-      if rng.below(3) == 0 and has_mounts { remount(edit recorder) }
+      if rng.below(3) == 0 and has_mounts { remount_at_once(edit recorder) }
       played.push(recorder.play(radio, 0, recorder.now()))
     }
   }

@@ -3,7 +3,9 @@
 import random
 import recorder { ChannelId, Incident, Layout, Recorder, Span, Tick }
 import ../disk { BlockDevice, SimulatedDisk }
-import ./helpers { layout, missed, recycled, silence, sound, tiny_disk, tone }
+import ./helpers {
+  layout, missed, recycled, remount, remount_at_once, silence, sound, tiny_disk, tone,
+}
 
 const last_tick = 1 << 62
 
@@ -49,9 +51,7 @@ test "a long history is kept to its last tick after a mount" with BlockDevice = 
   tower = recorder.add_channel("tower", history)
   recorder.advance_to(start + 128)
   recorder.write(tower, start, tone(128))
-  recorder.sync()
-
-  recorder = Recorder.mount()
+  remount(edit recorder)
   recorder.advance_to(start + 127 + history)
   expect recorder.write(tower, start + 128, tone(1)) fails :full
   recorder.advance_to(start + 128 + history)
@@ -67,9 +67,7 @@ test "a long stretch is still recycled after a mount" with BlockDevice = tiny_di
   recorder.advance_to(last_tick)
   recorder.write(tower, end - 1, tone(1))
   recorder.write(ground, end, tone(1))
-  recorder.sync()
-
-  recorder = Recorder.mount()
+  remount(edit recorder)
   expect recorder.play(tower, start, last_tick) == [recycled(start, end), silence(end, last_tick)]
   expect recorder.play(ground, start, end + 1) == [silence(start, end), sound(end, tone(1))]
 }
@@ -82,9 +80,7 @@ test "large frames, long runs and far slots are mounted"
   recorder.advance_to(last_tick)
   for at in 0..270 { recorder.write(video, at, tone(200_000, u8.wrap(at))) }
   recorder.write(tower, 5, tone(200_000))
-  recorder.sync()
-
-  recorder = Recorder.mount()
+  remount(edit recorder)
   expect recorder.free_segments() == 1
   expect recorder.seek(video, 269) == :sound(tone(200_000, 13))
   expect recorder.play(tower, 0, 200_005) == [silence(0, 5), sound(5, tone(200_000))]
@@ -114,8 +110,8 @@ test "a long stretch is still missed after a mount" with BlockDevice = tiny_disk
   tower = recorder.add_channel("tower", 0)
   recorder.advance_to(last_tick)
   recorder.report_missed(tower, start, end)
-  recorder.sync()
-  expect Recorder.mount().play(tower, 0, last_tick)
+  remount(edit recorder)
+  expect recorder.play(tower, 0, last_tick)
     == [silence(0, start), missed(start, end), silence(end, last_tick)]
 }
 
@@ -185,9 +181,7 @@ test "a recorder that's mounted after every step acts like one that never is" (s
 
     with BlockDevice = edit restarted_disk {
       was_refused = take_long_step(edit restarted, step)
-      restarted.sync()
-      restarted = Recorder.mount()
-      restarted.advance_to(restarted.now())
+      remount_at_once(edit restarted)
       expect (was_refused, describe(restarted)) == expected
     }
   }

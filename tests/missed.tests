@@ -3,8 +3,8 @@
 import recorder { ChannelId, Recorder, Span, Tick }
 import ../disk { BlockDevice }
 import ./helpers {
-  add_radio, all_missed, always, missed, radio_disk, radio_frame, recycled, silence, speech, talk,
-  two_radios,
+  add_radio, all_missed, always, missed, radio_disk, radio_frame, recycled, remount, silence,
+  speech, talk, two_radios,
 }
 
 with BlockDevice = radio_disk()
@@ -134,10 +134,7 @@ test "past the limit, no reported tick is lost, and an incident's silence is spa
     recorder.report_missed(guard, start, end)
   }
 
-  if each(false, true) {
-    recorder.sync()
-    recorder = Recorder.mount()
-  }
+  if each(false, true) { remount(edit recorder) }
 
   for (start, end) in given {
     expect recorder.play(guard, start, end) == [missed(start, end)]
@@ -203,16 +200,12 @@ test "the time from the last sync to the first setting of the clock is missed on
 
 test "downtime ends even if the clock doesn't move, and outlasts syncs and mounts until it's set" {
   var (recorder, tower, guard) = two_radios(now: 1000, history: always)
-  recorder.sync()
-  recorder = Recorder.mount()
+  remount(edit recorder)
   recorder.advance_to(1000)
   recorder.advance_to(2000)
   expect all_missed(recorder, tower).is_empty() and all_missed(recorder, guard).is_empty()
 
-  for _ in 0..2 {
-    recorder.sync()
-    recorder = Recorder.mount()
-  }
+  for _ in 0..2 { remount(edit recorder) }
 
   recorder.advance_to(5000)
   apron = add_radio(edit recorder, "apron", always)

@@ -1,7 +1,7 @@
 import recorder { Recorder }
 import ../disk { BlockDevice }
 import ./helpers {
-  layout, missed, one_radio, radio_disk, recycled, silence, sound, talk, tiny_disk, tone,
+  layout, missed, one_radio, radio_disk, recycled, remount, silence, sound, talk, tiny_disk, tone,
 }
 
 with BlockDevice = tiny_disk(3)
@@ -48,8 +48,7 @@ test "a mount finds no sound, missed time or incident from before a format"
   _ = earlier.mark_incident("drill", 0, 1000, [old_tower])
 
   var (recorder, tower) = one_radio(now: 1000)
-  recorder.sync()
-  recorder = Recorder.mount()
+  remount(edit recorder)
   expect recorder.incidents().is_empty() and recorder.free_segments() == 4
   expect recorder.play(tower, 0, 1000) == [silence(0, 1000)]
 }

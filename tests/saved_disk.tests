@@ -8,8 +8,8 @@ import sha256
 import ../core/volume { Volume }
 import ../disk { BlockDevice, SimulatedDisk }
 import ./helpers {
-  add_radio, chatter, missed, radio_frame, radio_frames, recycled, silence, sound, speak, speech,
-  talk,
+  add_radio, chatter, missed, radio_frame, radio_frames, recycled, remount, silence, sound, speak,
+  speech, talk,
 }
 
 // Each block goes on with zeros. A record's checksum, size and clock come before the first space.
@@ -128,8 +128,7 @@ test "a first-format disk of short bursts keeps its incident, and takes more sou
 
   speak(edit recorder, radio, 1000)
   recorder.advance_to(1002)
-  recorder.sync()
-  recorder = Recorder.mount()
+  remount(edit recorder)
   expect recorder.play(radio, 0, 1002) == chatter(0, 1002) and recorder.incidents() == [incident]
 }
 
@@ -140,8 +139,8 @@ test "a first-format disk isn't held to that format's limit on pauses"
   radio = recorder.channel_ids()[0]
   for tick in 1000..48_000 by 2 { speak(edit recorder, radio, tick) }
   recorder.advance_to(48_000)
-  recorder.sync()
-  expect Recorder.mount().play(radio, 0, 48_000) == chatter(0, 48_000)
+  remount(edit recorder)
+  expect recorder.play(radio, 0, 48_000) == chatter(0, 48_000)
 }
 
 test "a second-format disk plays as it did, keeps its incident, and takes more sound"
@@ -168,8 +167,7 @@ test "a second-format disk plays as it did, keeps its incident, and takes more s
   expect recorder.play(tower, 0, 1000) == played
 
   speak(edit recorder, tower, 2000)
-  recorder.sync()
-  recorder = Recorder.mount()
+  remount(edit recorder)
   expect recorder.incidents() == [incident] and recorder.segment_count() == 4
   expect recorder.play(tower, 0, 1000) == played
   expect recorder.play(tower, 1000, 2001)
@@ -266,8 +264,7 @@ test "a stretch of an older disk can be cleared" with BlockDevice = older_disk()
   expect recorder.clear(tower, 10_000, 39_000) == 0
   expect recorder.mark_incident("drill", 38_000, 39_000, [tower]) == :partly_recycled
 
-  recorder.sync()
-  recorder = Recorder.mount()
+  remount(edit recorder)
   expect recorder.play(tower, 0, 60_000) == played and not recorder.keeps_missed_time()
 }
 
