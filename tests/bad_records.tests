@@ -92,7 +92,7 @@ test "a changed or shortened record is refused at the mount, or else the disk wo
   expect_refused_or_working(used_disk(), each(records))
 }
 
-test "so is any of a segment's several indexes" {
+test "a segment with one of several indexes changed is refused at the mount, or else it works" {
   expect_refused_or_working(chatter_disk(), each(chatter_indexes))
 }
 

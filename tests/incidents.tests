@@ -79,7 +79,7 @@ test "a mark on time before a channel was added is taken, as partly missed"
   expect recorder.incidents().size == 4 and recorder.missed(guard, 1000, 1000).is_empty()
 }
 
-test "such a mark is partly recycled if another of its channels is"
+test "a mark on time before a channel was added is partly recycled if another of its channels is"
     with BlockDevice = radio_disk() {
   var (recorder, tower) = one_radio(now: 1000)
   talk(edit recorder, tower, 100, 200)

@@ -40,7 +40,7 @@ test "sound shortens the end of a stretch, even if a mount comes in the middle o
   expect all_missed(recorder, radio) == [(100, 120), (210, 280), (500, 510)]
 }
 
-test "so it does when that's the last of three stretches" {
+test "sound shortens the end of the last of three stretches, mounted or not" {
   var (recorder, radio) = long_segments(now: 200)
   report(edit recorder, radio, [(10, 15), (50, 55), (100, 130)])
   write(edit recorder, radio, 105, 120)
@@ -50,7 +50,7 @@ test "so it does when that's the last of three stretches" {
   expect all_missed(recorder, radio) == [(10, 55), (100, 105), (150, 155)]
 }
 
-test "so it does over many segments, even if some of them are cleared" {
+test "sound over many segments shortens the end of a stretch, even if some of them are cleared" {
   var (recorder, radio) = short_segments(now: 1000)
   report(edit recorder, radio, [(100, 200)])
   write(edit recorder, radio, 120, 190)

@@ -276,25 +276,34 @@ test "the recorder agrees with the plain version" (steps: List<Step>) {
   expect_agreement(tiny, steps)
 }
 
-test "they agree through a busy day" (seed: Int) {
+test "the recorder agrees with the plain version through a busy day" (seed: Int) {
   expect_agreement(tiny, tiny.busy_day(seed, 150))
 }
 
-test "they agree on any disk" (seed: Int, steps: List<Step>) {
+test "the recorder agrees with the plain version on any disk" (seed: Int, steps: List<Step>) {
   expect_agreement(any_setup(seed), steps)
 }
 
-test "they agree through a busy day on any disk" (setup_seed: Int, seed: Int) {
+test "the recorder agrees with the plain version through a busy day on any disk" (
+  setup_seed: Int,
+  seed: Int,
+) {
   setup = any_setup(setup_seed)
   expect_agreement(setup, setup.busy_day(seed, 120))
 }
 
-test "they agree when segments have many bursts" (setup_seed: Int, seed: Int) {
+test "the recorder agrees with the plain version when segments have many bursts" (
+  setup_seed: Int,
+  seed: Int,
+) {
   setup = chattering_setup(setup_seed)
   expect_agreement(setup, setup.busy_day(seed, 150))
 }
 
-test "they agree when stretches are cleared" (setup_seed: Int, seed: Int) {
+test "the recorder agrees with the plain version when stretches are cleared" (
+  setup_seed: Int,
+  seed: Int,
+) {
   setup = each(tiny, any_setup(setup_seed), chattering_setup(setup_seed))
-  expect_agreement(setup, setup.tidy_day(seed, 100))
+  expect_agreement(setup, setup.day_with_clears(seed, 100))
 }

@@ -312,7 +312,7 @@ test "the power can fail again and again, when stretches are seldom joined" (
 test "the power can fail at any request, when stretches are cleared" {
   seed = each(0..4)
   setup = each(tiny, chattering_setup(seed))
-  steps = setup.tidy_day(seed, 50)
+  steps = setup.day_with_clears(seed, 50)
   var requests = 0
   while survive(setup, steps, [requests], requests) { requests += 1 }
   expect requests > 50
@@ -322,5 +322,5 @@ test "the power can fail again and again, when stretches are cleared" (setup_see
   var rng = random.new(seed)
   setup = each(any_setup(setup_seed), chattering_setup(setup_seed))
   failures: List<Size> = List.filled_by(100, stop => rng.below(if stop == 0 { 10 } else { 30 }))
-  expect survive(setup, setup.tidy_day(seed, 80), failures, seed)
+  expect survive(setup, setup.day_with_clears(seed, 80), failures, seed)
 }

@@ -13,7 +13,7 @@ import ./helpers {
 }
 
 // Each block goes on with zeros. A record's checksum, size and clock come before the first space.
-const blocks: List<Text> = [
+const first_format_blocks: List<Text> = [
   // The superblock
   "9975493e20000000e803000000000000 5245434f52445231 40000000 0b00000000000000"
     + " 02000000 02000000 02000000",
@@ -42,18 +42,20 @@ fn unhex(hex: Str) -> List<u8> {
   codec.from_hex(hex.replace(" ", "")) else panic("it's in hex")
 }
 
-fn small_block(hex: Str) -> List<u8> {
+fn block_of_64_bytes(hex: Str) -> List<u8> {
   var bytes = unhex(hex)
   bytes.grow_to(64, 0)
   bytes
 }
 
-fn put_blocks(hexes: [Text]) {
-  for block, hex in hexes { expect BlockDevice.write(block, small_block(hex)) is :done }
+fn put_64_byte_blocks(hexes: [Text]) {
+  for block, hex in hexes {
+    expect BlockDevice.write(block, block_of_64_bytes(hex)) is :done
+  }
 }
 
 test "a disk in the first format still mounts and plays" with BlockDevice = SimulatedDisk(64, 11) {
-  put_blocks(blocks)
+  put_64_byte_blocks(first_format_blocks)
   recorder = Recorder.mount()
   [tower, ground] = recorder.channel_ids() else panic("the disk has two channels")
   expect (recorder.now(), recorder.segment_count(), recorder.free_segments()) == (1300, 3, 1)
@@ -74,19 +76,22 @@ test "a disk in the first format still mounts and plays" with BlockDevice = Simu
 fn older_disk() -> SimulatedDisk { SimulatedDisk(4096, 1537) }
 
 fn put_older_format(magic: Str) {
-  for block in 1..1281 { put_record(block, 0, []) }
-  for block in 1281..1537 by 64 { put_record(block, 0, []) }
-  put_record(0, 0, concat([magic, unhex("00100000 0106000000000000 40000000 00010000 00040000")]))
+  for block in 1..1281 { put_4k_record(block, 0, []) }
+  for block in 1281..1537 by 64 { put_4k_record(block, 0, []) }
+  put_4k_record(0, 0, concat([
+    magic,
+    unhex("00100000 0106000000000000 40000000 00010000 00040000"),
+  ]))
 }
 
-fn put(block: Size, take bytes: List<u8>) {
+fn put_4k_blocks(block: Size, take bytes: List<u8>) {
   bytes.grow_to(bytes.size.round_up(4096), 0)
   expect BlockDevice.write(block, bytes) is :done
 }
 
-fn put_record(block: Size, now: u64, payload: [u8]) {
+fn put_4k_record(block: Size, now: u64, payload: [u8]) {
   body = concat([u32(payload.size).le_bytes(), now.le_bytes(), payload])
-  put(block, concat([crc.crc32c(u32(block), body).le_bytes(), body]))
+  put_4k_blocks(block, concat([crc.crc32c(u32(block), body).le_bytes(), body]))
 }
 
 // A segment that covers the time from `start`, and has a frame at every even tick before `end`.
@@ -98,15 +103,19 @@ fn put_chatter(block: Size, now: u64, start: Size, end: Size) {
     frames.append(radio_frame(tick))
   }
 
-  put_record(block, now, index)
-  put(block + 1, frames)
+  put_4k_record(block, now, index)
+  put_4k_blocks(block + 1, frames)
 }
 
 // What the first version wrote for every even tick before 1,000, and an incident from 600 to 800.
 fn put_first_version_chatter() {
   put_older_format("RECORDR1")
-  put_record(1, 0, concat([unhex("14000000 0000000000000040"), [0; 16], "radio"]))
-  put_record(257, 999, concat([unhex("5802000000000000 2003000000000000 01"), [0; 31], "squelch"]))
+  put_4k_record(1, 0, concat([unhex("14000000 0000000000000040"), [0; 16], "radio"]))
+  put_4k_record(257, 999, concat([
+    unhex("5802000000000000 2003000000000000 01"),
+    [0; 31],
+    "squelch",
+  ]))
   put_chatter(1281, 679, 0, 678)
   put_chatter(1345, 999, 677, 1000)
 }
@@ -147,13 +156,13 @@ test "a second-format disk plays as it did, keeps its incident, and takes more s
     with BlockDevice = older_disk() {
   put_older_format("RECORDR2")
   for number, name in ["tower", "guard"] {
-    put_record(1 + number, 0, concat([unhex("14000000 0000000000000040"), [0; 16], name]))
+    put_4k_record(1 + number, 0, concat([unhex("14000000 0000000000000040"), [0; 16], name]))
   }
 
   times = unhex("6400000000000000 c800000000000000")
-  put_record(257, 1000, concat([times, [1], [0; 31], "go-around"]))
-  put_record(1281, 1000, concat([[0; 20], u32(500).le_bytes()]))
-  put(1282, radio_frames(0, 500))
+  put_4k_record(257, 1000, concat([times, [1], [0; 31], "go-around"]))
+  put_4k_record(1281, 1000, concat([[0; 20], u32(500).le_bytes()]))
+  put_4k_blocks(1282, radio_frames(0, 500))
 
   // This is the hash of the disk that the second version itself wrote.
   expect codec.hex(sha256.sha256(BlockDevice.bytes))
@@ -192,7 +201,7 @@ const second_format_blocks: List<Text> = [
 
 test "a second-format disk is still written in that format"
     with BlockDevice = SimulatedDisk(64, 6) {
-  put_blocks(second_format_blocks[..1])
+  put_64_byte_blocks(second_format_blocks[..1])
   var volume = Volume.open()
   for block in [1, 2] { volume.write_record(block, []) }
 
@@ -204,14 +213,14 @@ test "a second-format disk is still written in that format"
   recorder.sync()
 
   // The superblock now has the clock of the sync, and so another checksum.
-  expect BlockDevice.bytes[16..64] == small_block(second_format_blocks[0])[16..]
+  expect BlockDevice.bytes[16..64] == block_of_64_bytes(second_format_blocks[0])[16..]
   for block in 1..second_format_blocks.size {
-    expect BlockDevice.bytes.chunk(block, 64) == small_block(second_format_blocks[block])
+    expect BlockDevice.bytes.chunk(block, 64) == block_of_64_bytes(second_format_blocks[block])
   }
 }
 
 test "a second-format segment with three indexes plays" with BlockDevice = SimulatedDisk(64, 6) {
-  put_blocks(second_format_blocks)
+  put_64_byte_blocks(second_format_blocks)
   recorder = Recorder.mount()
   var expected: List<Piece> = [silence(0, 10)]
   for position, letter in "abcdefg".bytes {
@@ -305,7 +314,7 @@ test "missed time is written in the third format, and mounts"
   recorder.sync()
 
   for block, hex in third_format_blocks {
-    expect BlockDevice.bytes.chunk(block, 64) == small_block(hex)
+    expect BlockDevice.bytes.chunk(block, 64) == block_of_64_bytes(hex)
   }
 
   expect Recorder.mount().play(tower, 10, 100) == [

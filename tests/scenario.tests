@@ -249,7 +249,7 @@ pub fn Setup.busy_day(self, seed: Int, count: Size) -> List<Step> {
 }
 
 // A busy day with clears between its steps. They're kept out of other days, to keep the disk full.
-pub fn Setup.tidy_day(self, seed: Int, count: Size) -> List<Step> {
+pub fn Setup.day_with_clears(self, seed: Int, count: Size) -> List<Step> {
   var rng = random.new(seed +% 1), steps = List<Step>()
   for step in @busy_day(seed, count) {
     steps.push(step)
