@@ -7,6 +7,7 @@
 import random
 import recorder { ChannelId, Recorder }
 import ../disk { BlockDevice, SimulatedDisk }
+import ./harness { Mismatch, Stopwatch, number_argument }
 
 // Sound is 8,000 one-byte frames a second.
 const packet = 160
@@ -17,8 +18,6 @@ const hour = 60 * minute
 const channel_count = 64
 const history = 10 * minute
 const seek_count = 1_000_000
-
-data Mismatch { what: Text }
 
 // Each radio talks for 4 seconds in every 16, at its own offset.
 fn is_talking(channel: Int, moment: Int) -> Bool { (moment / second + channel) % 16 < 4 }
@@ -97,35 +96,26 @@ fn play_history(recorder: Recorder) -> Int {
   total
 }
 
-fn argument(position: Size, default: Size) -> Size {
-  args = Env.args()
-  text = args.get(position) else return default
-  if text.to_int() is some(number) and number >= 1 { return number }
-  fail Mismatch { what: "{text} isn't a positive number" }
-}
-
 fn main() {
-  hours = argument(0, 2)
-  var disk = SimulatedDisk(4096, argument(1, 256) * 256)
+  hours = number_argument(0, default: 2, least: 1)
+  mebibytes = number_argument(1, default: 256, least: 1)
+  var disk = SimulatedDisk(4096, Int(mebibytes) * 256)
 
-  var start = Clock.monotonic()
+  var watch = Stopwatch.start()
   packets = with BlockDevice = edit disk { record(hours) }
   (recorded, written) = (packets * packet, disk.counts.blocks_written * 4096)
-  Console.print("recorded {recorded >> 20} MiB in {packets} packets: {Clock.monotonic() - start}")
+  watch.finish_step("recorded {recorded >> 20} MiB in {packets} packets")
   Console.print("the disk had {written >> 20} MiB of writes, and {disk.counts.reads} reads")
 
   disk.cut_power(1)
-  start = Clock.monotonic()
   recorder = with BlockDevice = edit disk { Recorder.mount() }
-  Console.print("mounted {recorder.segment_count()} segments: {Clock.monotonic() - start}")
+  watch.finish_step("mounted {recorder.segment_count()} segments")
 
   before = disk.counts.reads
-  start = Clock.monotonic()
   with BlockDevice = edit disk { seek_around(recorder) }
   reads = disk.counts.reads - before
-  Console.print("made {seek_count} seeks in {reads} reads: {Clock.monotonic() - start}")
+  watch.finish_step("made {seek_count} seeks in {reads} reads")
 
-  start = Clock.monotonic()
   played = with BlockDevice = edit disk { play_history(recorder) }
-  Console.print("played {played >> 20} MiB: {Clock.monotonic() - start}")
+  watch.finish_step("played {played >> 20} MiB")
 }

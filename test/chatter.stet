@@ -6,10 +6,9 @@
 import random
 import recorder { Content, Layout, Recorder }
 import ../disk { BlockDevice, SimulatedDisk }
+import ./harness { Mismatch, Stopwatch, number_argument }
 
 const seek_count = 200_000
-
-data Mismatch { what: Text }
 
 fn content_at(tick: Int) -> Content {
   if tick % 2 == 0 { :sound([u8(tick % 251)]) } else { :silence }
@@ -46,24 +45,16 @@ fn listen(recorder: Recorder, end: Int) {
 }
 
 fn main() {
-  args = Env.args()
-  segment_blocks = if args.first() is some(text) {
-    u32.of(text.to_int() else -1) else fail Mismatch { what: "{text} isn't a number of blocks" }
-  } else {
-    8192
-  }
-
-  var disk = SimulatedDisk(4096, 3 + 2 * Int(segment_blocks)), start = Clock.monotonic()
+  segment_blocks = number_argument(0, default: 8192, least: 2)
+  var disk = SimulatedDisk(4096, 3 + 2 * Int(segment_blocks)), watch = Stopwatch.start()
   end = with BlockDevice = edit disk { record(segment_blocks) }
-  Console.print("recorded {end / 2} bursts: {Clock.monotonic() - start}")
+  watch.finish_step("recorded {end / 2} bursts")
   if end / 2 * 14 < disk.bytes.size { fail Mismatch { what: "a burst took more than 14 bytes" } }
 
   disk.cut_power(1)
-  start = Clock.monotonic()
   recorder = with BlockDevice = edit disk { Recorder.mount() }
-  Console.print("mounted in {disk.counts.reads} reads: {Clock.monotonic() - start}")
+  watch.finish_step("mounted in {disk.counts.reads} reads")
 
-  start = Clock.monotonic()
   with BlockDevice = edit disk { listen(recorder, end) }
-  Console.print("made {seek_count} seeks, and played the end: {Clock.monotonic() - start}")
+  watch.finish_step("made {seek_count} seeks, and played the end")
 }

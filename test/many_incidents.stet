@@ -4,8 +4,7 @@
 import random
 import recorder { Layout, Recorder, Span }
 import ../disk { BlockDevice, SimulatedDisk }
-
-data Mismatch { what: Text }
+import ./harness { Mismatch, Stopwatch }
 
 type Order = forward | backward | shuffled
 type Overlap = apart | same | nested | staggered | scattered
@@ -14,9 +13,9 @@ type Overlap = apart | same | nested | staggered | scattered
 fn mount_time() -> Duration {
   var best = 1h
   for _ in 0..3 {
-    start = Clock.monotonic()
+    watch = Stopwatch.start()
     _ = Recorder.mount()
-    best = min(best, Clock.monotonic() - start)
+    best = min(best, watch.elapsed())
   }
 
   best

@@ -6,14 +6,13 @@
 
 import recorder { Layout, Recorder }
 import ../disk { BlockDevice, SimulatedDisk }
+import ./harness { Mismatch, Stopwatch, number_argument }
 
 const layout = Layout { segment_blocks: 2 }
 const stretch_limit = 255
 
 // The incidents come first, so each has to be ruled out for every pair of stretches.
 const first_call = 10_000
-
-data Mismatch { what: Text }
 
 fn full_recorder() -> Recorder {
   var recorder = Recorder.format(layout)
@@ -54,28 +53,20 @@ fn listen(recorder: Recorder, end: Int) {
 }
 
 fn main() {
-  args = Env.args()
-  calls = if args.first() is some(text) {
-    u32.of(text.to_int() else -1) else fail Mismatch { what: "{text} isn't a number of calls" }
-  } else {
-    1000
-  }
-
+  calls = number_argument(0, default: 1000, least: 0)
   end = first_call + 2 * Int(calls)
   var disk = SimulatedDisk(4096, 1539)
   var recorder = with BlockDevice = edit disk { full_recorder() }
 
-  var start = Clock.monotonic()
+  var watch = Stopwatch.start()
   with BlockDevice = edit disk { call_until(edit recorder, end) }
-  Console.print("refused {Int(calls) * layout.max_channels} writes: {Clock.monotonic() - start}")
+  watch.finish_step("refused {Int(calls) * layout.max_channels} writes")
 
   disk.cut_power(1)
-  start = Clock.monotonic()
   recorder = with BlockDevice = edit disk { Recorder.mount() }
   recorder.advance_to(end + 1000)
-  Console.print("mounted, and set the clock: {Clock.monotonic() - start}")
+  watch.finish_step("mounted, and set the clock")
 
-  start = Clock.monotonic()
   with BlockDevice = edit disk { listen(recorder, end) }
-  Console.print("listed and sought every call: {Clock.monotonic() - start}")
+  watch.finish_step("listed and sought every call")
 }

@@ -6,12 +6,11 @@
 
 import recorder { Layout, Recorder }
 import ../disk { BlockDevice, SimulatedDisk }
+import ./harness { Mismatch, Stopwatch, number_argument }
 
 const layout = Layout { segment_blocks: 2, max_channels: 1 }
 const segment_ticks = 4096
 const held = Int(layout.max_incidents)
-
-data Mismatch { what: Text }
 
 // The incidents hold the last segments, so each has to be ruled out for every other segment.
 fn full_recorder(segments: Int) -> Recorder {
@@ -40,31 +39,23 @@ fn listen(recorder: Recorder, freed: Int) {
   fail Mismatch { what: "the wrong time was cleared" }
 }
 
-fn segment_count() -> Int {
-  args = Env.args()
-  text = args.first() else return 32_768
-  if text.to_int() is some(number) and number > held { return number }
-  fail Mismatch { what: "{text} isn't a number above {held}" }
-}
-
 fn main() {
-  segments = segment_count()
+  segments = Int(number_argument(0, default: 32_768, least: layout.max_incidents + 1))
   var disk = SimulatedDisk(4096, 3 + held + 2 * segments)
   var recorder = with BlockDevice = edit disk { full_recorder(segments) }
 
   before = disk.counts
-  var start = Clock.monotonic()
+  var watch = Stopwatch.start()
   freed = with BlockDevice = edit disk {
     recorder.clear(recorder.channel_ids()[0], 0, recorder.now())
   }
 
   (writes, syncs) = (disk.counts.writes - before.writes, disk.counts.syncs - before.syncs)
-  Console.print("freed {freed} in {writes} writes and {syncs} syncs: {Clock.monotonic() - start}")
+  watch.finish_step("freed {freed} in {writes} writes and {syncs} syncs")
   if freed != segments - held { fail Mismatch { what: "it freed too many or too few" } }
   if max(writes, syncs) > freed + 3 { fail Mismatch { what: "it asked too much of the disk" } }
 
   disk.cut_power(1)
-  start = Clock.monotonic()
   with BlockDevice = edit disk { listen(Recorder.mount(), freed) }
-  Console.print("mounted and played: {Clock.monotonic() - start}")
+  watch.finish_step("mounted and played")
 }

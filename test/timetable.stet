@@ -3,14 +3,13 @@
 
 import recorder { Layout, Recorder, Span }
 import ../disk { BlockDevice, SimulatedDisk }
+import ./harness { Mismatch, Stopwatch }
 
 const layout = Layout { segment_blocks: 2, max_channels: 64 }
 const exercises = 1000
 
 // Each takes one segment on every channel, and this many fill the disk.
 const recorded = 500
-
-data Mismatch { what: Text }
 
 fn exercise(number: Int) -> Span { Span { start: 1000 * number, end: 1000 * number + 512 } }
 
@@ -37,7 +36,7 @@ fn full_recorder() -> Recorder {
 
 // Offers the next exercise a frame at a time, and returns how long that took.
 fn refuse(edit recorder: Recorder) -> Duration {
-  (span, ids, start) = (exercise(recorded), recorder.channel_ids(), Clock.monotonic())
+  (span, ids, watch) = (exercise(recorded), recorder.channel_ids(), Stopwatch.start())
   for tick in span.start..span.end {
     recorder.advance_to(tick + 1)
     for id in ids {
@@ -46,7 +45,7 @@ fn refuse(edit recorder: Recorder) -> Duration {
     }
   }
 
-  took = Clock.monotonic() - start
+  took = watch.elapsed()
   for id in ids {
     if recorder.missed(id, 0, span.end) != [span] { fail Mismatch { what: "wrong missed time" } }
   }
