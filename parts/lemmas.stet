@@ -11,6 +11,7 @@ proof fn holds_are_the_incidents(recorder: Recorder) {
         == not recorder.must_keep(position, span)
     }
   } by {
+    // The prover can do without this step, but it shows a reader why.
     holds_agree_on_a_span(recorder, position, span)
   }
 }
